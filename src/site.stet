@@ -1,0 +1,94 @@
+// What the engineer enters, and how it's read from JSON.
+//
+// The ranges are far wider than any real station needs. They keep every later sum finite.
+import json { Json }
+
+// Cable lengths are exact, so that no rounding can leave a cable short.
+pub type Meters = Decimal(6)
+pub type Length = Meters where 0 < it <= 10_000, "must be above 0 and at most 10000"
+
+type Positive = F64 where 0.000001 <= it <= 1_000_000.0, "must be 0.000001 to 1000000"
+type Height = F64 where -100_000.0 <= it <= 100_000.0, "must be -100000 to 100000"
+type Level = F64 where -300.0 <= it <= 300.0, "must be -300 to 300"
+type Loss = F64 where 0.0 <= it <= 300.0, "must be 0 to 300"
+type Delay = F64 where 0.0 <= it <= 1_000_000.0, "must be 0 to 1000000"
+type Degrees = F64 where -90.0 <= it <= 90.0, "must be -90 to 90"
+type RelativeField = F64 where 0.0 <= it <= 1.0, "must be 0 to 1"
+type VelocityFactor = F64 where 0.01 <= it <= 1.0, "must be 0.01 to 1"
+type Name = Text where not it.is_blank(), "can't be blank"
+type Reaches = List<Length> where it.size >= 2, "must list at least two panels"
+type Shares = List<Positive> where it.size >= 2, "must list at least two outputs"
+
+// Pairs of an angle below the horizontal and the field there. One that starts at 0 is symmetric.
+type PanelPattern = List<(Degrees, RelativeField)>
+  where spans_every_angle(it), "must have angles that rise from 0 or -90 to 90"
+
+fn spans_every_angle(points: [(Degrees, RelativeField)]) -> Bool {
+  if points.size < 2 { return false }
+  for i in 1..points.size {
+    if points[i - 1].0 >= points[i].0 { return false }
+  }
+
+  (points[0].0 == 0.0 or points[0].0 == -90.0) and points[points.size - 1].0 == 90.0
+}
+
+pub data Channel { center_mhz: Positive, width_mhz: Positive }
+  where width_mhz < center_mhz, "width_mhz must be less than center_mhz"
+
+// Panels are numbered from the top. All heights are measured from the tower's base.
+pub data Antenna {
+  height_m: Positive,  // of the middle of the stack
+  spacing_m: Positive,
+  panel_gain_dbd: Level,
+  panel_pattern: PanelPattern,
+  reach_m: Reaches,  // the shortest run from the dividers to each panel
+} where spacing_m * F64(reach_m.size - 1) < 2.0 * height_m, "the lowest panel is underground"
+
+// One kind of power divider.
+pub data Divider {
+  name: Name,
+  shares: Shares,   // the outputs' powers, relative to each other
+  count: Size = 1,  // how many are in stock
+  loss_db: Loss = 0.0,
+  delay_ns: Delay = 0.0,
+}
+
+pub data Cable { velocity_factor: VelocityFactor, loss_db_per_100m: Loss, step_m: Length }
+pub data Horizon { max_loss_db: Loss, degrees_below: Degrees? = none }
+
+pub data Neighborhood {
+  name: Name,
+  distance_m: Positive,
+  height_m: Height,
+  target_dbu: Level? = none,
+}
+
+pub data Site {
+  channel: Channel,
+  power_kw: Positive,  // going into the first divider
+  antenna: Antenna,
+  dividers: Dividers,
+  cable: Cable,
+  horizon: Horizon,
+  target_dbu: Level,
+  neighborhoods: List<Neighborhood>,
+}
+
+// The report says which divider to fit by its name alone.
+type Dividers = List<Divider> where has_distinct_names(it), "must have different names"
+
+fn has_distinct_names(dividers: [Divider]) -> Bool {
+  dividers.all(divider => dividers.count(other => other.name.trim() == divider.name.trim()) == 1)
+}
+
+Site is Json
+
+pub fn Site.parse(source: [u8]) -> Site {
+  json.decode_strict<Site>(source, accepts_non_finite: false)
+}
+
+pub fn Site.panel_count(self) -> Size { @antenna.reach_m.size }
+
+pub fn Site.target_for(self, neighborhood: Neighborhood) -> F64 {
+  neighborhood.target_dbu else @target_dbu
+}

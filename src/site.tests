@@ -1,0 +1,50 @@
+import ./samples { ridge, ridge_json }
+
+// Returns the complaint about the example, once a piece of it has been replaced.
+fn complaint(piece: Str, replacement: Str) -> Text {
+  _ = Site.parse(ridge_json.replace(piece, replacement)) catch e { return "{e.path}: {e.reason}" }
+  "accepted"
+}
+
+test "the example is read" {
+  site = ridge()
+  expect site.panel_count() == 8
+  expect site.antenna.reach_m[1] == 4.15
+  expect site.neighborhoods.map(place => site.target_for(place))
+    == [103.0, 103.0, 103.0, 103.0, 98.0]
+}
+
+test "numbers that make no physical sense are refused" {
+  expect complaint("0.88", "88") == "cable.velocity_factor: must be 0.01 to 1"
+  expect complaint("0.01", "0") == "cable.step_m: must be above 0 and at most 10000"
+  expect complaint("2.9", "-2.9") == "cable.loss_db_per_100m: must be 0 to 300"
+  expect complaint("[70, 30]", "[70, 0]") == "dividers[1].shares[1]: must be 0.000001 to 1000000"
+  expect complaint("569", "5") == "channel: width_mhz must be less than center_mhz"
+  expect complaint("220", "3") == "antenna: the lowest panel is underground"
+}
+
+test "a panel's pattern has to give every angle, in order" {
+  message = "antenna.panel_pattern: must have angles that rise from 0 or -90 to 90"
+  expect complaint("[0, 1]", "[1, 1]") == message
+  expect complaint("[90, 0.03]", "[80, 0.03]") == message
+  expect complaint("[10, 0.81]", "[5, 0.81]") == message
+  expect complaint("[0, 1]", "[-90, 0], [0, 1]") == "accepted"
+}
+
+test "a divider has to divide, and to have a name of its own" {
+  expect complaint("[70, 30]", "[70]") == "dividers[1].shares: must list at least two outputs"
+  expect complaint("70/30", "even 2-way ") == "dividers: must have different names"
+  expect complaint("70/30", " ") == "dividers[1].name: can't be blank"
+}
+
+test "a misspelled field isn't taken for a missing one" {
+  expect complaint("delay_ns", "delay").starts_with("dividers[0].delay: ")
+}
+
+test "a damaged file is read or refused, without a panic" (position: u16, new_byte: u8?) {
+  var input = copy ridge_json.bytes
+  index = Int(position) % input.size
+  if new_byte is some(byte) { input[index] = byte } else { input.truncate(index) }
+  site = Site.parse(input) catch _ { return }
+  expect site.panel_count() >= 2
+}
