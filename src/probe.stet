@@ -1,0 +1,99 @@
+// How the panels' waves travel to a place or in a direction, and add up there.
+import ./site { Antenna, Neighborhood, Site }
+import ./wave { Wave, light_m_per_ns, power_ratio }
+
+// The air bends radio waves as if the earth were a third larger than it is.
+const earth_radius_m = 6_371_000.0 * 4.0 / 3.0
+
+// The field 1 m from a half-wave dipole that radiates 1 W, which is sqrt(30 * 1.64) V/m.
+const dipole_dbu = 136.92
+
+// A place or a direction, as the path to it from each panel.
+pub data Probe { paths: List<Wave> }
+
+// `drives` has the wave that goes into each panel, where the transmitter's whole power is 1.
+pub fn Probe.receive(self, drives: [Wave]) -> Wave {
+  require drives.size == @paths.size
+
+  var total = Wave.zero()
+  for panel, path in @paths { total.add_through(drives[panel], path) }
+  total
+}
+
+// A neighborhood, scaled so that 0 dB is its target. Each panel has its own distance and angle,
+// because the rays from a tall stack aren't yet parallel at the nearest houses.
+pub fn Probe.at(site: Site, place: Neighborhood) -> Probe {
+  gain_db = dipole_dbu + site.antenna.panel_gain_dbd - site.target_for(place)
+  field_at_1_m = (site.power_kw * 1000.0 * power_ratio(gain_db)).sqrt()
+  paths = List.filled_by(site.panel_count(), panel => {
+    drop = drop_m(site, place) + offset_m(site, panel)
+    range = drop.hypot(place.distance_m)
+    field = panel_field(site.antenna, drop.atan2(place.distance_m).to_degrees())
+    Wave.delayed(site.channel, field_at_1_m * field / range, range / light_m_per_ns)
+  })
+
+  Probe { paths }
+}
+
+// A direction, scaled so that 0 dB is the peak of a stack that's fed evenly and without loss.
+pub fn Probe.toward(site: Site, degrees_below: F64) -> Probe {
+  far_away(site, degrees_below, panel_field(site.antenna, degrees_below))
+}
+
+// The horizon, scaled so that 0 dB is the most that any feed could send there. The panel's own
+// pattern is the same for every feed, so it's left out.
+pub fn Probe.horizon(site: Site) -> Probe { far_away(site, horizon_degrees(site), 1.0) }
+
+fn far_away(site: Site, degrees_below: F64, field: F64) -> Probe {
+  amplitude = field / F64(site.panel_count()).sqrt()
+  paths = List.filled_by(site.panel_count(), panel => {
+    Wave.delayed(site.channel, amplitude, lag_ns(site, panel, degrees_below))
+  })
+
+  Probe { paths }
+}
+
+// The feed that sends the most to the horizon, and fills no null: even, lossless and in phase
+// there.
+pub fn unfilled_drives(site: Site) -> List<Wave> {
+  amplitude = 1.0 / F64(site.panel_count()).sqrt()
+  List.filled_by(site.panel_count(), panel => {
+    Wave.delayed(site.channel, amplitude, -lag_ns(site, panel, horizon_degrees(site)))
+  })
+}
+
+// How much later a panel's wave arrives, far away, than one from the middle of the stack.
+pub fn lag_ns(site: Site, panel: Int, degrees_below: F64) -> F64 {
+  offset_m(site, panel) * degrees_below.to_radians().sin() / light_m_per_ns
+}
+
+// Unless the site says otherwise, this is the radio horizon over level ground.
+pub fn horizon_degrees(site: Site) -> F64 {
+  if site.horizon.degrees_below is some(given) { return given }
+  (2.0 * site.antenna.height_m / earth_radius_m).sqrt().atan().to_degrees()
+}
+
+// The angle below the horizontal at which the middle of the stack sees a neighborhood.
+pub fn degrees_down_to(site: Site, place: Neighborhood) -> F64 {
+  drop_m(site, place).atan2(place.distance_m).to_degrees()
+}
+
+// How far a neighborhood is below the middle of the stack, counting the earth's curve.
+fn drop_m(site: Site, place: Neighborhood) -> F64 {
+  site.antenna.height_m - place.height_m + place.distance_m.powi(2) / (2.0 * earth_radius_m)
+}
+
+// How far a panel is above the middle of the stack.
+fn offset_m(site: Site, panel: Int) -> F64 {
+  (F64(site.panel_count() - 1) / 2.0 - F64(panel)) * site.antenna.spacing_m
+}
+
+// One panel's relative field, on a straight line between the two nearest points of its pattern.
+fn panel_field(antenna: Antenna, degrees_below: F64) -> F64 {
+  points = antenna.panel_pattern
+  degrees = if points[0].0 == 0.0 { degrees_below.abs() } else { degrees_below }
+  segment = points[1..points.size - 1].partition_point(point => point.0 < degrees)
+  (from, from_field) = points[segment]
+  (to, to_field) = points[segment + 1]
+  from_field + (to_field - from_field) * ((degrees - from) / (to - from))
+}

@@ -1,0 +1,45 @@
+// A wave's amplitude and phase at the channel's lower edge, center and upper edge.
+import arrays
+import math { tau }
+import ./site { Channel }
+
+pub const light_m_per_ns = 0.299792458
+
+data Phasor { re: F64, im: F64 }
+
+// A Wave also stands for what a cable or a path through the air does to a wave of 1.
+pub type Wave { phasors: [Phasor; 3] }
+
+pub fn frequencies_mhz(channel: Channel) -> [F64; 3] {
+  half_width = channel.width_mhz / 2.0
+  [channel.center_mhz - half_width, channel.center_mhz, channel.center_mhz + half_width]
+}
+
+pub fn Wave.zero() -> Wave { Wave { phasors: [Phasor { re: 0.0, im: 0.0 }; 3] } }
+
+pub fn Wave.delayed(channel: Channel, amplitude: F64, delay_ns: F64) -> Wave {
+  phasors = arrays.map(frequencies_mhz(channel), mhz => {
+    phase = -tau * mhz * delay_ns / 1000.0
+    Phasor { re: amplitude * phase.cos(), im: amplitude * phase.sin() }
+  })
+
+  Wave { phasors }
+}
+
+// Adds what's left of `source` at the end of `path`.
+pub fn Wave.add_through(edit self, source: Wave, path: Wave) {
+  for i in 0..3 {
+    (a, b) = (source.phasors[i], path.phasors[i])
+    @phasors[i].re += a.re * b.re - a.im * b.im
+    @phasors[i].im += a.re * b.im + a.im * b.re
+  }
+}
+
+pub fn Wave.powers(self) -> [F64; 3] {
+  arrays.map(@phasors, phasor => phasor.re * phasor.re + phasor.im * phasor.im)
+}
+
+// Where there's no wave at all, its level is minus infinity.
+pub fn Wave.levels_db(self) -> [F64; 3] { arrays.map(@powers(), power => 10.0 * power.log10()) }
+
+pub fn power_ratio(db: F64) -> F64 { F64(10).pow(db / 10.0) }
