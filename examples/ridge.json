@@ -17,12 +17,12 @@
   ],
   "cable": { "velocity_factor": 0.88, "loss_db_per_100m": 2.9, "step_m": 0.01 },
   "horizon": { "max_loss_db": 1.5 },
-  "target_dbu": 103,
+  "target_dbu": 98,
   "neighborhoods": [
     { "name": "Mill Quarter", "distance_m": 3000, "height_m": 10 },
     { "name": "Old Town", "distance_m": 1550, "height_m": 12 },
     { "name": "Riverside", "distance_m": 1200, "height_m": -20 },
     { "name": "Tower Road", "distance_m": 790, "height_m": 8 },
-    { "name": "North Heights", "distance_m": 7000, "height_m": 60, "target_dbu": 98 }
+    { "name": "North Heights", "distance_m": 7000, "height_m": 60, "target_dbu": 102 }
   ]
 }

@@ -10,8 +10,7 @@ test "the example is read" {
   site = ridge()
   expect site.panel_count() == 8
   expect site.antenna.reach_m[1] == 4.15
-  expect site.neighborhoods.map(place => site.target_for(place))
-    == [103.0, 103.0, 103.0, 103.0, 98.0]
+  expect site.neighborhoods.map(place => site.target_for(place)) == [98.0, 98.0, 98.0, 98.0, 102.0]
 }
 
 test "numbers that make no physical sense are refused" {
