@@ -26,6 +26,16 @@ pub fn Wave.delayed(channel: Channel, amplitude: F64, delay_ns: F64) -> Wave {
   Wave { phasors }
 }
 
+pub fn Wave.minus(self, other: Wave) -> Wave {
+  var difference = self
+  for i in 0..3 {
+    difference.phasors[i].re -= other.phasors[i].re
+    difference.phasors[i].im -= other.phasors[i].im
+  }
+
+  difference
+}
+
 // Adds what's left of `source` at the end of `path`.
 pub fn Wave.add_through(edit self, source: Wave, path: Wave) {
   for i in 0..3 {
@@ -37,6 +47,11 @@ pub fn Wave.add_through(edit self, source: Wave, path: Wave) {
 
 pub fn Wave.powers(self) -> [F64; 3] {
   arrays.map(@phasors, phasor => phasor.re * phasor.re + phasor.im * phasor.im)
+}
+
+pub fn Wave.weakest_power(self) -> F64 {
+  [low, center, high] = @powers()
+  min(min(low, center), high)
 }
 
 // Where there's no wave at all, its level is minus infinity.

@@ -1,0 +1,125 @@
+// A design that the search is still changing. It keeps running sums of the panels' waves, so that
+// trying another length for one cable doesn't add up all the others again.
+import ./cable
+import ./harness { Harness, Signal, output_signals }
+import ./probe { Probe, horizon_degrees, lag_ns }
+import ./site { Site }
+import ./wave { Wave }
+import ./wiring { Wiring }
+
+// How far a cable may go past the longest reach. Two wavelengths give every phase, with room to
+// tilt the beam, but a coarse cutting step needs more than that to offer a choice of phases.
+const spare_wavelengths = 2.0
+const min_length_choices = 16
+
+// What's worked out once for a site.
+pub type Problem {
+  pub readonly site: Site,
+  pub readonly steps_per_wavelength: F64,
+  pub readonly max_spare_steps: List<Int>,
+  step_ns: F64,
+  probes: List<Probe>,  // the horizon, and then each neighborhood
+}
+
+pub fn Problem.new(site: Site) -> Problem {
+  step = site.cable.step_m
+  step_ns = cable.delay_ns(site.cable, step)
+  steps_per_wavelength = 1000.0 / site.channel.center_mhz / step_ns
+  shortest = site.antenna.reach_m.map(reach => cable.cut(reach, step, 0).units / step.units)
+  longest = (shortest.max() else panic("a site has panels"))
+    + max(whole(spare_wavelengths * steps_per_wavelength), min_length_choices)
+
+  var probes: List<Probe> = [Probe.horizon(site)]
+  for place in site.neighborhoods { probes.push(Probe.at(site, place)) }
+
+  max_spare_steps = shortest.map(steps => longest - steps)
+  Problem { site, steps_per_wavelength, max_spare_steps, step_ns, probes }
+}
+
+fn whole(steps: F64) -> Int {
+  steps.round().to_int() else panic("a site's ranges keep this small")
+}
+
+pub type Draft {
+  pub readonly wiring: Wiring,
+  pub readonly spare_steps: List<Size>,
+  outputs: List<Signal>,
+  drives: List<Wave>,
+  received: List<Wave>,  // by each of the problem's probes
+}
+
+// Starts with cables that put all the panels in phase at the horizon.
+pub fn Draft.new(problem: Problem, wiring: Wiring) -> Draft {
+  site = problem.site
+  outputs = output_signals(site, wiring)
+  arrivals_ns = List.filled_by(outputs.size, panel => {
+    at_panel(site, outputs[panel], panel, 0).delay_ns + lag_ns(site, panel, horizon_degrees(site))
+  })
+
+  var draft = Draft {
+    wiring,
+    spare_steps: List.filled(outputs.size, 0),
+    outputs,
+    drives: List.filled(outputs.size, Wave.zero()),
+    received: List.filled(problem.probes.size, Wave.zero()),
+  }
+
+  latest_ns = arrivals_ns.max() else panic("a site has panels")
+  for panel, arrival_ns in arrivals_ns {
+    draft.lengthen(problem, panel, (latest_ns - arrival_ns) / problem.step_ns)
+  }
+
+  draft
+}
+
+fn at_panel(site: Site, output: Signal, panel: Int, spare_steps: Size) -> Signal {
+  output.through_cable(site, cable.cut(site.antenna.reach_m[panel], site.cable.step_m, spare_steps))
+}
+
+pub fn Draft.recut(edit self, problem: Problem, panel: Int, spare_steps: Size) {
+  drive = at_panel(problem.site, @outputs[panel], panel, spare_steps).wave(problem.site.channel)
+  change = drive.minus(@drives[panel])
+  for at, target in problem.probes { @received[at].add_through(change, target.paths[panel]) }
+  @drives[panel] = drive
+  @spare_steps[panel] = spare_steps
+}
+
+// Adds about this many steps, which may be negative. If that would make the cable too short or too
+// long, it takes the nearest length that has the same phase.
+pub fn Draft.lengthen(edit self, problem: Problem, panel: Int, steps: F64) {
+  most = F64(problem.max_spare_steps[panel])
+  var wanted = F64(@spare_steps[panel]) + steps
+  if wanted.round() < 0.0 {
+    wanted = wanted.floor_mod(problem.steps_per_wavelength)
+  } else if wanted.round() > most {
+    wanted = most - (most - wanted).floor_mod(problem.steps_per_wavelength)
+  }
+
+  @recut(problem, panel, whole(wanted))
+}
+
+// Changes the dividers, and recuts the cables so that each panel keeps about the same phase.
+pub fn Draft.rewire(edit self, problem: Problem, take wiring: Wiring) {
+  for panel, output in output_signals(problem.site, wiring) {
+    before = replace(edit @outputs[panel], output)
+    if before != output {
+      @lengthen(problem, panel, (before.delay_ns - output.delay_ns) / problem.step_ns)
+    }
+  }
+
+  @wiring = wiring
+}
+
+// Takes off any spare length that all the cables have, since it only loses power.
+pub fn Draft.trim(edit self, problem: Problem) {
+  common = @spare_steps.min() else panic("a site has panels")
+  if common == 0 { return }
+  for panel in 0..@spare_steps.size { @recut(problem, panel, @spare_steps[panel] - common) }
+}
+
+// At the worst of the three frequencies.
+pub fn Draft.horizon_loss_db(self) -> F64 { -10.0 * @received[0].weakest_power().log10() }
+
+pub fn Draft.neighborhood_waves(self) -> [Wave] { @received[1..] }
+
+pub fn Draft.finish(self, site: Site) -> Harness { Harness.new(site, @wiring, @spare_steps) }

@@ -1,0 +1,49 @@
+import random
+import ./coverage { Coverage }
+import ./samples { ridge, ridge_wiring }
+import ./trees
+
+type Panel = Int where 0 <= it < 8
+type Change = lengthen(Panel, i16) | rewire(u8) | trim
+
+test "a new draft loses only what its hardware does" {
+  problem = Problem.new(ridge())
+  draft = Draft.new(problem, ridge_wiring())
+
+  // Each panel is 6.6 mm of cable later than the one above it, which tilts the beam by 0.41°.
+  expect draft.finish(ridge()).lengths == [5.2, 5.21, 5.21, 5.22, 5.23, 5.23, 5.24, 5.25]
+
+  // The dividers lose 0.13 dB, the cables 0.15, and the uneven split 0.18.
+  expect draft.horizon_loss_db().is_near(0.47, 0.01)
+}
+
+test "a cable that would be too short gains a wavelength, which is 46.4 steps" {
+  problem = Problem.new(ridge())
+  var draft = Draft.new(problem, ridge_wiring())
+  draft.lengthen(problem, 0, -3.0)
+  expect draft.spare_steps[0] == 43
+}
+
+test "after any changes, the running sums agree with the finished harness" (changes: List<Change>) {
+  site = ridge()
+  problem = Problem.new(site)
+  var draft = Draft.new(problem, ridge_wiring())
+  for change in changes {
+    match change {
+      :lengthen(panel, steps) => draft.lengthen(problem, panel, F64(steps))
+      :rewire(seed) => {
+        var rng = random.new(seed)
+        draft.rewire(problem, trees.vary(site, draft.wiring, edit rng))
+      }
+      :trim => draft.trim(problem)
+    }
+  }
+
+  coverage = Coverage.of(site, draft.finish(site).drives(site))
+  expect draft.horizon_loss_db().is_near(coverage.horizon_loss_db.sorted()[2], 1e-6)
+  for at, received in draft.neighborhood_waves() {
+    for i in 0..3 {
+      expect received.levels_db()[i].is_near(coverage.margins_db[at][i], 1e-6)
+    }
+  }
+}
