@@ -1,15 +1,22 @@
-// The command: it reads a site's file, and says what's in it.
+// The command: it reads a site's file, searches for a design, and says how good it is.
 import cli
 import io
+import ./coverage { Coverage }
+import ./search
 import ./site { Site }
 
 // Chooses cable lengths and power splits that fill a stacked antenna's nulls.
 data Options {
   site: cli.FileOrDash,  // the site's JSON file, or - for standard input
+  starts: Starts = 64,   // how many times to search. More take longer, and may find a better design
+  seed: Int = 1,         // another seed searches differently
 }
+
+type Starts = Int where it >= 1
 
 Options is cli.Cli { site as "SITE" }
 
+const falls_short: u8 = 1
 const bad_input: u8 = 2
 
 fn main() -> u8 {
@@ -18,6 +25,14 @@ fn main() -> u8 {
     return io.report(bad_input, "nullfill: {e}")
   }
 
-  Console.print("{site.panel_count()} panels")
-  0
+  harness = search.best_harness(site, options.starts, options.seed) else return io.report(
+    bad_input,
+    "nullfill: the dividers in stock can't be joined to give exactly {site.panel_count()} outputs",
+  )
+
+  coverage = Coverage.of(site, harness.drives(site))
+  Console.print(
+    "{coverage.covered_count()} covered, {coverage.horizon_loss_db[1].to_fixed(3)} dB lost"
+  )
+  if coverage.is_good(site) { 0 } else { falls_short }
 }

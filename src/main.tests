@@ -10,9 +10,20 @@ fn refusal(message: Str) -> CommandResult {
   CommandResult { exit_code: 2, stderr: "nullfill: {message}\n" }
 }
 
-test "a site is read from a file" with scenarios {
+fn design_for(site_json: Str) -> CommandResult { run_command("- --starts 2", input: site_json) }
+
+test "the exit code says whether the design meets every target" with scenarios {
   with_tool(() => {
-    expect run_command("ridge.json") == CommandResult { stdout: "8 panels\n" }
+    expect run_command("ridge.json --starts 2").exit_code == 0
+    expect design_for(ridge_json.replace("102", "140")).exit_code == 1
+    expect design_for(ridge_json.replace(`"max_loss_db": 1.5`, `"max_loss_db": 0.1`)).exit_code == 1
+  })
+}
+
+test "a stack that the stock can't feed is refused" with scenarios {
+  with_tool(() => {
+    expect design_for(ridge_json.replace(`"count": 2`, `"count": 0`))
+      == refusal("the dividers in stock can't be joined to give exactly 8 outputs")
   })
 }
 

@@ -1,0 +1,113 @@
+// Searches splits and cable lengths by simulated annealing, from many starts.
+import parallel
+import random { Rng }
+import ./draft { Draft, Problem }
+import ./harness { Harness }
+import ./moves { log_uniform }
+import ./site { Site }
+import ./trees
+import ./wave { Wave }
+
+const moves_per_panel = 6000
+const final_temperature_db = 0.002
+
+// The running sums round a little differently from the final ones, so we aim just inside each
+// limit.
+const rounding_allowance = 1e-9
+
+// Returns none if the dividers in stock can't feed this many panels. The same arguments always give
+// the same harness, and more starts never give a worse one.
+pub fn best_harness(site: Site, starts: Int, seed: Int) -> Harness? {
+  require starts >= 1
+
+  problem = Problem.new(site)
+  drafts = parallel.filled_by(starts, start => {
+    var rng = random.stream(seed, start)
+    search_once(problem, edit rng)
+  })
+
+  best = try drafts.filter_map(found => found).min_by(found => rank(site, found))
+  best.finish(site)
+}
+
+// What makes one design better than another, most important first. Less is better.
+fn rank(site: Site, draft: Draft) -> (F64, Int, F64, F64) {
+  waves = draft.neighborhood_waves()
+  loss_db = draft.horizon_loss_db()
+  uncovered = waves.count(received => shortfall(received) > 0.0)
+  (excess_db(site, loss_db), uncovered, waves.sum(shortfall), loss_db)
+}
+
+fn excess_db(site: Site, horizon_loss_db: F64) -> F64 {
+  max(horizon_loss_db + rounding_allowance - site.horizon.max_loss_db, 0.0)
+}
+
+// The part of its target field that a neighborhood lacks at its worst frequency, from 0 to 1.
+fn shortfall(received: Wave) -> F64 {
+  max(1.0 + rounding_allowance - received.weakest_power().sqrt(), 0.0)
+}
+
+// Annealing needs one smooth cost in place of the rank. No one weighting suits every site, so each
+// start draws its own.
+data Weighting {
+  neighborhood_db: F64,  // the horizon loss that's as bad as leaving one neighborhood with nothing
+  patience: F64,         // the shortfall at which a neighborhood starts to look like a lost cause
+}
+
+fn Weighting.cost(self, site: Site, draft: Draft) -> F64 {
+  lacking = draft.neighborhood_waves().sum(received => {
+    lack = shortfall(received)
+    lack * (1.0 + @patience) / (lack + @patience)
+  })
+
+  loss_db = draft.horizon_loss_db()
+  loss_db
+    + @neighborhood_db * (lacking + F64(10 + site.neighborhoods.size) * excess_db(site, loss_db))
+}
+
+fn search_once(problem: Problem, edit rng: Rng) -> Draft? {
+  start = Draft.new(problem, try trees.draw(problem.site, edit rng))
+  var best = polish(problem, anneal(problem, start, edit rng), edit rng)
+  best.trim(problem)
+  best
+}
+
+// Returns the best draft that it passes through.
+fn anneal(problem: Problem, start: Draft, edit rng: Rng) -> Draft {
+  site = problem.site
+  weighting = Weighting {
+    neighborhood_db: log_uniform(0.5, 8.0, edit rng),
+    patience: log_uniform(0.1, 3.0, edit rng),
+  }
+
+  move_count = moves_per_panel * site.panel_count()
+  var temperature_db = weighting.neighborhood_db * log_uniform(0.05, 1.0, edit rng)
+  cooling = (final_temperature_db / temperature_db).pow(1.0 / F64(move_count))
+
+  var current = start, current_cost = weighting.cost(site, start)
+  var best = start, best_rank = rank(site, start)
+  for _ in 0..move_count {
+    temperature_db *= cooling
+    trial = moves.neighbor(problem, current, edit rng)
+    trial_cost = weighting.cost(site, trial)
+    if not (rng.float() < ((current_cost - trial_cost) / temperature_db).exp()) { continue }
+
+    trial_rank = rank(site, trial)
+    if trial_rank < best_rank { (best, best_rank) = (trial, trial_rank) }
+    (current, current_cost) = (trial, trial_cost)
+  }
+
+  best
+}
+
+// Keeps only the changes that improve the rank itself.
+fn polish(problem: Problem, take best: Draft, edit rng: Rng) -> Draft {
+  var best_rank = rank(problem.site, best)
+  for _ in 0..moves_per_panel / 8 * problem.site.panel_count() {
+    trial = moves.neighbor(problem, best, edit rng)
+    trial_rank = rank(problem.site, trial)
+    if trial_rank < best_rank { (best, best_rank) = (trial, trial_rank) }
+  }
+
+  best
+}

@@ -1,0 +1,82 @@
+import ./coverage { Coverage, is_covered }
+import ./samples { ridge }
+import ./site { Divider, Neighborhood }
+import ./wiring { Wiring }
+
+fn found_coverage(site: Site, starts: Int) -> Coverage {
+  harness = best_harness(site, starts, 1) else panic("the stock is enough")
+  Coverage.of(site, harness.drives(site))
+}
+
+fn worst_loss_db(coverage: Coverage) -> F64 { coverage.horizon_loss_db.sorted()[2] }
+
+test "the example's nulls are filled, for much less loss than is allowed" {
+  coverage = found_coverage(ridge(), 4)
+  expect coverage.is_good(ridge())
+  expect worst_loss_db(coverage) < 0.7
+}
+
+test "a neighborhood that can't be reached doesn't cost the others, or the horizon" {
+  var site = ridge()
+  site.neighborhoods[1].target_dbu = 150.0
+  coverage = found_coverage(site, 4)
+  expect coverage.margins_db.map(is_covered) == [true, false, true, true, true]
+  expect coverage.keeps_horizon(site)
+}
+
+test "with nothing to fill, the cables are short and the stack is aimed at the horizon" {
+  var site = ridge()
+  site.neighborhoods = []
+  site.cable.loss_db_per_100m = 0.0
+  harness = best_harness(site, 4, 1) else panic("the stock is enough")
+  expect List.filled_by(8, panel => harness.lengths[panel] == site.antenna.reach_m[panel]).has(true)
+
+  // All that's lost is in one even 2-way and one 4-way.
+  expect worst_loss_db(Coverage.of(site, harness.drives(site))).is_near(0.13, 0.01)
+}
+
+// Three panels, with a neighborhood in each of their first two nulls.
+fn small_site(target_dbu: F64) -> Site {
+  var site = Site { ..ridge(), target_dbu }
+  site.antenna.reach_m = [2.0, 2.0, 2.0]
+  site.cable.step_m = 0.05
+  site.dividers = [
+    Divider { name: "even", shares: [1.0, 1.0, 1.0] },
+    Divider { name: "uneven", shares: [2.0, 1.0, 1.0] },
+  ]
+  site.neighborhoods = [
+    Neighborhood { name: "first null", distance_m: 1300.0, height_m: 0.0 },
+    Neighborhood { name: "second null", distance_m: 620.0, height_m: 0.0 },
+  ]
+
+  site
+}
+
+// Both dividers, each way around, with cables from 2 m to two wavelengths more.
+fn every_design(site: Site) -> List<Coverage> {
+  var designs = List<Coverage>()
+  for (kind, strong_panel) in [(0, 0), (1, 0), (1, 1), (1, 2)] {
+    var wiring = Wiring.new(kind, 3)
+    wiring.swap_panels(0, strong_panel)
+    for lengths in 0..8000 {
+      harness = Harness.new(site, wiring, [lengths % 20, lengths / 20 % 20, lengths / 400])
+      designs.push(Coverage.of(site, harness.drives(site)))
+    }
+  }
+
+  designs
+}
+
+test "on a small stack, the search does as well as trying every design" {
+  site = small_site(each(90.0, 98.0, 102.0, 105.0, 108.0))
+  allowed = every_design(site).filter(design => design.keeps_horizon(site))
+  best = allowed.min_by(design => (-design.covered_count(), worst_loss_db(design)))
+    else panic("an even feed keeps the horizon")
+
+  found = found_coverage(site, 8)
+  expect found.keeps_horizon(site)
+  expect found.covered_count() == best.covered_count()
+  if best.is_good(site) {
+    expect worst_loss_db(found).is_near(worst_loss_db(best), 1e-9)
+  }
+}
