@@ -1,7 +1,8 @@
-// The command: it reads a site's file, searches for a design, and says how good it is.
+// The command: it reads a site's file, searches for a design, and prints it.
 import cli
 import io
 import ./coverage { Coverage }
+import ./report
 import ./search
 import ./site { Site }
 
@@ -18,6 +19,7 @@ Options is cli.Cli { site as "SITE" }
 
 const falls_short: u8 = 1
 const bad_input: u8 = 2
+const output_lost: u8 = 3
 
 fn main() -> u8 {
   options = cli.read<Options>("nullfill") catch e { return cli.report(e) }
@@ -31,8 +33,9 @@ fn main() -> u8 {
   )
 
   coverage = Coverage.of(site, harness.drives(site))
-  Console.print(
-    "{coverage.covered_count()} covered, {coverage.horizon_loss_db[1].to_fixed(3)} dB lost"
-  )
+  io.with_stdout(add => add(report.render(site, harness, coverage))) catch e {
+    return io.report(output_lost, "nullfill: the output is incomplete: {e}")
+  }
+
   if coverage.is_good(site) { 0 } else { falls_short }
 }

@@ -1,0 +1,105 @@
+// A plain model of an engineer who builds what a report says, and then measures it. It reads only
+// the site's fields and the printed text, and shares no calculation with the program.
+import math { pi }
+import ./site { Meters, Neighborhood, Site }
+
+const light_m_per_s = 299_792_458.0
+
+// The cells of the table under a title, without its heading.
+pub fn table_rows(report: Str, title: Str) -> List<List<Text>> {
+  section = report.split_text("\n\n").first_where(part => part.starts_with(title))
+    else panic("no such table")
+  var rows = List<List<Text>>()
+  for line in section.lines()[2..] {
+    var cells = List<Text>()
+    for cell in line.split_text("  ") {
+      if not cell.is_blank() { cells.push(cell.trim()) }
+    }
+
+    rows.push(cells)
+  }
+
+  rows
+}
+
+pub fn number(cell: Str) -> F64 { cell.to_float() else panic("not a number") }
+
+pub data Feed { watts: F64, seconds: F64 }
+
+// Panics if the report can't be built as it stands.
+pub fn build(site: Site, report: Str) -> List<Feed> {
+  var free = Map<Text, Feed>()
+  free["transmitter"] = Feed { watts: site.power_kw * 1000.0, seconds: 0.0 }
+  fitted = table_rows(report, "DIVIDERS")
+  for row in fitted {
+    divider = site.dividers.first_where(kind => kind.name == row[1]) else panic("no such divider")
+    if fitted.count(other => other[1] == row[1]) > divider.count { panic("out of stock") }
+    input = free.swap_remove(row[2]) else panic("a divider's source is missing or taken")
+    for at, share in divider.shares {
+      free["{row[0]} output {at + 1}"] = Feed {
+        watts: input.watts * share / divider.shares.sum() / from_db(divider.loss_db),
+        seconds: input.seconds + divider.delay_ns * 1e-9,
+      }
+    }
+  }
+
+  var feeds = List<Feed>()
+  for panel, row in table_rows(report, "CABLES") {
+    input = free.swap_remove(row[1]) else panic("a panel's source is missing or taken")
+    length = Meters.read(row[2]) else panic("not a length")
+    steps = row[3].to_int() else panic("not whole steps")
+    if length.units != steps * site.cable.step_m.units { panic("the steps aren't the length") }
+    if length < site.antenna.reach_m[panel] { panic("a cable doesn't reach") }
+    feeds.push(Feed {
+      watts: input.watts / from_db(site.cable.loss_db_per_100m * number(row[2]) / 100.0),
+      seconds: input.seconds + number(row[2]) / site.cable.velocity_factor / light_m_per_s,
+    })
+  }
+
+  if not free.is_empty() { panic("an output is left open") }
+  if feeds.size != site.antenna.reach_m.size { panic("a panel isn't fed") }
+  feeds
+}
+
+pub fn field_dbu(site: Site, feeds: [Feed], place: Neighborhood, mhz: F64) -> F64 {
+  ground_m = place.height_m - place.distance_m * place.distance_m / 16_989_333.0
+  var rays = List<(F64, F64)>()
+  for panel, feed in feeds {
+    top_m = site.antenna.height_m + site.antenna.spacing_m * F64(feeds.size - 1) / 2.0
+    above_m = top_m - site.antenna.spacing_m * F64(panel) - ground_m
+    path_m = (above_m * above_m + place.distance_m * place.distance_m).sqrt()
+    volts = (30.0 * 1.64 * from_db(site.antenna.panel_gain_dbd) * feed.watts).sqrt() / path_m
+    relative = panel_field(site, (above_m / path_m).asin().to_degrees())
+    rays.push((volts * relative, feed.seconds + path_m / light_m_per_s))
+  }
+
+  sum_db(rays, mhz) + 120.0
+}
+
+// Far away, for panels that radiate equally at every angle, and compared with a perfect feed.
+pub fn array_db(site: Site, feeds: [Feed], degrees: F64, mhz: F64) -> F64 {
+  var rays = List<(F64, F64)>()
+  for panel, feed in feeds {
+    nearer_m = F64(panel) * site.antenna.spacing_m * degrees.to_radians().sin()
+    rays.push((feed.watts.sqrt(), feed.seconds - nearer_m / light_m_per_s))
+  }
+
+  sum_db(rays, mhz) - 10.0 * (F64(feeds.size) * site.power_kw * 1000.0).log10()
+}
+
+// For a symmetric pattern.
+pub fn panel_field(site: Site, degrees: F64) -> F64 {
+  points = site.antenna.panel_pattern
+  var at = 1
+  while points[at].0 < degrees.abs() { at += 1 }
+  weight = (points[at].0 - degrees.abs()) / (points[at].0 - points[at - 1].0)
+  weight * points[at - 1].1 + (1.0 - weight) * points[at].1
+}
+
+// Adds rays, each an amplitude and a delay, by the law of cosines.
+fn sum_db(rays: [(F64, F64)], mhz: F64) -> F64 {
+  power = rays.sum(a => rays.sum(b => a.0 * b.0 * (2.0 * pi * mhz * 1e6 * (a.1 - b.1)).cos()))
+  10.0 * power.log10()
+}
+
+fn from_db(db: F64) -> F64 { F64(10).pow(db / 10.0) }
