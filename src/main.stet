@@ -2,6 +2,7 @@
 import cli
 import io
 import ./coverage { Coverage }
+import ./pattern
 import ./report
 import ./search
 import ./site { Site }
@@ -11,6 +12,7 @@ data Options {
   site: cli.FileOrDash,  // the site's JSON file, or - for standard input
   starts: Starts = 64,   // how many times to search. More take longer, and may find a better design
   seed: Int = 1,         // another seed searches differently
+  full_pattern: Bool,    // print the pattern from straight up to straight down
 }
 
 type Starts = Int where it >= 1
@@ -32,8 +34,12 @@ fn main() -> u8 {
     "nullfill: the dividers in stock can't be joined to give exactly {site.panel_count()} outputs",
   )
 
-  coverage = Coverage.of(site, harness.drives(site))
-  io.with_stdout(add => add(report.render(site, harness, coverage))) catch e {
+  drives = harness.drives(site)
+  coverage = Coverage.of(site, drives)
+  output = report.render(site, harness, coverage)
+    + "\n"
+    + pattern.render(site, drives, options.full_pattern)
+  io.with_stdout(add => add(output)) catch e {
     return io.report(output_lost, "nullfill: the output is incomplete: {e}")
   }
 

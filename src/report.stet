@@ -4,7 +4,7 @@ import ./coverage { Coverage, is_covered }
 import ./harness { Harness }
 import ./probe { degrees_down_to, horizon_degrees, unfilled_drives }
 import ./site { Meters, Site }
-import ./wave { frequencies_mhz }
+import ./wave { frequency_labels }
 import ./wiring { Output }
 
 pub fn render(site: Site, harness: Harness, coverage: Coverage) -> Text {
@@ -71,7 +71,7 @@ fn length_text(length: Meters, step: Meters) -> Text {
 fn margin_table(site: Site, coverage: Coverage) -> Text {
   unfilled = Coverage.of(site, unfilled_drives(site))
   var heading: List<Text> = ["Neighborhood", "Down °", "Target dBu", "Unfilled"]
-  heading += frequency_headings(site)
+  heading += frequency_labels(site.channel)
   heading.push("Covered")
 
   var rows: List<List<Text>> = [heading]
@@ -92,13 +92,9 @@ fn margin_table(site: Site, coverage: Coverage) -> Text {
 }
 
 fn horizon_table(site: Site, coverage: Coverage) -> Text {
-  rows = [frequency_headings(site), coverage.horizon_loss_db.map(loss_text)]
+  rows = [frequency_labels(site.channel), coverage.horizon_loss_db.map(loss_text)]
   "LOSS AT THE HORIZON, {horizon_degrees(site).to_fixed(2)}° down, in dB\n"
     + format_table(rows, [:right, :right, :right])
-}
-
-fn frequency_headings(site: Site) -> List<Text> {
-  frequencies_mhz(site.channel).map(mhz => "{mhz.round_to(6)} MHz")
 }
 
 type Decibels = Decimal(2)

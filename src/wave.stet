@@ -15,6 +15,10 @@ pub fn frequencies_mhz(channel: Channel) -> [F64; 3] {
   [channel.center_mhz - half_width, channel.center_mhz, channel.center_mhz + half_width]
 }
 
+pub fn frequency_labels(channel: Channel) -> List<Text> {
+  frequencies_mhz(channel).map(mhz => "{mhz.round_to(6)} MHz")
+}
+
 pub fn Wave.zero() -> Wave { Wave { phasors: [Phasor { re: 0.0, im: 0.0 }; 3] } }
 
 pub fn Wave.delayed(channel: Channel, amplitude: F64, delay_ns: F64) -> Wave {
