@@ -14,7 +14,7 @@ pub fn Harness.new(site: Site, wiring: Wiring, spare_steps: [Size]) -> Harness {
   require wiring.panels.size == site.panel_count(), spare_steps.size == site.panel_count()
   require is_in_stock(site, wiring)
 
-  claim result.wiring.panels.size == site.panel_count()
+  claim result.wiring.panels.size == site.panel_count() and is_in_stock(site, result.wiring)
   claim result.lengths.size == site.panel_count()
   claim every panel, length in result.lengths {
     length >= site.antenna.reach_m[panel] and length.units % site.cable.step_m.units == 0
