@@ -18,6 +18,19 @@ expect_text() {
   grep -qF -- "$2" "$1" || { echo "expected '$2' in $1, but got: $(cat "$1")"; exit 1; }
 }
 
+cp "$(dirname "$0")/../examples/ridge.json" .
+expect_exit 0 "$PROGRAM" ridge.json
+expect_text out 'Neighborhoods covered: 5 of 5'
+expect_text out '< Tower Road'
+
+# The search runs on every core, and still gives the same design each time.
+mv out first
+expect_exit 0 "$PROGRAM" - < ridge.json
+diff first out
+
+expect_exit 0 "$PROGRAM" ridge.json --full-pattern --starts 4 --seed 7
+expect_text out '-90.00'
+
 expect_exit 2 "$PROGRAM" missing
 expect_text err 'no such file or folder'
 

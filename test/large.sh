@@ -1,0 +1,36 @@
+#!/bin/sh
+# Designs a stack that's as tall as real ones get: 32 panels, for 100 neighborhoods.
+set -eu
+
+reaches=$(seq -s , 2 33)
+neighborhoods=$(
+  for distance in $(seq 1000 100 10900); do
+    echo "{ \"name\": \"at $distance\", \"distance_m\": $distance, \"height_m\": 0 }"
+  done | paste -sd , -
+)
+
+cat > site.json <<END
+{
+  "channel": { "center_mhz": 569, "width_mhz": 6 },
+  "power_kw": 10,
+  "antenna": {
+    "height_m": 300,
+    "spacing_m": 1,
+    "panel_gain_dbd": 8,
+    "panel_pattern": [[0, 1], [30, 0.2], [90, 0]],
+    "reach_m": [$reaches]
+  },
+  "dividers": [
+    { "name": "2-way", "shares": [1, 1], "count": 16 },
+    { "name": "70/30", "shares": [7, 3], "count": 8 },
+    { "name": "4-way", "shares": [1, 1, 1, 1], "count": 8 }
+  ],
+  "cable": { "velocity_factor": 0.88, "loss_db_per_100m": 1.5, "step_m": 0.005 },
+  "horizon": { "max_loss_db": 2 },
+  "target_dbu": 102,
+  "neighborhoods": [$neighborhoods]
+}
+END
+
+"$PROGRAM" site.json --starts 8 > out
+grep -q 'Neighborhoods covered: 100 of 100' out
