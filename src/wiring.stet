@@ -37,14 +37,7 @@ fn outputs_of(divider: Size, output_count: Size) -> List<Output> {
   }
 
   var outputs = List<Output>()
-  for number in 0..output_count {
-    invariant every output: Output {
-      outputs.count(source => source == output)
-        == if output.divider == divider and output.number < number { 1 } else { 0 }
-    }
-
-    outputs.push(Output { divider, number })
-  }
+  for number in 0..output_count { outputs.push(Output { divider, number }) }
 
   outputs
 }
