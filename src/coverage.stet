@@ -1,5 +1,4 @@
 // Judges a feed against the site's targets.
-import arrays
 import ./probe { Probe }
 import ./site { Site }
 import ./wave { Wave }
@@ -14,9 +13,10 @@ pub fn Coverage.of(site: Site, drives: [Wave]) -> Coverage {
   // No neighborhood is left out.
   claim result.margins_db.size == site.neighborhoods.size
 
+  [low, center, high] = Probe.horizon(site).receive(drives).levels_db()
   Coverage {
     margins_db: site.neighborhoods.map(place => Probe.at(site, place).receive(drives).levels_db()),
-    horizon_loss_db: arrays.map(Probe.horizon(site).receive(drives).levels_db(), level => -level),
+    horizon_loss_db: [-low, -center, -high],
   }
 }
 

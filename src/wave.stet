@@ -1,11 +1,13 @@
 // A wave's amplitude and phase at the channel's lower edge, center and upper edge.
-import arrays
 import math { tau }
 import ./site { Channel }
 
 pub const light_m_per_ns = 0.299792458
 
 data Phasor { re: F64, im: F64 }
+
+fn Phasor.power(self) -> F64 { @re * @re + @im * @im }
+fn Phasor.level_db(self) -> F64 { 10.0 * @power().log10() }
 
 // A Wave also stands for what a cable or a path through the air does to a wave of 1.
 pub type Wave { phasors: [Phasor; 3] }
@@ -22,12 +24,13 @@ pub fn frequency_labels(channel: Channel) -> List<Text> {
 pub fn Wave.zero() -> Wave { Wave { phasors: [Phasor { re: 0.0, im: 0.0 }; 3] } }
 
 pub fn Wave.delayed(channel: Channel, amplitude: F64, delay_ns: F64) -> Wave {
-  phasors = arrays.map(frequencies_mhz(channel), mhz => {
+  var delayed = Wave.zero()
+  for i, mhz in frequencies_mhz(channel) {
     phase = -tau * mhz * delay_ns / 1000.0
-    Phasor { re: amplitude * phase.cos(), im: amplitude * phase.sin() }
-  })
+    delayed.phasors[i] = Phasor { re: amplitude * phase.cos(), im: amplitude * phase.sin() }
+  }
 
-  Wave { phasors }
+  delayed
 }
 
 pub fn Wave.minus(self, other: Wave) -> Wave {
@@ -49,16 +52,15 @@ pub fn Wave.add_through(edit self, source: Wave, path: Wave) {
   }
 }
 
-pub fn Wave.powers(self) -> [F64; 3] {
-  arrays.map(@phasors, phasor => phasor.re * phasor.re + phasor.im * phasor.im)
-}
-
 pub fn Wave.weakest_power(self) -> F64 {
-  [low, center, high] = @powers()
-  min(min(low, center), high)
+  [low, center, high] = @phasors
+  min(min(low.power(), center.power()), high.power())
 }
 
 // Where there's no wave at all, its level is minus infinity.
-pub fn Wave.levels_db(self) -> [F64; 3] { arrays.map(@powers(), power => 10.0 * power.log10()) }
+pub fn Wave.levels_db(self) -> [F64; 3] {
+  [low, center, high] = @phasors
+  [low.level_db(), center.level_db(), high.level_db()]
+}
 
 pub fn power_ratio(db: F64) -> F64 { F64(10).pow(db / 10.0) }
