@@ -8,6 +8,7 @@ import ./site { Site }
 import ./trees
 import ./wave { Wave }
 
+const starts_per_batch = 256  // Only one batch's drafts are held in memory.
 const moves_per_panel = 6000
 const final_temperature_db = 0.002
 
@@ -21,13 +22,17 @@ pub fn best_harness(site: Site, starts: Int, seed: Int) -> Harness? {
   require starts >= 1
 
   problem = Problem.new(site)
-  drafts = parallel.filled_by(starts, start => {
-    var rng = random.stream(seed, start)
-    search_once(problem, edit rng)
-  })
+  var best: Draft? = none
+  for first in 0..starts by starts_per_batch {
+    drafts = parallel.filled_by(min(starts_per_batch, starts - first), start => {
+      var rng = random.stream(seed, first + start)
+      search_once(problem, edit rng)
+    })
 
-  best = try drafts.filter_map(found => found).min_by(found => rank(site, found))
-  best.finish(site)
+    best = ([best] + drafts).filter_map(found => found).min_by(found => rank(site, found))
+  }
+
+  (try best).finish(site)
 }
 
 // What makes one design better than another, most important first. Less is better.
@@ -60,9 +65,10 @@ fn Weighting.cost(self, site: Site, draft: Draft) -> F64 {
     lack * (1.0 + @patience) / (lack + @patience)
   })
 
+  // A decibel over the horizon's limit costs more than losing every neighborhood.
+  excess_weight = F64(site.neighborhoods.size + 10)
   loss_db = draft.horizon_loss_db()
-  loss_db
-    + @neighborhood_db * (lacking + F64(10 + site.neighborhoods.size) * excess_db(site, loss_db))
+  loss_db + @neighborhood_db * (lacking + excess_weight * excess_db(site, loss_db))
 }
 
 fn search_once(problem: Problem, edit rng: Rng) -> Draft? {
