@@ -24,6 +24,10 @@ pub fn table_rows(report: Str, title: Str) -> List<List<Text>> {
 
 pub fn number(cell: Str) -> F64 { cell.to_float() else panic("not a number") }
 
+pub fn frequencies(site: Site) -> List<F64> {
+  [-0.5, 0.0, 0.5].map(part => site.channel.center_mhz + part * site.channel.width_mhz)
+}
+
 pub data Feed { watts: F64, seconds: F64 }
 
 // Panics if the report can't be built as it stands.

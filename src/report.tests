@@ -11,6 +11,7 @@ fn report_on(site: Site, harness: Harness) -> Text {
 fn random_site(seed: Int) -> Site {
   var rng = random.new(seed), site = ridge()
   site.channel.center_mhz = F64(rng.between(57, 700))
+  site.channel.width_mhz = [6.0, 7.0, 8.0, F64(rng.between(1, 200)) / 4.0][rng.below(4)]
   site.antenna.spacing_m = (0.5 + 2.0 * rng.float()) * 300.0 / site.channel.center_mhz
   site.antenna.reach_m.truncate(rng.between(2, 5))
   for edit reach in site.antenna.reach_m { reach = Meters.units(rng.between(1, 20_000_000)) }
@@ -31,7 +32,7 @@ test "what's printed can be built, and measures as it says" (seed: u16) {
   site = random_site(seed)
   report = report_on(site, search.best_harness(site, 1, seed) else panic("the stock is enough"))
   feeds = model.build(site, report)
-  frequencies = [-3.0, 0.0, 3.0].map(offset => site.channel.center_mhz + offset)
+  frequencies = model.frequencies(site)
 
   rows = table_rows(report, "MARGINS")
   expect rows.map(row => row[0]) == site.neighborhoods.map(place => "{place.name}")
@@ -64,6 +65,23 @@ test "a neighborhood that's served at the center, but not at one edge, isn't cov
 
   row = table_rows(report_on(site, harness), "MARGINS")[1]
   expect row[5] == "+0.00" and row[7] == "NO"
+}
+
+test "a neighborhood that's served across 6 MHz may not be across 7 or 8" {
+  var site = ridge()
+  harness = Harness.new(site, ridge_wiring(), [0, 105, 210, 315, 315, 210, 105, 0])
+  narrow = table_rows(report_on(site, harness), "MARGINS")[1]
+  site.target_dbu += min(number(narrow[4]), number(narrow[6]))
+  expect table_rows(report_on(site, harness), "MARGINS")[1][7] == "yes"
+
+  (width_mhz, heading) = each(
+    (7.0, "565.5 MHz  569 MHz  572.5 MHz  Covered"),
+    (8.0, "565 MHz  569 MHz  573 MHz  Covered"),
+  )
+  site.channel.width_mhz = width_mhz
+  report = report_on(site, harness)
+  expect report.contains(heading)
+  expect table_rows(report, "MARGINS")[1][7] == "NO"
 }
 
 test "a near miss isn't rounded into a pass" {

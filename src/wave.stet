@@ -13,6 +13,11 @@ fn Phasor.level_db(self) -> F64 { 10.0 * @power().log10() }
 pub type Wave { phasors: [Phasor; 3] }
 
 pub fn frequencies_mhz(channel: Channel) -> [F64; 3] {
+  // The edges are the channel's whole width apart, however wide it is, with the center halfway.
+  claim result[1] == channel.center_mhz
+  claim (result[2] - result[0] - channel.width_mhz).abs() <= 1e-8
+  claim (result[0] + result[2] - 2.0 * channel.center_mhz).abs() <= 1e-8
+
   half_width = channel.width_mhz / 2.0
   [channel.center_mhz - half_width, channel.center_mhz, channel.center_mhz + half_width]
 }
