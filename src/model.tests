@@ -4,6 +4,7 @@ import math { pi }
 import ./site { Meters, Neighborhood, Site }
 
 const light_m_per_s = 299_792_458.0
+const earth_diameter_m = 12_742_000.0 / 0.75  // as radio waves see it
 
 // The cells of the table under a title, without its heading.
 pub fn table_rows(report: Str, title: Str) -> List<List<Text>> {
@@ -65,12 +66,36 @@ pub fn build(site: Site, report: Str) -> List<Feed> {
   feeds
 }
 
+// Each panel gets an equal part of the power, later by as much as it's nearer to the horizon.
+pub fn perfect_feeds(site: Site) -> List<Feed> {
+  count = site.antenna.reach_m.size
+  nearer_m = site.antenna.spacing_m * horizon_degrees(site).to_radians().sin()
+  List.filled_by(count, panel => Feed {
+    watts: site.power_kw * 1000.0 / F64(count),
+    seconds: F64(panel) * nearer_m / light_m_per_s,
+  })
+}
+
+// By default, this is the angle down to the place where a ray grazes level ground.
+pub fn horizon_degrees(site: Site) -> F64 {
+  distance_m = (earth_diameter_m * site.antenna.height_m).sqrt()
+  grazed = Neighborhood { name: "horizon", distance_m, height_m: 0.0 }
+  site.horizon.degrees_below else degrees_down(site, grazed)
+}
+
+pub fn degrees_down(site: Site, place: Neighborhood) -> F64 {
+  ((site.antenna.height_m - ground_m(place)) / place.distance_m).atan().to_degrees()
+}
+
+fn ground_m(place: Neighborhood) -> F64 {
+  place.height_m - place.distance_m * place.distance_m / earth_diameter_m
+}
+
 pub fn field_dbu(site: Site, feeds: [Feed], place: Neighborhood, mhz: F64) -> F64 {
-  ground_m = place.height_m - place.distance_m * place.distance_m / 16_989_333.0
   var rays = List<(F64, F64)>()
   for panel, feed in feeds {
     top_m = site.antenna.height_m + site.antenna.spacing_m * F64(feeds.size - 1) / 2.0
-    above_m = top_m - site.antenna.spacing_m * F64(panel) - ground_m
+    above_m = top_m - site.antenna.spacing_m * F64(panel) - ground_m(place)
     path_m = (above_m * above_m + place.distance_m * place.distance_m).sqrt()
     volts = (30.0 * 1.64 * from_db(site.antenna.panel_gain_dbd) * feed.watts).sqrt() / path_m
     relative = panel_field(site, (above_m / path_m).asin().to_degrees())
@@ -91,12 +116,12 @@ pub fn array_db(site: Site, feeds: [Feed], degrees: F64, mhz: F64) -> F64 {
   sum_db(rays, mhz) - 10.0 * (F64(feeds.size) * site.power_kw * 1000.0).log10()
 }
 
-// For a symmetric pattern.
 pub fn panel_field(site: Site, degrees: F64) -> F64 {
   points = site.antenna.panel_pattern
+  listed = if degrees < points[0].0 { -degrees } else { degrees }
   var at = 1
-  while points[at].0 < degrees.abs() { at += 1 }
-  weight = (points[at].0 - degrees.abs()) / (points[at].0 - points[at - 1].0)
+  while points[at].0 < listed { at += 1 }
+  weight = (points[at].0 - listed) / (points[at].0 - points[at - 1].0)
   weight * points[at - 1].1 + (1.0 - weight) * points[at].1
 }
 

@@ -1,60 +1,23 @@
-import random
+import ./audit
 import ./model { number, table_rows }
-import ./samples { ridge, ridge_wiring }
+import ./samples { random_harness, random_site, ridge, ridge_wiring }
 import ./search
 
 fn report_on(site: Site, harness: Harness) -> Text {
   render(site, harness, Coverage.of(site, harness.drives(site)))
 }
 
-// Small enough to search quickly. Some meet their targets, and some can't.
-fn random_site(seed: Int) -> Site {
-  var rng = random.new(seed), site = ridge()
-  site.channel.center_mhz = F64(rng.between(57, 700))
-  site.channel.width_mhz = [6.0, 7.0, 8.0, F64(rng.between(1, 200)) / 4.0][rng.below(4)]
-  site.antenna.spacing_m = (0.5 + 2.0 * rng.float()) * 300.0 / site.channel.center_mhz
-  site.antenna.reach_m.truncate(rng.between(2, 5))
-  for edit reach in site.antenna.reach_m { reach = Meters.units(rng.between(1, 20_000_000)) }
-  site.cable.step_m = Meters.units([1, 6350, 10_000, 250_000, 10_000_000][rng.below(5)])
-  site.horizon.degrees_below = rng.float()
-  site.horizon.max_loss_db = 3.0 * rng.float()
-  for edit place in site.neighborhoods {
-    place.distance_m = F64(rng.between(50, 9000))
-    place.height_m = F64(rng.between(-100, 300))
-    place.target_dbu = F64(rng.between(75, 100))
-  }
-
-  site
-}
-
 test "what's printed can be built, and measures as it says" (seed: u16) {
   set_time_limit(120s)
   site = random_site(seed)
-  report = report_on(site, search.best_harness(site, 1, seed) else panic("the stock is enough"))
-  feeds = model.build(site, report)
-  frequencies = model.frequencies(site)
+  harness = search.best_harness(site, 1, seed) else panic("the stock is enough")
+  audit.check_report(site, report_on(site, harness))
+}
 
-  rows = table_rows(report, "MARGINS")
-  expect rows.map(row => row[0]) == site.neighborhoods.map(place => "{place.name}")
-  for at, place in site.neighborhoods {
-    for i, mhz in frequencies {
-      // It's rounded down by up to 0.01, and the program's 136.92 dBu is rounded by 0.0004.
-      margin = model.field_dbu(site, feeds, place, mhz) - (place.target_dbu else panic("it's set"))
-      expect -0.001 < margin - number(rows[at][4 + i]) < 0.011
-    }
-
-    expect (rows[at][7] == "yes") == rows[at][4..7].all(cell => cell.starts_with("+"))
-  }
-
-  horizon = site.horizon.degrees_below else panic("it's set")
-  losses = frequencies.map(mhz => -model.array_db(site, feeds, horizon, mhz))
-  for i, cell in table_rows(report, "LOSS")[0] { expect 0.0 <= number(cell) - losses[i] <= 0.01 }
-
-  covered = rows.count(row => row[7] == "yes")
-  is_within = losses.all(loss => loss <= site.horizon.max_loss_db)
-  expect report.contains("covered: {covered} of 5\n")
-  expect report.contains("within the limit") == is_within
-  expect report.contains("meets every target") == (covered == 5 and is_within)
+// The search would never choose most of these, so their three frequencies differ far more.
+test "so does any other design" (seed: u16) {
+  site = random_site(seed)
+  audit.check_report(site, report_on(site, random_harness(site, seed)))
 }
 
 test "a neighborhood that's served at the center, but not at one edge, isn't covered" {

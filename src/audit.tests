@@ -1,0 +1,82 @@
+// Compares every figure that's printed with what the model measures, once it has built the design.
+import ./model { Feed, number, table_rows }
+import ./site { Site }
+
+pub fn check_report(site: Site, report: Str) {
+  feeds = model.build(site, report)
+  check_dividers(site, report)
+  check_cables(site, feeds, report)
+  check_margins(site, feeds, report)
+  check_horizon(site, feeds, report)
+  check_summary(site, feeds, report)
+}
+
+fn check_dividers(site: Site, report: Str) {
+  for row in table_rows(report, "DIVIDERS") {
+    divider = site.dividers.first_where(kind => kind.name == row[1]) else panic("no such divider")
+    expect row[3].split(':').map(number) == divider.shares.map(share => F64(share))
+  }
+}
+
+fn check_cables(site: Site, feeds: [Feed], report: Str) {
+  for panel, row in table_rows(report, "CABLES") {
+    expect row[0] == "{panel + 1}"
+    expect number(row[4]).is_near(100.0 * feeds[panel].watts / (site.power_kw * 1000.0), 0.0501)
+
+    // A panel that lags has a negative phase, so the two cancel, apart from whole turns.
+    lag_turns = (feeds[panel].seconds - feeds[0].seconds) * site.channel.center_mhz * 1e6
+    turns = lag_turns + number(row[5]) / 360.0
+    expect turns.is_near(turns.round(), 0.0501 / 360.0)
+    expect number(row[5]).abs() <= 180.0
+  }
+}
+
+fn check_margins(site: Site, feeds: [Feed], report: Str) {
+  rows = table_rows(report, "MARGINS")
+  expect rows.map(row => row[0]) == site.neighborhoods.map(place => "{place.name}")
+  for at, place in site.neighborhoods {
+    row = rows[at]
+    target_dbu = place.target_dbu else site.target_dbu
+    expect number(row[1]).is_near(model.degrees_down(site, place), 0.00501)
+    expect number(row[2]) == target_dbu
+
+    unfilled = model.frequencies(site)
+      .map(mhz => { model.field_dbu(site, model.perfect_feeds(site), place, mhz) })
+    check_margin(row[3], unfilled.sorted()[0] - target_dbu)
+
+    for i, mhz in model.frequencies(site) {
+      check_margin(row[4 + i], model.field_dbu(site, feeds, place, mhz) - target_dbu)
+    }
+
+    expect row[7] == if row[4..7].all(cell => cell.starts_with("+")) { "yes" } else { "NO" }
+  }
+}
+
+// It's rounded down by up to 0.01, and the program's 136.92 dBu is rounded by 0.0004.
+fn check_margin(cell: Str, measured_db: F64) { expect -0.001 < measured_db - number(cell) < 0.011 }
+
+fn horizon_losses(site: Site, feeds: [Feed]) -> List<F64> {
+  model.frequencies(site).map(mhz => -model.array_db(site, feeds, model.horizon_degrees(site), mhz))
+}
+
+fn check_horizon(site: Site, feeds: [Feed], report: Str) {
+  title = "LOSS AT THE HORIZON, {model.horizon_degrees(site).to_fixed(2)}° down"
+  row = table_rows(report, title)[0]
+  for i, loss in horizon_losses(site, feeds) { expect 0.0 <= number(row[i]) - loss <= 0.01 }
+}
+
+// The tables that this sums up have already been checked.
+fn check_summary(site: Site, feeds: [Feed], report: Str) {
+  covered = table_rows(report, "MARGINS").count(row => row[7] == "yes")
+  worst = table_rows(report, "LOSS")[0].sorted_by(cell => number(cell))[2]
+  is_within = horizon_losses(site, feeds).all(loss => loss <= site.horizon.max_loss_db)
+  is_good = covered == site.neighborhoods.size and is_within
+
+  verdict = if is_good { "meets every target" } else { "FALLS SHORT" }
+  side = if is_within { "within" } else { "OVER" }
+  expect report.lines()[..3] == [
+    "The best design found {verdict}.",
+    "Neighborhoods covered: {covered} of {site.neighborhoods.size}",
+    "Loss at the horizon: {worst} dB, {side} the limit of {site.horizon.max_loss_db} dB",
+  ]
+}
