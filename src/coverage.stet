@@ -10,8 +10,11 @@ pub data Coverage {
 }
 
 pub fn Coverage.of(site: Site, drives: [Wave]) -> Coverage {
-  // No neighborhood is left out.
+  // No neighborhood is left out, or given another's margins.
   claim result.margins_db.size == site.neighborhoods.size
+  claim every at, place in site.neighborhoods {
+    identical(result.margins_db[at], Probe.at(site, place).receive(drives).levels_db())
+  }
 
   [low, center, high] = Probe.horizon(site).receive(drives).levels_db()
   Coverage {
@@ -26,9 +29,29 @@ pub fn is_covered(margins_db: [F64; 3]) -> Bool {
   margins_db.all(margin => margin >= 0.0)
 }
 
-pub fn Coverage.covered_count(self) -> Int { @margins_db.count(is_covered) }
+pub fn worst_margin_db(margins_db: [F64; 3]) -> F64 {
+  claim any margin in margins_db { identical(margin, result) }
+  claim every margin in margins_db { not (margin < result) }
+
+  margins_db.min() else panic("there are three frequencies")
+}
+
+pub fn Coverage.covered_count(self) -> Int {
+  claim result == @margins_db.count(db => db[0] >= 0.0 and db[1] >= 0.0 and db[2] >= 0.0)
+
+  @margins_db.count(is_covered)
+}
+
+pub fn Coverage.worst_horizon_loss_db(self) -> F64 {
+  claim any loss in @horizon_loss_db { identical(loss, result) }
+  claim every loss in @horizon_loss_db { not (loss > result) }
+
+  @horizon_loss_db.max() else panic("there are three frequencies")
+}
 
 pub fn Coverage.keeps_horizon(self, site: Site) -> Bool {
+  claim result == every loss in @horizon_loss_db { loss <= site.horizon.max_loss_db }
+
   @horizon_loss_db.all(loss => loss <= site.horizon.max_loss_db)
 }
 

@@ -1,6 +1,6 @@
 // The printed design: what to build, and how well it does.
 import unicode { format_table }
-import ./coverage { Coverage, is_covered }
+import ./coverage { Coverage, is_covered, worst_margin_db }
 import ./harness { Harness }
 import ./probe { degrees_down_to, horizon_degrees, unfilled_drives }
 import ./site { Meters, Site }
@@ -20,7 +20,7 @@ pub fn render(site: Site, harness: Harness, coverage: Coverage) -> Text {
 fn summary(site: Site, coverage: Coverage) -> Text {
   verdict = if coverage.is_good(site) { "meets every target" } else { "FALLS SHORT" }
   side = if coverage.keeps_horizon(site) { "within" } else { "OVER" }
-  worst_db = coverage.horizon_loss_db.max() else panic("there are three frequencies")
+  worst_db = coverage.worst_horizon_loss_db()
   """
     The best design found {verdict}.
     Neighborhoods covered: {coverage.covered_count()} of {site.neighborhoods.size}
@@ -80,7 +80,7 @@ fn margin_table(site: Site, coverage: Coverage) -> Text {
       place.name,
       degrees_down_to(site, place).to_fixed(2),
       "{site.target_for(place)}",
-      margin_text(unfilled.margins_db[at].min() else panic("there are three frequencies")),
+      margin_text(worst_margin_db(unfilled.margins_db[at])),
     ]
     row += coverage.margins_db[at].map(margin_text)
     row.push(if is_covered(coverage.margins_db[at]) { "yes" } else { "NO" })
