@@ -80,3 +80,38 @@ fn check_summary(site: Site, feeds: [Feed], report: Str) {
     "Loss at the horizon: {worst} dB, {side} the limit of {site.horizon.max_loss_db} dB",
   ]
 }
+
+// `output` has both the report and the pattern.
+pub fn check_pattern(site: Site, output: Str) {
+  feeds = model.build(site, output)
+  perfect = model.perfect_feeds(site)
+  rows = table_rows(output, "VERTICAL")
+  for row in rows {
+    degrees = number(row[0])
+    panel_db = 20.0 * model.panel_field(site, degrees).log10()
+    check_level(row[1], panel_db + model.array_db(site, perfect, degrees, site.channel.center_mhz))
+    for i, mhz in model.frequencies(site) {
+      check_level(row[2 + i], panel_db + model.array_db(site, feeds, degrees, mhz))
+    }
+
+    // The bar has a character for each 2 dB above -40, at the center.
+    bar = row.first_where(cell => cell.starts_with("#")) else ""
+    expect -0.55 <= max(number(row[3]) + 40.0, 0.0) - 2.0 * F64(bar.size) <= 1.55
+  }
+
+  check_landmark(rows, "horizon", model.horizon_degrees(site))
+  for place in site.neighborhoods {
+    check_landmark(rows, place.name, model.degrees_down(site, place))
+  }
+}
+
+fn check_level(cell: Str, measured_db: F64) { expect number(cell).is_near(measured_db, 0.0501) }
+
+// It's marked on just the nearest row, and the rows go on for 3 degrees on each side of it.
+fn check_landmark(rows: [List<Text>], name: Str, degrees: F64) {
+  half_step = (number(rows[1][0]) - number(rows[0][0])) / 2.0 + 1e-9
+  marked = rows.filter(row => row[row.size - 1].contains(name))
+  expect marked.size == 1 and number(marked[0][0]).is_near(degrees, half_step)
+  expect number(rows[0][0]) <= max(degrees - 3.0, -90.0) + half_step
+  expect number(rows[rows.size - 1][0]) >= min(degrees + 3.0, 90.0) - half_step
+}

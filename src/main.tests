@@ -1,6 +1,9 @@
 // These tests run the real main on a simulated machine.
+import json
 import server/scenarios { CommandResult, run_command }
-import ./samples { ridge_json }
+import ./audit
+import ./model { table_rows }
+import ./samples { random_site, ridge, ridge_json }
 
 fn with_tool(scene: fn()) {
   scenarios.run(main, autostart: false, files: [("ridge.json", ridge_json)], scene)
@@ -11,6 +14,27 @@ fn refusal(message: Str) -> CommandResult {
 }
 
 fn design_for(site_json: Str) -> CommandResult { run_command("- --starts 2", input: site_json) }
+
+fn check_run(site: Site, run: CommandResult) {
+  audit.check_report(site, run.stdout)
+  audit.check_pattern(site, run.stdout)
+  expect run.exit_code == if run.stdout.contains("meets every target") { 0 } else { 1 }
+  expect run.stderr == ""
+}
+
+test "all that the command prints is true of the design that it prints" (seed: u16) with scenarios {
+  set_time_limit(120s)
+  site = random_site(seed)
+  with_tool(() => check_run(site, run_command("- --starts 1 --seed {seed}", json.encode(site))))
+}
+
+test "so is the example's full pattern" with scenarios {
+  with_tool(() => {
+    run = run_command("ridge.json --starts 1 --full-pattern")
+    check_run(ridge(), run)
+    expect table_rows(run.stdout, "VERTICAL").size == 361
+  })
+}
 
 test "the exit code says whether the design meets every target" with scenarios {
   with_tool(() => {

@@ -34,5 +34,14 @@ expect_text out '-90.00'
 expect_exit 2 "$PROGRAM" missing
 expect_text err 'no such file or folder'
 
+# A design that wasn't written out isn't reported as good.
+if [ -c /dev/full ]; then
+  expect_exit 3 sh -c '"$PROGRAM" ridge.json --starts 1 > /dev/full'
+  expect_text err 'the output is incomplete'
+fi
+
+expect_exit 2 "$PROGRAM" ridge.json --starts 0
+expect_text err --starts
+
 expect_exit 0 "$PROGRAM" --help
 expect_text out usage
