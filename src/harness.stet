@@ -9,16 +9,33 @@ pub type Harness {
   pub readonly lengths: List<Meters>,  // of each panel's cable
 }
 
+// The harness feeds each of the site's panels, and can be made from what's in stock.
+pub spec fn can_be_built(site: Site, harness: Harness) -> Bool {
+  harness.wiring.panels.size == site.antenna.reach_m.size
+    and harness.lengths.size == site.antenna.reach_m.size
+    and (every panel, length in harness.lengths {
+      length >= site.antenna.reach_m[panel] and length.units % site.cable.step_m.units == 0
+    })
+    and stock_is_enough(site, harness.wiring)
+}
+
+// Each divider is of a kind that the site lists, with that kind's outputs, and no kind runs out.
+pub spec fn stock_is_enough(site: Site, wiring: Wiring) -> Bool {
+  (every fitted in wiring.dividers {
+    fitted.kind < site.dividers.size
+      and fitted.output_count == site.dividers[fitted.kind].shares.size
+  })
+    and (every kind, divider in site.dividers {
+      wiring.dividers.count(fitted => fitted.kind == kind) <= divider.count
+    })
+}
+
 // This is the only way to make a Harness, so its claims hold for every design that's printed.
 pub fn Harness.new(site: Site, wiring: Wiring, spare_steps: [Size]) -> Harness {
   require wiring.panels.size == site.panel_count(), spare_steps.size == site.panel_count()
   require is_in_stock(site, wiring)
 
-  claim result.wiring.panels.size == site.panel_count() and is_in_stock(site, result.wiring)
-  claim result.lengths.size == site.panel_count()
-  claim every panel, length in result.lengths {
-    length >= site.antenna.reach_m[panel] and length.units % site.cable.step_m.units == 0
-  }
+  claim can_be_built(site, result)
 
   var lengths = List<Meters>()
   for panel, reach in site.antenna.reach_m {
@@ -29,6 +46,8 @@ pub fn Harness.new(site: Site, wiring: Wiring, spare_steps: [Size]) -> Harness {
 }
 
 pub fn is_in_stock(site: Site, wiring: Wiring) -> Bool {
+  claim result == stock_is_enough(site, wiring)
+
   wiring.dividers.all(fitted => {
     divider = site.dividers.get(fitted.kind) else return false
     fitted.output_count == divider.shares.size
