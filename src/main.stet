@@ -2,6 +2,7 @@
 import cli
 import io
 import ./coverage { Coverage }
+import ./harness { Harness, can_be_built }
 import ./pattern
 import ./report
 import ./search
@@ -23,7 +24,33 @@ const falls_short: u8 = 1
 const bad_input: u8 = 2
 const output_lost: u8 = 3
 
+// The report is on the site that was read, and on a design that can be built there.
+claim before report.render(site, harness, _) {
+  can_be_built(site, harness) and any Site.parse(_) returned entered { identical(site, entered) }
+}
+
+// The margins and the pattern are both worked out from the design that's in the report.
+claim before report.render(site, harness, coverage) {
+  identical(coverage, Coverage.of(site, harness.drives(site)))
+}
+
+claim before pattern.render(site, drives, _) {
+  any report.render(reported_site, harness, _) returned _ {
+    identical(site, reported_site) and identical(drives, harness.drives(site))
+  }
+}
+
 fn main() -> u8 {
+  // Exit codes 0 and 1 come with the whole report and pattern, and 0 is just for a good design.
+  claim if result == 0 or result == 1 {
+    any report.render(site, _, coverage) returned design {
+      any pattern.render(_, _, _) returned chart {
+        io.printed() == design.bytes + ['\n'] + chart.bytes
+          and (result == 0) == coverage.is_good(site)
+      }
+    }
+  }
+
   options = cli.read<Options>("nullfill") catch e { return cli.report(e) }
   site = Site.parse(io.reader_or_stdin(options.site.path()).read_all()) catch e {
     return io.report(bad_input, "nullfill: {e}")

@@ -2,7 +2,7 @@
 import parallel
 import random { Rng }
 import ./draft { Draft, Problem }
-import ./harness { Harness }
+import ./harness { Harness, can_be_built }
 import ./moves { log_uniform }
 import ./site { Site }
 import ./trees
@@ -20,6 +20,8 @@ const rounding_allowance = 1e-9
 // the same harness, and more starts never give a worse one.
 pub fn best_harness(site: Site, starts: Int, seed: Int) -> Harness? {
   require starts >= 1
+
+  claim if result is some(harness) { can_be_built(site, harness) }
 
   problem = Problem.new(site)
   var best: Draft? = none
