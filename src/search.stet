@@ -23,18 +23,76 @@ pub fn best_harness(site: Site, starts: Int, seed: Int) -> Harness? {
 
   claim if result is some(harness) { can_be_built(site, harness) }
 
-  problem = Problem.new(site)
-  var best: Draft? = none
-  for first in 0..starts by starts_per_batch {
-    drafts = parallel.filled_by(min(starts_per_batch, starts - first), start => {
-      var rng = random.stream(seed, first + start)
-      search_once(problem, edit rng)
-    })
+  (try best_draft(Problem.new(site), starts, seed, starts_per_batch)).finish(site)
+}
 
-    best = ([best] + drafts).filter_map(found => found).min_by(found => rank(site, found))
+fn best_draft(problem: Problem, starts: Int, seed: Int, batch_size: Int) -> Draft? {
+  require batch_size >= 1
+
+  // No start is forgotten, whichever batch it's in.
+  claim every start in 0..starts {
+    is_no_worse(problem.site, result, search_once(problem, seed, start))
   }
 
-  (try best).finish(site)
+  site = problem.site
+  var best: Draft? = none
+  for first in 0..starts by batch_size {
+    invariant every start in 0..first { is_no_worse(site, best, search_once(problem, seed, start)) }
+
+    drafts = parallel.filled_by(min(batch_size, starts - first), start => {
+      search_once(problem, seed, first + start)
+    })
+
+    spec earlier = best
+    spec batch = drafts
+    candidates = [best] + drafts
+    best = best_of(site, candidates)
+    prove identical(candidates[0], earlier)
+
+    prove every start in first..first + batch.size {
+      is_no_worse(site, best, search_once(problem, seed, start))
+    } by {
+      prove identical(candidates[1 + start - first], search_once(problem, seed, start))
+    }
+
+    prove every start in 0..first {
+      is_no_worse(site, best, search_once(problem, seed, start))
+    } by {
+      no_worse_is_transitive(site, best, earlier, search_once(problem, seed, start))
+    }
+  }
+
+  best
+}
+
+// In a tie, the earliest wins.
+fn best_of(site: Site, drafts: [Draft?]) -> Draft? {
+  claim every other in drafts { is_no_worse(site, result, other) }
+
+  candidates = drafts.filter_map(found => found)
+  prove every other in drafts {
+    if other is some(found) {
+      any candidate in candidates { identical(candidate, found) }
+    }
+  }
+
+  candidates.min_by(found => rank(site, found))
+}
+
+// Any draft is better than none. A rank that holds a NaN can't be compared, so it's passed over.
+spec fn is_no_worse(site: Site, kept: Draft?, other: Draft?) -> Bool {
+  opaque
+
+  found = other else return true
+  best = kept else return false
+  (best_rank, found_rank) = (rank(site, best), rank(site, found))
+  if found_rank == found_rank { best_rank == best_rank and best_rank <= found_rank } else { true }
+}
+
+proof fn no_worse_is_transitive(site: Site, a: Draft?, b: Draft?, c: Draft?) {
+  require is_no_worse(site, a, b), is_no_worse(site, b, c)
+
+  claim is_no_worse(site, a, c)
 }
 
 // What makes one design better than another, most important first. Less is better.
@@ -73,9 +131,10 @@ fn Weighting.cost(self, site: Site, draft: Draft) -> F64 {
   loss_db + @neighborhood_db * (lacking + excess_weight * excess_db(site, loss_db))
 }
 
-fn search_once(problem: Problem, edit rng: Rng) -> Draft? {
-  start = Draft.new(problem, try trees.draw(problem.site, edit rng))
-  var best = polish(problem, anneal(problem, start, edit rng), edit rng)
+fn search_once(problem: Problem, seed: Int, start: Int) -> Draft? {
+  var rng = random.stream(seed, start)
+  drawn = Draft.new(problem, try trees.draw(problem.site, edit rng))
+  var best = polish(problem, anneal(problem, drawn, edit rng), edit rng)
   best.trim(problem)
   best
 }

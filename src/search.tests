@@ -80,3 +80,18 @@ test "on a small stack, the search does as well as trying every design" {
     expect worst_loss_db(found).is_near(worst_loss_db(best), 1e-9)
   }
 }
+
+test "the best of all the starts is kept, however they're batched" {
+  site = ridge()
+  problem = Problem.new(site)
+  ranks = List.filled_by(5, start => {
+    rank(site, search_once(problem, 1, start) else panic("the stock is enough"))
+  })
+
+  // Each start differs, and the last isn't the best, so it would show if any were forgotten.
+  expect ranks.all(one => ranks.count(other => other == one) == 1) and ranks.min() != ranks[4]
+  for (starts, batch_size) in [(5, 1), (5, 2), (5, 5), (3, 2), (1, 256)] {
+    best = best_draft(problem, starts, 1, batch_size) else panic("the stock is enough")
+    expect rank(site, best) == ranks[..starts].min()
+  }
+}

@@ -28,6 +28,21 @@ mv out first
 expect_exit 0 "$PROGRAM" - < ridge.json
 diff first out
 
+# The 257th start is alone in a second batch, and doesn't beat all 256 before it.
+expect_exit 0 "$PROGRAM" ridge.json --starts 256
+mv out one_batch
+expect_exit 0 "$PROGRAM" ridge.json --starts 257
+diff one_batch out
+
+# The options reach the search.
+expect_exit 0 "$PROGRAM" ridge.json --starts 1
+mv out one_start
+expect_exit 0 "$PROGRAM" ridge.json --starts 1 --seed 2
+if cmp -s one_start one_batch || cmp -s one_start out; then
+  echo "--starts or --seed changed nothing"
+  exit 1
+fi
+
 expect_exit 0 "$PROGRAM" ridge.json --full-pattern --starts 4 --seed 7
 expect_text out '-90.00'
 
