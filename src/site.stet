@@ -2,6 +2,7 @@
 //
 // The ranges are far wider than any real station needs. They keep every later sum finite.
 import json { Json }
+import unicode
 
 // Cable lengths are exact, so that no rounding can leave a cable short.
 pub type Meters = Decimal(6)
@@ -78,8 +79,12 @@ pub data Site {
 type Dividers = List<Divider> where has_distinct_names(it), "must have different names"
 
 fn has_distinct_names(dividers: [Divider]) -> Bool {
-  dividers.all(divider => dividers.count(other => other.name.trim() == divider.name.trim()) == 1)
+  names = dividers.map(divider => as_printed(divider.name))
+  names.all(name => names.count(other => other == name) == 1)
 }
+
+// A table leaves out some invisible marks, and shows all control characters alike.
+fn as_printed(name: Text) -> Text { unicode.trim(unicode.format_table([[name]], [])) }
 
 Site is Json
 

@@ -36,6 +36,13 @@ test "a divider has to divide, and to have a name of its own" {
   expect complaint("70/30", " ") == "dividers[1].name: can't be blank"
 }
 
+test "two dividers can't have names that print the same" {
+  (first, second) = each((`a\tb`, `a\nb`), (`split`, `spl\u200eit`), (`split`, `split\u00a0`))
+  renamed = ridge_json.replace("even 2-way", first).replace("70/30", second)
+  expect complaint(ridge_json, renamed) == "dividers: must have different names"
+  expect complaint("70/30", second) == "accepted"
+}
+
 test "a misspelled field isn't taken for a missing one" {
   expect complaint("delay_ns", "delay").starts_with("dividers[0].delay: ")
 }
