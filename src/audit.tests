@@ -1,14 +1,28 @@
 // Compares every figure that's printed with what the model measures, once it has built the design.
-import ./model { Feed, number, table_rows }
+import ./model { Feed, number, table_heading, table_rows }
 import ./site { Site }
 
 pub fn check_report(site: Site, report: Str) {
   feeds = model.build(site, report)
+  check_headings(site, report)
   check_dividers(site, report)
   check_cables(site, feeds, report)
   check_margins(site, feeds, report)
   check_horizon(site, feeds, report)
   check_summary(site, feeds, report)
+}
+
+// The other checks read each figure by its position, as the engineer does by these.
+fn check_headings(site: Site, report: Str) {
+  expect table_heading(report, "DIVIDERS").join("|") == "Divider|Kind|Fed by|Outputs' shares"
+  expect table_heading(report, "CABLES").join("|") == "Panel|Fed by|Length m|Steps|Power %|Phase °"
+  expect table_heading(report, "MARGINS").join("|")
+    == "Neighborhood|Down °|Target dBu|Unfilled|{frequency_heading(site)}|Covered"
+  expect table_heading(report, "LOSS").join("|") == frequency_heading(site)
+}
+
+fn frequency_heading(site: Site) -> Text {
+  model.frequencies(site).map(mhz => "{mhz} MHz").join("|")
 }
 
 fn check_dividers(site: Site, report: Str) {
@@ -83,6 +97,8 @@ fn check_summary(site: Site, feeds: [Feed], report: Str) {
 
 // `output` has both the report and the pattern.
 pub fn check_pattern(site: Site, output: Str) {
+  expect table_heading(output, "VERTICAL").join("|") == "Down °|Unfilled|{frequency_heading(site)}"
+
   feeds = model.build(site, output)
   perfect = model.perfect_feeds(site)
   rows = table_rows(output, "VERTICAL")

@@ -8,10 +8,16 @@ const earth_diameter_m = 12_742_000.0 / 0.75  // as radio waves see it
 
 // The cells of the table under a title, without its heading.
 pub fn table_rows(report: Str, title: Str) -> List<List<Text>> {
+  copy table_cells(report, title)[1..]
+}
+
+pub fn table_heading(report: Str, title: Str) -> List<Text> { table_cells(report, title)[0] }
+
+fn table_cells(report: Str, title: Str) -> List<List<Text>> {
   section = report.split_text("\n\n").first_where(part => part.starts_with(title))
     else panic("no such table")
   var rows = List<List<Text>>()
-  for line in section.lines()[2..] {
+  for line in section.lines()[1..] {
     var cells = List<Text>()
     for cell in line.split_text("  ") {
       if not cell.is_blank() { cells.push(cell.trim()) }

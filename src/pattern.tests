@@ -46,3 +46,12 @@ test "the full pattern runs from straight up to straight down, more finely for a
   site.antenna.spacing_m *= 2.0
   expect unfilled_rows(site, true).size == 721
 }
+
+test "the rows are from 1 to 0.05 degrees apart, from the shortest stack to the tallest" {
+  var site = ridge()
+  site.horizon.degrees_below = 3.0
+  site.neighborhoods = []
+  (spacing_m, second_row) = each((0.01, "1.00"), (2.0, "0.25"), (5.0, "0.10"), (50.0, "0.05"))
+  site.antenna.spacing_m = spacing_m
+  expect unfilled_rows(site, false)[..2].map(row => row[0]) == ["0.00", second_row]
+}
