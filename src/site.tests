@@ -43,6 +43,20 @@ test "two dividers can't have names that print the same" {
   expect complaint("70/30", second) == "accepted"
 }
 
+test "a divider that leaves out its optional fields is one of a kind, with no loss or delay" {
+  site = Site.parse(ridge_json.replace(`, "count": 3, "loss_db": 0.05, "delay_ns": 0.9`, ""))
+  expect site.dividers[0].count == 1
+  expect site.dividers[0].loss_db == 0.0 and site.dividers[0].delay_ns == 0.0
+}
+
+test "a stack has at least two panels, and their reaches aren't rounded" {
+  reaches = "[5.2, 4.15, 3.1, 2.05, 2.05, 3.1, 4.15, 5.2]"
+  expect complaint(reaches, each("[]", "[5.2]")) == "antenna.reach_m: must list at least two panels"
+  expect complaint(reaches, "[5.2, 4.150001]") == "accepted"
+  expect complaint(reaches, "[5.2, 4.1500001]")
+    == "antenna.reach_m[1]: must have at most 6 digits after the point"
+}
+
 test "a misspelled field isn't taken for a missing one" {
   expect complaint("delay_ns", "delay").starts_with("dividers[0].delay: ")
 }
