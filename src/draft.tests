@@ -24,6 +24,14 @@ test "a cable that would be too short gains a wavelength, which is 46.4 steps" {
   expect draft.spare_steps[0] == 43
 }
 
+test "cables may run two wavelengths past the longest reach, or 16 steps if that's more" {
+  var site = ridge()
+  expect Problem.new(site).max_spare_steps[..4] == [93, 198, 303, 408]
+
+  site.cable.step_m = 0.25
+  expect Problem.new(site).max_spare_steps[..4] == [16, 20, 24, 28]
+}
+
 test "after any changes, the running sums agree with the finished harness" (changes: List<Change>) {
   site = ridge()
   problem = Problem.new(site)

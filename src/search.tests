@@ -1,5 +1,5 @@
 import ./coverage { Coverage, is_covered }
-import ./samples { ridge }
+import ./samples { random_site, ridge }
 import ./site { Divider, Neighborhood }
 import ./wiring { Wiring }
 
@@ -79,6 +79,50 @@ test "on a small stack, the search does as well as trying every design" {
   if best.is_good(site) {
     expect worst_loss_db(found).is_near(worst_loss_db(best), 1e-9)
   }
+}
+
+// Adds up the part of its target field that each neighborhood lacks.
+fn missing_field(coverage: Coverage) -> F64 {
+  coverage.margins_db.sum(margins => max(1.0 - F64(10).pow(margins.sorted()[0] / 20.0), 0.0))
+}
+
+test "those that can't be covered are brought as close as the horizon's limit allows" {
+  site = small_site(each(108.0, 115.0))
+  allowed = every_design(site).filter(design => design.keeps_horizon(site))
+  best = allowed.min_by(design => (-design.covered_count(), missing_field(design)))
+    else panic("an even feed keeps the horizon")
+
+  found = found_coverage(site, 8)
+  expect found.keeps_horizon(site) and not found.is_good(site)
+  expect missing_field(found).is_near(missing_field(best), 1e-9)
+}
+
+test "if no design is within the horizon's limit, the one that loses least is chosen" {
+  var site = small_site(102.0)
+  site.horizon.max_loss_db = 0.01
+  least_db = every_design(site).map(worst_loss_db).sorted()[0]
+  expect least_db > 0.01
+  expect worst_loss_db(found_coverage(site, 8)).is_near(least_db, 1e-9)
+}
+
+test "one cable is as short as it can be, and none is longer than those that are tried" (
+  seed: u16,
+) {
+  set_time_limit(120s)
+  site = random_site(seed)
+  harness = best_harness(site, 1, seed) else panic("the stock is enough")
+  step = site.cable.step_m.units
+  spare = List.filled_by(site.panel_count(), panel => {
+    harness.lengths[panel].units - site.antenna.reach_m[panel].units
+  })
+
+  expect spare.any(units => units < step)
+
+  // The longest reach is rounded up to a step, and the two wavelengths to the nearest.
+  reach = site.antenna.reach_m.sorted()[site.panel_count() - 1].units
+  wavelength = 299_792_458.0 * site.cable.velocity_factor / site.channel.center_mhz
+  most_steps = F64(reach.ceil_div(step)) + max(2.0 * wavelength / F64(step) + 0.5, 16.0)
+  expect harness.lengths.all(length => F64(length.units / step) <= most_steps)
 }
 
 test "the best of all the starts is kept, however they're batched" {
