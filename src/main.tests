@@ -3,7 +3,7 @@ import json
 import server/scenarios { CommandResult, run_command }
 import ./audit
 import ./model { table_rows }
-import ./samples { random_site, ridge, ridge_json }
+import ./samples { extreme_site, random_site, ridge, ridge_json }
 
 fn with_tool(scene: fn()) {
   scenarios.run(main, autostart: false, files: [("ridge.json", ridge_json)], scene)
@@ -56,5 +56,16 @@ test "bad input is refused, with the place and the reason" with scenarios {
     expect run_command("x") == refusal(`"x": no such file or folder`)
     expect run_command("-", input: ridge_json.replace("0.88", "88"))
       == refusal(`"cable.velocity_factor": must be 0.01 to 1`)
+  })
+}
+
+test "any site that's accepted gets a design that can be built" (seed: u16) with scenarios {
+  set_time_limit(120s)
+  site = extreme_site(seed)
+  with_tool(() => {
+    run = run_command("- --starts 1", json.encode(site))
+    expect run.exit_code == if run.stdout.contains("meets every target") { 0 } else { 1 }
+    expect run.stderr == "" and not run.stdout.contains("NaN")
+    expect model.build(site, run.stdout).size == site.panel_count()
   })
 }

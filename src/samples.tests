@@ -1,7 +1,7 @@
 // Sites that the tests of several modules share.
 import random { Rng }
 import ./harness { Harness }
-import ./site { Divider, Meters, Site }
+import ./site { Antenna, Channel, Divider, Length, Meters, Site }
 import ./trees
 import ./wiring { Wiring }
 
@@ -67,4 +67,48 @@ pub fn random_harness(site: Site, seed: Int) -> Harness {
   var wiring = trees.draw(site, edit rng) else panic("the stock is enough")
   for panel in 0..site.panel_count() { wiring.swap_panels(panel, rng.between(0, panel)) }
   Harness.new(site, wiring, List.filled_by(site.panel_count(), _ => Size(rng.below(17))))
+}
+
+fn one_of(low: F64, usual: F64, high: F64, edit rng: Rng) -> F64 {
+  [low, usual, high][rng.below(3)]
+}
+
+// Each number is at one end of its range, or else ordinary.
+pub fn extreme_site(seed: Int) -> Site {
+  var rng = random.new(seed), site = ridge()
+  center_mhz = one_of(0.000002, 569.0, 1e6, edit rng)
+  site.channel = Channel { center_mhz, width_mhz: max(center_mhz * 0.999 * rng.float(), 0.000001) }
+  site.power_kw = one_of(0.000001, 1.0, 1e6, edit rng)
+  site.target_dbu = one_of(-300.0, 98.0, 300.0, edit rng)
+
+  lengths: List<Length> = [0.000001, 2.05, 10_000]
+  height_m = one_of(0.000002, 220.0, 1e6, edit rng)
+  site.antenna = Antenna {
+    height_m,
+    spacing_m: max(height_m * one_of(0.0, 0.005, 0.999, edit rng), 0.000001),
+    panel_gain_dbd: one_of(-300.0, 8.0, 300.0, edit rng),
+    panel_pattern: [(0.0, F64(rng.below(2))), (90.0, F64(rng.below(2)))],
+    reach_m: List.filled_by(rng.between(2, 3), _ => lengths[rng.below(3)]),
+  }
+
+  for edit divider in site.dividers {
+    divider.shares[0] = one_of(0.000001, 1.0, 1e6, edit rng)
+    divider.loss_db = one_of(0.0, 0.05, 300.0, edit rng)
+    divider.delay_ns = one_of(0.0, 0.9, 1e6, edit rng)
+  }
+
+  site.cable.velocity_factor = one_of(0.01, 0.88, 1.0, edit rng)
+  site.cable.loss_db_per_100m = one_of(0.0, 2.9, 300.0, edit rng)
+  site.cable.step_m = lengths[rng.below(3)]
+  site.horizon.max_loss_db = one_of(0.0, 1.5, 300.0, edit rng)
+  if rng.chance(0.7) {
+    site.horizon.degrees_below = one_of(-90.0, 0.0, 90.0, edit rng)
+  }
+
+  for edit place in site.neighborhoods {
+    place.distance_m = one_of(0.000001, 1000.0, 1e6, edit rng)
+    place.height_m = one_of(-100_000.0, 0.0, 100_000.0, edit rng)
+  }
+
+  site
 }
