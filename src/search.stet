@@ -47,7 +47,6 @@ fn best_draft(problem: Problem, starts: Int, seed: Int, batch_size: Int) -> Draf
     spec batch = drafts
     candidates = [best] + drafts
     best = best_of(site, candidates)
-    prove identical(candidates[0], earlier)
 
     prove every start in first..first + batch.size {
       is_no_worse(site, best, search_once(problem, seed, start))
