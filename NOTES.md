@@ -17,12 +17,12 @@
 ## Other rules
 - If some neighborhoods can't be covered, the rest of the allowed horizon loss is spent on bringing them closer to their targets.
 - If no design found is within the horizon limit, the one that loses least is printed, and marked as over it.
-- The horizon limit has to hold at the channel's center and both edges.
+- The horizon limit has to hold at the channel's center and both edges. Rounding in the sums isn't forgiven, so even a perfect feed may be over a limit of exactly 0.
 - Cables are tried up to two wavelengths past the longest reach, or 16 cutting steps if that's more. At least one cable is as short as it can be.
 - The same file and options always give the same design.
 - Margins are printed rounded down, and losses rounded up. Where there's no signal at all, the level is -Infinity.
 - "Unfilled" is the worst of the three frequencies among the margins, and the center in the pattern, as are the bars.
 - A panel's power is a percentage of the transmitter's. Its phase is at the channel's center, and is negative if it lags the top panel.
 - The pattern is the one seen from far away, but margins use each panel's true distance, so they can differ close to the tower. Both allow for an earth of 4/3 its radius.
-- The pattern runs 3° past the horizon and every neighborhood, in steps of 1° to 0.05° that are finer for a taller stack.
+- The pattern runs 3° past the horizon and every neighborhood, to the nearest row, in steps of 1° to 0.05° that are finer for a taller stack.
 - A stack has at least two panels, and a divider has at least two outputs and a name of its own, even as it's printed. Lengths have at most six decimal places. Unknown fields, and numbers far outside any real station's, are refused.

@@ -44,13 +44,19 @@ Start from [examples/ridge.json](examples/ridge.json). Heights are above the tow
 ## What's proved, and what isn't
 
 Proved:
-- In a design, each divider output feeds exactly one panel or one other divider, no panel hangs on an output that doesn't exist, and every divider leads back to the transmitter.
-- Each panel has a cable that's a whole number of cutting steps, and long enough to reach.
-- Given its three margins, a neighborhood is covered exactly when none is negative. Given those and the horizon losses, a design is good exactly when all are covered and no loss is over the limit.
+- **The wiring.** In the design that's reported, each divider output feeds exactly one panel or one other divider, no panel hangs on an output that doesn't exist, and every divider leads back to the transmitter.
+- **The cables.** Each panel has a cable that's a whole number of cutting steps, and long enough to reach.
+- **One design.** The report and the pattern are given the site that was read, and the margins, losses and pattern are all worked out from the design that's reported. That they're worked out and written down correctly is only tested.
+- **The three frequencies** are the channel's center and its two edges, to within 0.01 Hz, for any width. That the waves are added up at those frequencies is only tested.
+- **The verdict.** Given its three margins, a neighborhood is covered exactly when none is negative. Given those and the horizon losses, the count of covered neighborhoods, the worst margin and the worst loss are right, and a design is good exactly when all are covered and no loss is over the limit. That the report puts these in the right places is only tested.
+- **The exit code.** Apart from `--help`, the command exits with 0 or 1 only after printing the whole report and pattern, and then with 0 exactly when the design is good.
+- **No start is forgotten.** By the search's own ranking, the design that it keeps is at least as good as each start's, however many starts there are. The ranking itself is only tested.
 
-Checked on every run: the design has as many outputs for panels as the stack has panels, and uses only dividers that are in stock.
+The proofs don't say that a design is ever found, or that the program never panics.
+
+Checked on every run: the design has as many outputs for panels as the stack has panels, and uses only dividers that are in stock. It's proved that no report is printed without this check, and that the check counts the stock correctly.
 
 Only tested:
-- Working out the margins, losses and pattern, and printing them and the design. A separate model builds what the printed report says and measures it, and the sums are also compared with textbook formulas.
-- The search. On a three-panel stack it's compared with trying every design.
-- Reading the site's file.
+- Working out the margins, losses and pattern, and printing them and the design. On random sites, a separate model builds what the command printed, measures it, and compares the powers, phases, margins, losses, pattern and summary. The sums are also compared with textbook formulas.
+- The search. It finds a tree of dividers whenever the stock can make one. On a three-panel stack it's compared with trying every design, also where the targets or the horizon's limit can't be met.
+- Reading the site's file. Sites whose numbers are at the ends of their ranges still get a design that can be built, but its figures aren't compared with the model's.
