@@ -43,6 +43,19 @@ test "two dividers can't have names that print the same" {
   expect complaint("70/30", second) == "accepted"
 }
 
+test "nor names that differ in a zero-width space, a kind of space or how a letter is encoded" {
+  (first, second) =
+    each((`split`, `split\u200b`), (`main split`, `main\u00a0split`), (`50 \u2126`, `50 \u03a9`))
+  renamed = ridge_json.replace("even 2-way", first).replace("70/30", second)
+  expect complaint(ridge_json, renamed) == "dividers: must have different names"
+}
+
+test "a name that prints as nothing is blank" {
+  name = each(`\u200e`, `\u00ad`, `\t`)
+  expect complaint("70/30", name) == "dividers[1].name: can't be blank"
+  expect complaint("Old Town", name) == "neighborhoods[1].name: can't be blank"
+}
+
 test "a divider that leaves out its optional fields is one of a kind, with no loss or delay" {
   site = Site.parse(ridge_json.replace(`, "count": 3, "loss_db": 0.05, "delay_ns": 0.9`, ""))
   expect site.dividers[0].count == 1
