@@ -25,4 +25,5 @@
 - A panel's power is a percentage of the transmitter's. Its phase is at the channel's center, and is negative if it lags the top panel.
 - The pattern is the one seen from far away, but margins use each panel's true distance, so they can differ close to the tower. Both allow for an earth of 4/3 its radius.
 - The pattern runs 3° past the horizon and every neighborhood, to the nearest row, in steps of 1° to 0.05° that are finer for a taller stack.
-- A stack has at least two panels, and a divider has at least two outputs and a name of its own, even as it's printed. Lengths have at most six decimal places. Unknown fields, and numbers far outside any real station's, are refused.
+- A name has something visible in it. Two dividers' names have to differ by more than spacing, invisible or control characters, or how a letter is encoded. Different letters that look alike, such as a Latin and a Cyrillic a, count as different.
+- A stack has at least two panels, and a divider has at least two outputs. Lengths have at most six decimal places. Unknown fields, and numbers far outside any real station's, are refused.

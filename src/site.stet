@@ -16,7 +16,7 @@ type Delay = F64 where 0.0 <= it <= 1_000_000.0, "must be 0 to 1000000"
 type Degrees = F64 where -90.0 <= it <= 90.0, "must be -90 to 90"
 type RelativeField = F64 where 0.0 <= it <= 1.0, "must be 0 to 1"
 type VelocityFactor = F64 where 0.01 <= it <= 1.0, "must be 0.01 to 1"
-type Name = Text where not it.is_blank(), "can't be blank"
+type Name = Text where not without_invisibles(it).is_blank(), "can't be blank"
 type Reaches = List<Length> where it.size >= 2, "must list at least two panels"
 type Shares = List<Positive> where it.size >= 2, "must list at least two outputs"
 
@@ -83,8 +83,21 @@ fn has_distinct_names(dividers: [Divider]) -> Bool {
   names.all(name => names.count(other => other == name) == 1)
 }
 
-// A table leaves out some invisible marks, and shows all control characters alike.
-fn as_printed(name: Text) -> Text { unicode.trim(unicode.format_table([[name]], [])) }
+// What a reader sees of a name in a table, which shows all control characters alike. Nor can a
+// reader tell one kind of space from another, or how a letter was encoded.
+fn as_printed(name: Text) -> Text {
+  visible = without_invisibles(unicode.format_table([[name]], []))
+  unicode.nfc(unicode.words(visible).join(" "))
+}
+
+fn without_invisibles(text: Str) -> Text {
+  var visible = ""
+  for char in text.chars {
+    if not unicode.is_default_ignorable(char) { visible.push_char(char) }
+  }
+
+  visible
+}
 
 Site is Json
 
