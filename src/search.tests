@@ -105,6 +105,24 @@ test "if no design is within the horizon's limit, the one that loses least is ch
   expect worst_loss_db(found_coverage(site, 8)).is_near(least_db, 1e-9)
 }
 
+test "a cable makes up for the delay of a divider that its panel isn't behind" {
+  var site = small_site(90.0)
+  site.neighborhoods = []
+  site.cable.step_m = 0.01
+  site.horizon.max_loss_db = 0.3
+  site.dividers = [
+    Divider { name: "2:1", shares: [2.0, 1.0], delay_ns: 40.0 },
+    Divider { name: "even", shares: [1.0, 1.0], delay_ns: 40.0 },
+  ]
+
+  // The top panel is fed straight from the first divider, and 10.55 m of cable is 40 ns.
+  var wiring = Wiring.new(0, 2)
+  wiring.split(0, 1, 2)
+  expect Coverage.of(site, Harness.new(site, wiring, [1055, 1, 1]).drives(site)).is_good(site)
+
+  expect found_coverage(site, 8).is_good(site)
+}
+
 test "one cable is as short as it can be, and none is longer than those that are tried" (
   seed: u16,
 ) {
