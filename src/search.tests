@@ -1,5 +1,7 @@
+import ./cable
 import ./coverage { Coverage, is_covered }
-import ./samples { random_site, ridge }
+import ./probe { horizon_degrees, lag_ns }
+import ./samples { random_harness, random_site, ridge }
 import ./site { Divider, Neighborhood }
 import ./wiring { Wiring }
 
@@ -121,6 +123,34 @@ test "a cable makes up for the delay of a divider that its panel isn't behind" {
   expect Coverage.of(site, Harness.new(site, wiring, [1055, 1, 1]).drives(site)).is_good(site)
 
   expect found_coverage(site, 8).is_good(site)
+}
+
+// The textbook harness, whose cables bring every panel's wave to the horizon at the same time.
+fn in_step(site: Site, wiring: Wiring) -> Harness {
+  shortest = Harness.new(site, wiring, List.filled(site.panel_count(), 0)).signals(site)
+  arrivals_ns = List.filled_by(site.panel_count(), panel => {
+    shortest[panel].delay_ns + lag_ns(site, panel, horizon_degrees(site))
+  })
+
+  latest_ns = arrivals_ns.sorted()[site.panel_count() - 1]
+  step_ns = cable.delay_ns(site.cable, site.cable.step_m)
+  spare_steps = arrivals_ns.map(arrival_ns => ((latest_ns - arrival_ns) / step_ns).round())
+  Harness.new(site, wiring, spare_steps.map(steps => Size(steps.to_int() else panic("finite"))))
+}
+
+test "the search keeps any horizon limit that a textbook harness is 0.1 dB inside" (seed: u16) {
+  set_time_limit(120s)
+  var site = random_site(seed), rng = random.stream(seed, 2)
+  site.cable.step_m = 0.01
+  for edit divider in site.dividers { divider.delay_ns = 100.0 * rng.float() }
+
+  // Only one tree's dividers are in stock, so the search can't do without the slow ones.
+  wiring = random_harness(site, seed).wiring
+  for kind in 0..site.dividers.size { site.dividers[kind].count = wiring.count_of_kind(kind) }
+
+  textbook = Coverage.of(site, in_step(site, wiring).drives(site))
+  site.horizon.max_loss_db = worst_loss_db(textbook) + 0.1
+  expect found_coverage(site, 4).keeps_horizon(site)
 }
 
 test "one cable is as short as it can be, and none is longer than those that are tried" (
