@@ -18,7 +18,7 @@
 - If some neighborhoods can't be covered, the rest of the allowed horizon loss is spent on bringing them closer to their targets.
 - If no design found is within the horizon limit, the one that loses least is printed, and marked as over it.
 - The horizon limit has to hold at the channel's center and both edges. Rounding in the sums isn't forgiven, so even a perfect feed may be over a limit of exactly 0.
-- Cables are tried up to two wavelengths past the longest reach, or 16 cutting steps if that's more. At least one cable is as short as it can be.
+- Cables are tried up to two wavelengths past the longest reach, or 16 cutting steps if that's more. A cable may be longer again by the time that its divider output leads the slowest one. At least one cable is as short as it can be.
 - The same file and options always give the same design.
 - Margins are printed rounded down, and losses rounded up. Where there's no signal at all, the level is -Infinity.
 - "Unfilled" is the worst of the three frequencies among the margins, and the center in the pattern, as are the bars.

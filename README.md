@@ -9,8 +9,8 @@ Chooses power dividers and feed cable lengths for a stacked television antenna, 
 Part of what the first run prints:
 
     Neighborhood   Down °  Target dBu  Unfilled  566 MHz  569 MHz  572 MHz  Covered
-    Mill Quarter     4.01          98    -26.71    +0.37    +0.09    +0.15  yes
-    Old Town         7.65          98    -26.44    +0.32    +0.26    +0.20  yes
+    Mill Quarter     4.01          98    -26.71    +1.09    +0.14    +0.06  yes
+    Old Town         7.65          98    -26.44    +1.35    +0.97    +0.64  yes
 
 "Unfilled" is the same stack with a perfect feed: even, lossless and aimed at the horizon. The loss at the horizon is measured from that, so it includes what the dividers and cables lose.
 
@@ -58,5 +58,5 @@ Checked on every run: the design has as many outputs for panels as the stack has
 
 Only tested:
 - Working out the margins, losses and pattern, and printing them and the design. On random sites, a separate model builds what the command printed, measures it, and compares the powers, phases, margins, losses, pattern and summary. The sums are also compared with textbook formulas.
-- The search. It finds a tree of dividers whenever the stock can make one. On a three-panel stack it's compared with trying every design, also where the targets or the horizon's limit can't be met.
+- The search. It finds a tree of dividers whenever the stock can make one. On a three-panel stack it's compared with trying every design, also where the targets or the horizon's limit can't be met. On random sites with slow dividers, it has to keep a horizon limit that a harness of equal delays keeps by 0.1 dB.
 - Reading the site's file. Sites whose numbers are at the ends of their ranges still get a design that can be built, but its figures aren't compared with the model's.

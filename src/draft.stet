@@ -7,8 +7,9 @@ import ./site { Site }
 import ./wave { Wave }
 import ./wiring { Wiring }
 
-// How far a cable may go past the longest reach. Two wavelengths give every phase, with room to
-// tilt the beam, but a coarse cutting step needs more than that to offer a choice of phases.
+// How far a cable may go past the longest reach, once it has made up for the dividers' delays. Two
+// wavelengths give every phase, with room to tilt the beam, but a coarse cutting step needs more
+// than that to offer a choice of phases.
 const spare_wavelengths = 2.0
 const min_length_choices = 16
 
@@ -16,7 +17,7 @@ const min_length_choices = 16
 pub type Problem {
   pub readonly site: Site,
   pub readonly steps_per_wavelength: F64,
-  pub readonly max_spare_steps: List<Int>,
+  max_spare_steps: List<Int>,  // for a panel that's on the slowest output
   step_ns: F64,
   probes: List<Probe>,  // the horizon, and then each neighborhood
 }
@@ -44,6 +45,7 @@ pub type Draft {
   pub readonly wiring: Wiring,
   pub readonly spare_steps: List<Size>,
   outputs: List<Signal>,
+  slowest_ns: F64,  // the longest delay among the outputs
   drives: List<Wave>,
   received: List<Wave>,  // by each of the problem's probes
 }
@@ -60,6 +62,7 @@ pub fn Draft.new(problem: Problem, wiring: Wiring) -> Draft {
     wiring,
     spare_steps: List.filled(outputs.size, 0),
     outputs,
+    slowest_ns: longest_delay_ns(outputs),
     drives: List.filled(outputs.size, Wave.zero()),
     received: List.filled(problem.probes.size, Wave.zero()),
   }
@@ -70,6 +73,16 @@ pub fn Draft.new(problem: Problem, wiring: Wiring) -> Draft {
   }
 
   draft
+}
+
+fn longest_delay_ns(outputs: [Signal]) -> F64 {
+  outputs.map(output => output.delay_ns).max() else panic("a site has panels")
+}
+
+// A cable needs room to make up the whole time by which its output leads the slowest. Making up
+// only the phase would leave the panels out of step at the channel's edges.
+pub fn Draft.max_spare_steps(self, problem: Problem, panel: Int) -> Int {
+  problem.max_spare_steps[panel] + whole((@slowest_ns - @outputs[panel].delay_ns) / problem.step_ns)
 }
 
 fn at_panel(site: Site, output: Signal, panel: Int, spare_steps: Size) -> Signal {
@@ -87,7 +100,7 @@ pub fn Draft.recut(edit self, problem: Problem, panel: Int, spare_steps: Size) {
 // Adds about this many steps, which may be negative. If that would make the cable too short or too
 // long, it takes the nearest length that has the same phase.
 pub fn Draft.lengthen(edit self, problem: Problem, panel: Int, steps: F64) {
-  most = F64(problem.max_spare_steps[panel])
+  most = F64(@max_spare_steps(problem, panel))
   var wanted = F64(@spare_steps[panel]) + steps
   if wanted.round() < 0.0 {
     wanted = wanted.floor_mod(problem.steps_per_wavelength)
@@ -100,9 +113,11 @@ pub fn Draft.lengthen(edit self, problem: Problem, panel: Int, steps: F64) {
 
 // Changes the dividers, and recuts the cables so that each panel keeps about the same phase.
 pub fn Draft.rewire(edit self, problem: Problem, take wiring: Wiring) {
-  for panel, output in output_signals(problem.site, wiring) {
+  outputs = output_signals(problem.site, wiring)
+  @slowest_ns = longest_delay_ns(outputs)
+  for panel, output in outputs {
     before = replace(edit @outputs[panel], output)
-    if before != output {
+    if before != output or @spare_steps[panel] > @max_spare_steps(problem, panel) {
       @lengthen(problem, panel, (before.delay_ns - output.delay_ns) / problem.step_ns)
     }
   }

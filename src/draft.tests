@@ -32,6 +32,19 @@ test "cables may run two wavelengths past the longest reach, or 16 steps if that
   expect Problem.new(site).max_spare_steps[..4] == [16, 20, 24, 28]
 }
 
+test "a cable may run further by the delay of the dividers that its panel isn't behind" {
+  var site = ridge()
+  site.antenna.reach_m = [2.0, 2.0, 2.0]
+  site.dividers[0].delay_ns = 40.0
+  var wiring = Wiring.new(0, 2)
+  wiring.split(0, 0, 2)
+
+  // 40 ns is 1,055 steps.
+  problem = Problem.new(site)
+  draft = Draft.new(problem, wiring)
+  expect [0, 1, 2].map(panel => draft.max_spare_steps(problem, panel)) == [1055 + 93, 93, 93]
+}
+
 test "after any changes, the running sums agree with the finished harness" (changes: List<Change>) {
   site = ridge()
   problem = Problem.new(site)
@@ -45,6 +58,8 @@ test "after any changes, the running sums agree with the finished harness" (chan
       }
       :trim => draft.trim(problem)
     }
+
+    for panel, steps in draft.spare_steps { expect steps <= draft.max_spare_steps(problem, panel) }
   }
 
   coverage = Coverage.of(site, draft.finish(site).drives(site))

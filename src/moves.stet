@@ -23,7 +23,7 @@ pub fn neighbor(problem: Problem, take draft: Draft, edit rng: Rng) -> Draft {
     }
     // A whole wavelength keeps the phase at the center, and changes it at the channel's edges.
     66..=73 => draft.lengthen(problem, panel, sign(edit rng) * problem.steps_per_wavelength)
-    74..=79 => draft.recut(problem, panel, rng.between(0, problem.max_spare_steps[panel]))
+    74..=79 => draft.recut(problem, panel, rng.between(0, draft.max_spare_steps(problem, panel)))
     80 => draft.trim(problem)
     81..=92 => {
       var swapped = draft.wiring

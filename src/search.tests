@@ -1,5 +1,6 @@
 import ./cable
 import ./coverage { Coverage, is_covered }
+import ./harness { output_signals }
 import ./probe { horizon_degrees, lag_ns }
 import ./samples { random_harness, random_site, ridge }
 import ./site { Divider, Neighborhood }
@@ -170,7 +171,14 @@ test "one cable is as short as it can be, and none is longer than those that are
   reach = site.antenna.reach_m.sorted()[site.panel_count() - 1].units
   wavelength = 299_792_458.0 * site.cable.velocity_factor / site.channel.center_mhz
   most_steps = F64(reach.ceil_div(step)) + max(2.0 * wavelength / F64(step) + 0.5, 16.0)
-  expect harness.lengths.all(length => F64(length.units / step) <= most_steps)
+
+  // A cable may also make up for the time by which its output leads the slowest.
+  delays_ns = output_signals(site, harness.wiring).map(output => output.delay_ns)
+  step_ns = cable.delay_ns(site.cable, site.cable.step_m)
+  for panel, length in harness.lengths {
+    lead_steps = (delays_ns.sorted()[site.panel_count() - 1] - delays_ns[panel]) / step_ns
+    expect F64(length.units / step) <= most_steps + lead_steps.round()
+  }
 }
 
 test "the best of all the starts is kept, however they're batched" {
