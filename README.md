@@ -46,11 +46,11 @@ Start from [examples/ridge.json](examples/ridge.json). Heights are above the tow
 Proved:
 - **The wiring.** In the design that's reported, each divider output feeds exactly one panel or one other divider, no panel hangs on an output that doesn't exist, and every divider leads back to the transmitter.
 - **The cables.** Each panel has a cable that's a whole number of cutting steps, and long enough to reach.
-- **One design.** The report and the pattern are given the site that was read, and the margins, losses and pattern are all worked out from the design that's reported. That they're worked out and written down correctly is only tested.
+- **One design.** The report and the pattern are given the site that was read, and the margins and losses are worked out from the design that's reported. The pattern is handed that design's feed. That it uses it, and that all of these are worked out and written down correctly, is only tested.
 - **The three frequencies** are the channel's center and its two edges, to within 0.01 Hz, for any width. That the waves are added up at those frequencies is only tested.
 - **The verdict.** Given its three margins, a neighborhood is covered exactly when none is negative. Given those and the horizon losses, the count of covered neighborhoods, the worst margin and the worst loss are right, and a design is good exactly when all are covered and no loss is over the limit. That the report puts these in the right places is only tested.
 - **The exit code.** Apart from `--help`, the command exits with 0 or 1 only after printing the whole report and pattern, and then with 0 exactly when the design is good.
-- **No start is forgotten.** By the search's own ranking, the design that it keeps is at least as good as each start's, however many starts there are. The ranking itself is only tested.
+- **No start is forgotten.** By the search's own ranking, the design that's reported is made from a draft that's at least as good as each start's, for as many `--starts` as you ask. The ranking itself, and that the design has its draft's dividers and lengths, are only tested.
 
 The proofs don't say that a design is ever found, or that the program never panics.
 

@@ -16,6 +16,11 @@ pub fn Coverage.of(site: Site, drives: [Wave]) -> Coverage {
     identical(result.margins_db[at], Probe.at(site, place).receive(drives).levels_db())
   }
 
+  // The losses are this same feed's, each at its own frequency.
+  claim every at, level in Probe.horizon(site).receive(drives).levels_db() {
+    identical(result.horizon_loss_db[at], -level)
+  }
+
   [low, center, high] = Probe.horizon(site).receive(drives).levels_db()
   Coverage {
     margins_db: site.neighborhoods.map(place => Probe.at(site, place).receive(drives).levels_db()),

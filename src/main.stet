@@ -29,6 +29,18 @@ claim before report.render(site, harness, _) {
   can_be_built(site, harness) and any Site.parse(_) returned entered { identical(site, entered) }
 }
 
+// The design is the one that the search chose, with the starts and the seed that were asked for.
+claim before report.render(site, harness, _) {
+  any cli.read<Options>(_) returned options {
+    any search.best_harness(searched, starts, seed) returned some(found) {
+      identical(searched, site)
+        and starts == options.starts
+        and seed == options.seed
+        and identical(found, harness)
+    }
+  }
+}
+
 // The margins and the pattern are both worked out from the design that's in the report.
 claim before report.render(site, harness, coverage) {
   identical(coverage, Coverage.of(site, harness.drives(site)))

@@ -23,6 +23,18 @@ pub fn best_harness(site: Site, starts: Int, seed: Int) -> Harness? {
 
   claim if result is some(harness) { can_be_built(site, harness) }
 
+  // It's the best draft for this site, of all the starts that were asked for.
+  claim any best_draft(problem, starts_made, seed_used, _) returned best {
+    identical(problem, Problem.new(site))
+      and starts_made == starts
+      and seed_used == seed
+      and if best is some(draft) {
+        result is some(harness) and identical(harness, draft.finish(site))
+      } else {
+        result is none
+      }
+  }
+
   (try best_draft(Problem.new(site), starts, seed, starts_per_batch)).finish(site)
 }
 
