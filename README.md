@@ -14,7 +14,7 @@ Part of what the first run prints:
 
 "Unfilled" is the same stack with a perfect feed: even, lossless and aimed at the horizon. The loss at the horizon is measured from that, so it includes what the dividers and cables lose.
 
-The exit code is 0 if the design meets every target, 1 if the best one found falls short (it's still printed), 2 for bad input or dividers that can't feed the stack, and 3 if the output couldn't be written.
+The exit code is 0 if the design meets every target, 1 if the best one found falls short (it's still printed), 2 for bad input or dividers that can't feed the stack, and 3 if the output couldn't be written. If the reader of a pipe stops early, as `head` can, it's 141, with no message.
 
 ## The site's file
 

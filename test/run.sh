@@ -55,6 +55,10 @@ if [ -c /dev/full ]; then
   expect_text err 'the output is incomplete'
 fi
 
+# Nor is one that went into a pipe that nobody reads any more.
+mkfifo pipe
+expect_exit 141 sh -c 'exec 3<> pipe > pipe 3<&-; exec "$PROGRAM" ridge.json --starts 1'
+
 expect_exit 2 "$PROGRAM" ridge.json --starts 0
 expect_text err --starts
 
