@@ -5,6 +5,8 @@
 - **What is "the target"?** We take it as a field strength in dBµV/m, in free space. Terrain, buildings and ground reflections aren't entered, so the target has to allow for them.
 - **How little is "little loss at the horizon"?** The engineer gives a limit, and it outranks coverage. Within it, we cover as many neighborhoods as we can, and then lose as little as we can.
 - **Should a null be filled where no neighborhood is listed?** We assume not. A neighborhood is one point, in the direction that the panels face, and other angles may get weaker than they were.
+- **Can a neighborhood beyond the radio horizon be covered?** We say so if its free-space field is enough, even at 200 km from a 220 m tower, since we don't know how high the tower's base is. The alternative is to take the ground as level, and refuse or flag such a place.
+- **Is a loss of exactly the limit within it?** Rounding in the sums decides, so a feed that loses just its divider's 0.1 dB may be printed as 0.11, over a limit of 0.1, and a perfect one may be over a limit of 0. The alternative is to forgive a billionth of a decibel, which would loosen rule 6 by as much.
 
 ## Rules that must always hold
 1. Each panel is fed by exactly one divider output, and each output feeds exactly one thing.
@@ -17,10 +19,10 @@
 ## Other rules
 - If some neighborhoods can't be covered, the rest of the allowed horizon loss is spent on bringing them closer to their targets.
 - If no design found is within the horizon limit, the one that loses least is printed, and marked as over it.
-- The horizon limit has to hold at the channel's center and both edges. Rounding in the sums isn't forgiven, so even a perfect feed may be over a limit of exactly 0.
+- The horizon limit has to hold at the channel's center and both edges.
 - Cables are tried up to two wavelengths past the longest reach, or 16 cutting steps if that's more. A cable may be longer again by the time that its divider output leads the slowest one. At least one cable is as short as it can be.
 - The same file and options always give the same design.
-- Margins are printed rounded down, and losses rounded up. Where there's no signal at all, the level is -Infinity.
+- Margins are printed rounded down, and losses rounded up, to 0.01 dB. The verdict uses the unrounded figures, so a loss printed as 0.46 can be within a limit of 0.458. Where there's no signal at all, the level is -Infinity.
 - "Unfilled" is the worst of the three frequencies among the margins, and the center in the pattern, as are the bars.
 - A panel's power is a percentage of the transmitter's. Its phase is at the channel's center, and is negative if it lags the top panel.
 - The pattern is the one seen from far away, but margins use each panel's true distance, so they can differ close to the tower. Both allow for an earth of 4/3 its radius.

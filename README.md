@@ -39,7 +39,7 @@ Start from [examples/ridge.json](examples/ridge.json). Heights are above the tow
 - **Enter each divider's `delay_ns`,** with its adapters. Panels may be behind different numbers of dividers, and at UHF one nanosecond is about half a cycle.
 - **Put your safety margin in the target.** Fields are for free space and a clear line of sight, and the search fills only as much as the targets need.
 - **List the near and far edges of a wide neighborhood.** Only the listed points are protected, and filling one null can move it to a place that isn't listed.
-- **The search may miss the best design.** More `--starts` search longer. On four cores the example takes under a second, and 64 panels with 500 neighborhoods take a minute.
+- **The search may miss the best design.** More `--starts` search longer. On four cores the example takes under a second, and 64 panels with 500 neighborhoods take two or three minutes.
 
 ## What's proved, and what isn't
 
