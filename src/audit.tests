@@ -48,9 +48,9 @@ fn check_cables(site: Site, feeds: [Feed], report: Str) {
 fn check_margins(site: Site, feeds: [Feed], report: Str) {
   rows = table_rows(report, "MARGINS")
   expect rows.map(row => row[0]) == site.neighborhoods.map(place => "{place.name}")
-  for at, place in site.neighborhoods {
-    row = rows[at]
-    target_dbu = place.target_dbu else site.target_dbu
+  for at, neighborhood in site.neighborhoods {
+    (row, place) = (rows[at], neighborhood.places[0])
+    target_dbu = neighborhood.target_dbu else site.target_dbu
     expect number(row[1]).is_near(model.degrees_down(site, place), 0.00501)
     expect number(row[2]) == target_dbu
 
@@ -117,7 +117,7 @@ pub fn check_pattern(site: Site, output: Str) {
 
   check_landmark(rows, "horizon", model.horizon_degrees(site))
   for place in site.neighborhoods {
-    check_landmark(rows, place.name, model.degrees_down(site, place))
+    check_landmark(rows, place.name, model.degrees_down(site, place.places[0]))
   }
 }
 

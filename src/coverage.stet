@@ -1,6 +1,6 @@
 // Judges a feed against the site's targets.
 import ./probe { Probe }
-import ./site { Site }
+import ./site { Neighborhood, Site }
 import ./wave { Wave }
 
 // Each array is for the channel's lower edge, center and upper edge.
@@ -12,8 +12,8 @@ pub data Coverage {
 pub fn Coverage.of(site: Site, drives: [Wave]) -> Coverage {
   // No neighborhood is left out, or given another's margins.
   claim result.margins_db.size == site.neighborhoods.size
-  claim every at, place in site.neighborhoods {
-    identical(result.margins_db[at], Probe.at(site, place).receive(drives).levels_db())
+  claim every at, neighborhood in site.neighborhoods {
+    identical(result.margins_db[at], margins_of(site, neighborhood, drives))
   }
 
   // The losses are this same feed's, each at its own frequency.
@@ -23,9 +23,13 @@ pub fn Coverage.of(site: Site, drives: [Wave]) -> Coverage {
 
   [low, center, high] = Probe.horizon(site).receive(drives).levels_db()
   Coverage {
-    margins_db: site.neighborhoods.map(place => Probe.at(site, place).receive(drives).levels_db()),
+    margins_db: site.neighborhoods.map(neighborhood => margins_of(site, neighborhood, drives)),
     horizon_loss_db: [-low, -center, -high],
   }
+}
+
+fn margins_of(site: Site, neighborhood: Neighborhood, drives: [Wave]) -> [F64; 3] {
+  Probe.at(site, neighborhood, neighborhood.places[0]).receive(drives).levels_db()
 }
 
 pub fn is_covered(margins_db: [F64; 3]) -> Bool {

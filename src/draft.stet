@@ -31,7 +31,9 @@ pub fn Problem.new(site: Site) -> Problem {
     + max(whole(spare_wavelengths * steps_per_wavelength), min_length_choices)
 
   var probes: List<Probe> = [Probe.horizon(site)]
-  for place in site.neighborhoods { probes.push(Probe.at(site, place)) }
+  for neighborhood in site.neighborhoods {
+    probes.push(Probe.at(site, neighborhood, neighborhood.places[0]))
+  }
 
   max_spare_steps = shortest.map(steps => longest - steps)
   Problem { site, steps_per_wavelength, max_spare_steps, step_ns, probes }

@@ -1,7 +1,7 @@
 // A plain model of an engineer who builds what a report says, and then measures it. It reads only
 // the site's fields and the printed text, and shares no calculation with the program.
 import math { pi }
-import ./site { Meters, Neighborhood, Site }
+import ./site { Meters, Place, Site }
 
 const light_m_per_s = 299_792_458.0
 const earth_diameter_m = 12_742_000.0 / 0.75  // as radio waves see it
@@ -85,19 +85,19 @@ pub fn perfect_feeds(site: Site) -> List<Feed> {
 // By default, this is the angle down to the place where a ray grazes level ground.
 pub fn horizon_degrees(site: Site) -> F64 {
   distance_m = (earth_diameter_m * site.antenna.height_m).sqrt()
-  grazed = Neighborhood { name: "horizon", distance_m, height_m: 0.0 }
+  grazed = Place { distance_m, height_m: 0.0 }
   site.horizon.degrees_below else degrees_down(site, grazed)
 }
 
-pub fn degrees_down(site: Site, place: Neighborhood) -> F64 {
+pub fn degrees_down(site: Site, place: Place) -> F64 {
   ((site.antenna.height_m - ground_m(place)) / place.distance_m).atan().to_degrees()
 }
 
-fn ground_m(place: Neighborhood) -> F64 {
+fn ground_m(place: Place) -> F64 {
   place.height_m - place.distance_m * place.distance_m / earth_diameter_m
 }
 
-pub fn field_dbu(site: Site, feeds: [Feed], place: Neighborhood, mhz: F64) -> F64 {
+pub fn field_dbu(site: Site, feeds: [Feed], place: Place, mhz: F64) -> F64 {
   var rays = List<(F64, F64)>()
   for panel, feed in feeds {
     top_m = site.antenna.height_m + site.antenna.spacing_m * F64(feeds.size - 1) / 2.0

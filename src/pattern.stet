@@ -44,7 +44,7 @@ data Landmark { name: Text, degrees: F64 }
 fn landmarks(site: Site) -> List<Landmark> {
   var marks: List<Landmark> = [Landmark { name: "horizon", degrees: horizon_degrees(site) }]
   for place in site.neighborhoods {
-    marks.push(Landmark { name: place.name, degrees: degrees_down_to(site, place) })
+    marks.push(Landmark { name: place.name, degrees: degrees_down_to(site, place.places[0]) })
   }
 
   marks.sorted_by(mark => mark.degrees)

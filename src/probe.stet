@@ -1,5 +1,5 @@
 // How the panels' waves travel to a place or in a direction, and add up there.
-import ./site { Antenna, Neighborhood, Site }
+import ./site { Antenna, Neighborhood, Place, Site }
 import ./wave { Wave, light_m_per_ns, power_ratio }
 
 // The air bends radio waves as if the earth were a third larger than it is.
@@ -20,19 +20,24 @@ pub fn Probe.receive(self, drives: [Wave]) -> Wave {
   total
 }
 
-// A neighborhood, scaled so that 0 dB is its target. Each panel has its own distance and angle,
-// because the rays from a tall stack aren't yet parallel at the nearest houses.
-pub fn Probe.at(site: Site, place: Neighborhood) -> Probe {
-  gain_db = dipole_dbu + site.antenna.panel_gain_dbd - site.target_for(place)
-  field_at_1_m = (site.power_kw * 1000.0 * power_ratio(gain_db)).sqrt()
+// A place, scaled so that 0 dB is its neighborhood's target. Each panel has its own distance and
+// angle, because the rays from a tall stack aren't yet parallel at the nearest houses.
+pub fn Probe.at(site: Site, neighborhood: Neighborhood, place: Place) -> Probe {
+  strength = field_at_1_m(site, neighborhood)
   paths = List.filled_by(site.panel_count(), panel => {
     drop = drop_m(site, place) + offset_m(site, panel)
     range = drop.hypot(place.distance_m)
     field = panel_field(site.antenna, drop.atan2(place.distance_m).to_degrees())
-    Wave.delayed(site.channel, field_at_1_m * field / range, range / light_m_per_ns)
+    Wave.delayed(site.channel, strength * field / range, range / light_m_per_ns)
   })
 
   Probe { paths }
+}
+
+// What one panel would give at its peak with all the power, where the neighborhood's target is 1.
+fn field_at_1_m(site: Site, neighborhood: Neighborhood) -> F64 {
+  gain_db = dipole_dbu + site.antenna.panel_gain_dbd - site.target_for(neighborhood)
+  (site.power_kw * 1000.0 * power_ratio(gain_db)).sqrt()
 }
 
 // A direction, scaled so that 0 dB is the peak of a stack that's fed evenly and without loss.
@@ -73,13 +78,13 @@ pub fn horizon_degrees(site: Site) -> F64 {
   (2.0 * site.antenna.height_m / earth_radius_m).sqrt().atan().to_degrees()
 }
 
-// The angle below the horizontal at which the middle of the stack sees a neighborhood.
-pub fn degrees_down_to(site: Site, place: Neighborhood) -> F64 {
+// The angle below the horizontal at which the middle of the stack sees a place.
+pub fn degrees_down_to(site: Site, place: Place) -> F64 {
   drop_m(site, place).atan2(place.distance_m).to_degrees()
 }
 
-// How far a neighborhood is below the middle of the stack, counting the earth's curve.
-fn drop_m(site: Site, place: Neighborhood) -> F64 {
+// How far a place is below the middle of the stack, counting the earth's curve.
+fn drop_m(site: Site, place: Place) -> F64 {
   site.antenna.height_m - place.height_m + place.distance_m.powi(2) / (2.0 * earth_radius_m)
 }
 

@@ -30,8 +30,9 @@ test "1 kW of ERP gives 106.92 dBu at 1 km, and so 86.92 at 10 km" {
   var site = level_site()
   site.antenna.reach_m = [1.0, 1.0]
   site.antenna.panel_gain_dbd = -3.0103  // Stacking two panels makes up for this.
-  place = Neighborhood { name: "level", distance_m: 10_000.0, height_m: 220.0, target_dbu: 80.0 }
-  margin = Probe.at(site, place).receive(unfilled_drives(site)).levels_db()[1]
+  place = Place { distance_m: 10_000.0, height_m: 220.0 }
+  neighborhood = Neighborhood { name: "level", places: [place], target_dbu: 80.0 }
+  margin = Probe.at(site, neighborhood, place).receive(unfilled_drives(site)).levels_db()[1]
   expect (margin - 6.92).abs() < 0.001
 }
 

@@ -75,11 +75,11 @@ fn margin_table(site: Site, coverage: Coverage) -> Text {
   heading.push("Covered")
 
   var rows: List<List<Text>> = [heading]
-  for at, place in site.neighborhoods {
+  for at, neighborhood in site.neighborhoods {
     var row: List<Text> = [
-      place.name,
-      degrees_down_to(site, place).to_fixed(2),
-      "{site.target_for(place)}",
+      neighborhood.name,
+      degrees_down_to(site, neighborhood.places[0]).to_fixed(2),
+      "{site.target_for(neighborhood)}",
       margin_text(worst_margin_db(unfilled.margins_db[at])),
     ]
     row += coverage.margins_db[at].map(margin_text)

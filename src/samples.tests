@@ -1,7 +1,7 @@
 // Sites that the tests of several modules share.
 import random { Rng }
 import ./harness { Harness }
-import ./site { Antenna, Channel, Divider, Length, Meters, Site }
+import ./site { Antenna, Channel, Divider, Length, Meters, Neighborhood, Place, Site }
 import ./trees
 import ./wiring { Wiring }
 
@@ -9,6 +9,14 @@ pub const ridge_json: Str = embed "../examples/ridge.json"
 
 pub fn ridge() -> Site {
   Site.parse(ridge_json) catch e { panic("the example is invalid: {e}") }
+}
+
+// One pair of a distance and a height makes a point.
+pub fn neighborhood_at(name: Str, pairs: [(F64, F64)]) -> Neighborhood {
+  Neighborhood {
+    name,
+    places: pairs.map(((distance_m, height_m)) => Place { distance_m, height_m }),
+  }
 }
 
 // The example's 70/30 divider, with a 4-way on each output. The top four panels get the 70.
@@ -43,13 +51,16 @@ pub fn random_site(seed: Int) -> Site {
   if rng.chance(0.7) { site.horizon.degrees_below = 1.5 * rng.float() - 0.5 }
   site.horizon.max_loss_db = 3.0 * rng.float()
   site.target_dbu = F64(rng.between(75, 100))
-  for edit place in site.neighborhoods {
-    place.distance_m = F64(rng.between(50, 9000))
-    place.height_m = F64(rng.between(-100, 300))
-    place.target_dbu = if rng.chance(0.7) { F64(rng.between(75, 100)) } else { none }
+  for edit neighborhood in site.neighborhoods {
+    neighborhood.places = [random_place(edit rng)]
+    neighborhood.target_dbu = if rng.chance(0.7) { F64(rng.between(75, 100)) } else { none }
   }
 
   site
+}
+
+fn random_place(edit rng: Rng) -> Place {
+  Place { distance_m: F64(rng.between(50, 9000)), height_m: F64(rng.between(-100, 300)) }
 }
 
 fn random_divider(name: Str, ways: Size, edit rng: Rng) -> Divider {
@@ -105,10 +116,14 @@ pub fn extreme_site(seed: Int) -> Site {
     site.horizon.degrees_below = one_of(-90.0, 0.0, 90.0, edit rng)
   }
 
-  for edit place in site.neighborhoods {
-    place.distance_m = one_of(0.000001, 1000.0, 1e6, edit rng)
-    place.height_m = one_of(-100_000.0, 0.0, 100_000.0, edit rng)
-  }
+  for edit neighborhood in site.neighborhoods { neighborhood.places = [extreme_place(edit rng)] }
 
   site
+}
+
+fn extreme_place(edit rng: Rng) -> Place {
+  Place {
+    distance_m: one_of(0.000001, 1000.0, 1e6, edit rng),
+    height_m: one_of(-100_000.0, 0.0, 100_000.0, edit rng),
+  }
 }

@@ -2,8 +2,8 @@ import ./cable
 import ./coverage { Coverage, is_covered }
 import ./harness { output_signals }
 import ./probe { horizon_degrees, lag_ns }
-import ./samples { random_harness, random_site, ridge }
-import ./site { Divider, Neighborhood }
+import ./samples { neighborhood_at, random_harness, random_site, ridge }
+import ./site { Divider }
 import ./wiring { Wiring }
 
 fn found_coverage(site: Site, starts: Int) -> Coverage {
@@ -48,8 +48,8 @@ fn small_site(target_dbu: F64) -> Site {
     Divider { name: "uneven", shares: [2.0, 1.0, 1.0] },
   ]
   site.neighborhoods = [
-    Neighborhood { name: "first null", distance_m: 1300.0, height_m: 0.0 },
-    Neighborhood { name: "second null", distance_m: 620.0, height_m: 0.0 },
+    neighborhood_at("first null", [(1300.0, 0.0)]),
+    neighborhood_at("second null", [(620.0, 0.0)]),
   ]
 
   site

@@ -57,11 +57,24 @@ pub data Divider {
 pub data Cable { velocity_factor: VelocityFactor, loss_db_per_100m: Loss, step_m: Length }
 pub data Horizon { max_loss_db: Loss, degrees_below: Degrees? = none }
 
-pub data Neighborhood {
-  name: Name,
-  distance_m: Positive,
-  height_m: Height,
-  target_dbu: Level? = none,
+pub data Place { distance_m: F64, height_m: F64 }
+type Places = List<Place> where it.size >= 1
+
+pub data Neighborhood { name: Name, places: Places, target_dbu: Level? = none }
+
+// A neighborhood as it's written in the site's file.
+pub data Entry { name: Name, distance_m: Positive, height_m: Height, target_dbu: Level? = none }
+
+pub Neighborhood is StandIn {
+  fn stand_in(self) -> Entry {
+    Place { distance_m, height_m } = @places[0]
+    Entry { name: @name, distance_m, height_m, target_dbu: @target_dbu }
+  }
+
+  fn from_stand_in(take entry: Entry) -> Neighborhood? {
+    place = Place { distance_m: entry.distance_m, height_m: entry.height_m }
+    Neighborhood { name: entry.name, places: [place], target_dbu: entry.target_dbu }
+  }
 }
 
 pub data Site {
