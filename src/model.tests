@@ -97,6 +97,14 @@ fn ground_m(place: Place) -> F64 {
   place.height_m - place.distance_m * place.distance_m / earth_diameter_m
 }
 
+// The place at that part of the way from one to the other.
+pub fn between(from: Place, to: Place, part: F64) -> Place {
+  Place {
+    distance_m: (1.0 - part) * from.distance_m + part * to.distance_m,
+    height_m: (1.0 - part) * from.height_m + part * to.height_m,
+  }
+}
+
 pub fn field_dbu(site: Site, feeds: [Feed], place: Place, mhz: F64) -> F64 {
   var rays = List<(F64, F64)>()
   for panel, feed in feeds {
@@ -138,3 +146,6 @@ fn sum_db(rays: [(F64, F64)], mhz: F64) -> F64 {
 }
 
 fn from_db(db: F64) -> F64 { F64(10).pow(db / 10.0) }
+
+// The program takes a dipole's field as 136.92 dBu, which is higher than the model's by this much.
+pub fn dipole_rounding_db() -> F64 { 136.92 - 120.0 - 10.0 * F64(30.0 * 1.64).log10() }

@@ -1,4 +1,5 @@
 // How the panels' waves travel to a place or in a direction, and add up there.
+import ./curve { Curve }
 import ./site { Antenna, Neighborhood, Place, Site }
 import ./wave { Wave, light_m_per_ns, power_ratio }
 
@@ -35,7 +36,7 @@ pub fn Probe.at(site: Site, neighborhood: Neighborhood, place: Place) -> Probe {
 }
 
 // What one panel would give at its peak with all the power, where the neighborhood's target is 1.
-fn field_at_1_m(site: Site, neighborhood: Neighborhood) -> F64 {
+pub fn field_at_1_m(site: Site, neighborhood: Neighborhood) -> F64 {
   gain_db = dipole_dbu + site.antenna.panel_gain_dbd - site.target_for(neighborhood)
   (site.power_kw * 1000.0 * power_ratio(gain_db)).sqrt()
 }
@@ -88,8 +89,14 @@ fn drop_m(site: Site, place: Place) -> F64 {
   site.antenna.height_m - place.height_m + place.distance_m.powi(2) / (2.0 * earth_radius_m)
 }
 
+// The same, all along the straight line between two places. Only the earth's curve bends it.
+pub fn drop_along(site: Site, from: Place, to: Place) -> Curve {
+  sag = (to.distance_m - from.distance_m).powi(2) / (8.0 * earth_radius_m)
+  Curve { from: drop_m(site, from), to: drop_m(site, to), sag }
+}
+
 // How far a panel is above the middle of the stack.
-fn offset_m(site: Site, panel: Int) -> F64 {
+pub fn offset_m(site: Site, panel: Int) -> F64 {
   (F64(site.panel_count() - 1) / 2.0 - F64(panel)) * site.antenna.spacing_m
 }
 
@@ -101,4 +108,32 @@ fn panel_field(antenna: Antenna, degrees_below: F64) -> F64 {
   (from, from_field) = points[segment]
   (to, to_field) = points[segment + 1]
   from_field + (to_field - from_field) * ((degrees - from) / (to - from))
+}
+
+// The same, over a range of angles. It allows for each corner of the pattern among them, however
+// close together they are.
+pub fn panel_field_along(antenna: Antenna, degrees: Curve) -> Curve {
+  (low, high) = (max(degrees.low(), -90.0), min(degrees.high(), 90.0))
+  low_field = panel_field(antenna, low)
+  rise = panel_field(antenna, high) - low_field
+
+  // How far the corners are above and below the straight line from `low` to `high`.
+  var above = 0.0, below = 0.0
+  points = antenna.panel_pattern
+  for mirror in [1.0, -1.0] {
+    if mirror < 0.0 and points[0].0 != 0.0 { break }
+    (start, end) = if mirror > 0.0 { (low, high) } else { (-high, -low) }
+    for (angle, field) in points[points.partition_point(point => point.0 <= start)..] {
+      if angle >= end { break }
+      off_line = field - low_field - rise * ((mirror * angle - low) / (high - low))
+      (above, below) = (max(above, off_line), max(below, -off_line))
+    }
+  }
+
+  stray = if high > low { rise.abs() * (degrees.sag / (high - low)) } else { 0.0 }
+  Curve {
+    from: panel_field(antenna, degrees.from),
+    to: panel_field(antenna, degrees.to),
+    sag: above + below + stray,
+  }
 }

@@ -56,3 +56,13 @@ test "a panel's pattern is interpolated, and is mirrored only if it starts at 0"
   expect [-90.0, -45.0, 0.0, 45.0].map(degrees => panel_field(antenna, degrees))
     == [0.0, 0.5, 1.0, 0.75]
 }
+
+test "a range of angles allows for a notch in it, and for its mirror image if there is one" {
+  var antenna = ridge().antenna
+  (first, mirrored_sag) = each((0.0, 0.75), (-90.0, 0.0))
+  antenna.panel_pattern = [(first, 1.0), (3.0, 1.0), (3.000001, 0.25), (3.000002, 1.0), (90.0, 1.0)]
+  expect panel_field_along(antenna, Curve { from: 4.0, to: 2.0, sag: 0.0 }).sag == 0.75
+  expect panel_field_along(antenna, Curve { from: 1.0, to: 2.0, sag: 1.5 }).sag == 0.75
+  expect panel_field_along(antenna, Curve { from: 1.0, to: 2.0, sag: 0.5 }).sag == 0.0
+  expect panel_field_along(antenna, Curve { from: -4.0, to: -2.0, sag: 0.0 }).sag == mirrored_sag
+}

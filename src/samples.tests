@@ -59,8 +59,21 @@ pub fn random_site(seed: Int) -> Site {
   site
 }
 
-fn random_place(edit rng: Rng) -> Place {
+pub fn random_place(edit rng: Rng) -> Place {
   Place { distance_m: F64(rng.between(50, 9000)), height_m: F64(rng.between(-100, 300)) }
+}
+
+// The site's panels get three notches, from a degree wide to a billionth of one.
+pub fn with_notches(take site: Site, edit rng: Rng) -> Site {
+  var points: List<(F64, F64)> = [(if rng.chance(0.5) { 0.0 } else { -90.0 }, 0.9)]
+  for from in [1.0, 5.0, 9.0] {
+    (angle, half_width) = (from + 2.0 * rng.float(), 0.5 * F64(10).powi(-rng.below(10)))
+    points += [(angle - half_width, 0.9), (angle, 0.5 * rng.float()), (angle + half_width, 0.8)]
+  }
+
+  points.push((90.0, 0.05))
+  site.antenna.panel_pattern = points.map(((angle, field)) => (angle, field))
+  site
 }
 
 fn random_divider(name: Str, ways: Size, edit rng: Rng) -> Divider {

@@ -123,3 +123,10 @@ pub fn Site.panel_count(self) -> Size { @antenna.reach_m.size }
 pub fn Site.target_for(self, neighborhood: Neighborhood) -> F64 {
   neighborhood.target_dbu else @target_dbu
 }
+
+pub fn Place.toward(self, other: Place, part: F64) -> Place {
+  Place {
+    distance_m: @distance_m + part * (other.distance_m - @distance_m),
+    height_m: @height_m + part * (other.height_m - @height_m),
+  }
+}

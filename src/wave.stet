@@ -1,4 +1,5 @@
 // A wave's amplitude and phase at the channel's lower edge, center and upper edge.
+import arrays
 import math { tau }
 import ./site { Channel }
 
@@ -8,6 +9,16 @@ data Phasor { re: F64, im: F64 }
 
 fn Phasor.power(self) -> F64 { @re * @re + @im * @im }
 fn Phasor.level_db(self) -> F64 { 10.0 * @power().log10() }
+fn Phasor.amplitude(self) -> F64 { @re.hypot(@im) }
+
+// The least amplitude on the straight line from this phasor to another.
+fn Phasor.least_toward(self, other: Phasor) -> F64 {
+  length = (other.re - @re).hypot(other.im - @im)
+  if length == 0.0 { return @amplitude() }
+  (re, im) = ((other.re - @re) / length, (other.im - @im) / length)
+  along = (-@re * re - @im * im).clamp(0.0, length)
+  (@re + along * re).hypot(@im + along * im)
+}
 
 // A Wave also stands for what a cable or a path through the air does to a wave of 1.
 pub type Wave { phasors: [Phasor; 3] }
@@ -60,6 +71,13 @@ pub fn Wave.add_through(edit self, source: Wave, path: Wave) {
 pub fn Wave.weakest_power(self) -> F64 {
   [low, center, high] = @phasors
   min(min(low.power(), center.power()), high.power())
+}
+
+pub fn Wave.amplitudes(self) -> [F64; 3] { arrays.map(@phasors, phasor => phasor.amplitude()) }
+
+// The least amplitudes of a wave that changes steadily from this one to another.
+pub fn Wave.least_amplitudes_toward(self, other: Wave) -> [F64; 3] {
+  arrays.map([0, 1, 2], i => @phasors[i].least_toward(other.phasors[i]))
 }
 
 // Where there's no wave at all, its level is minus infinity.

@@ -1,0 +1,73 @@
+// A straight piece of a stretch, with bounds on the field at every place along it.
+//
+// Each panel's wave stays near the straight line, in the complex plane, between its values at the
+// piece's ends, so their sum does too. No dip can hide from that, as one can between samples.
+import arrays
+import math { tau }
+import ./curve { Curve, polar, wave_sag }
+import ./probe { drop_along, offset_m, panel_field_along }
+import ./site { Place, Site }
+import ./wave { Wave, frequencies_mhz, light_m_per_ns }
+
+// Slack that's this small a part of all the panels' fields is lost in the rounding of their sum.
+const finest_slack = 1e-13
+
+// Fields are relative to `field_at_1_m`, at the channel's lower edge, center and upper edge.
+pub type Piece {
+  pub readonly from: Place,
+  pub readonly to: Place,
+  pub readonly least: [F64; 3],  // on the straight line
+  pub readonly most: [F64; 3],
+  pub readonly slack: F64,  // how far the true field may be from that line
+  is_exact: Bool,
+}
+
+pub fn Piece.new(site: Site, drives: [Wave], from: Place, to: Place) -> Piece {
+  Piece.bounded(site, drives, from, to)
+    else Piece { from, to, least: [0.0; 3], most: [0.0; 3], slack: F64.infinity(), is_exact: false }
+}
+
+// Returns none if the piece is too long for how near it comes to a panel.
+fn Piece.bounded(site: Site, drives: [Wave], from: Place, to: Place) -> Piece? {
+  distance = Curve { from: from.distance_m, to: to.distance_m, sag: 0.0 }
+  drop = drop_along(site, from, to)
+  (middle_range, _) = try polar(distance, drop)
+  radians_per_ns = tau * frequencies_mhz(site.channel)[2] / 1000.0
+
+  var first = Wave.zero(), last = Wave.zero(), slack = 0.0, in_phase = 0.0
+  for panel, drive in drives {
+    offset = offset_m(site, panel)
+    (range, degrees) = try polar(distance, drop.shifted(offset))
+    amplitude = try panel_field_along(site.antenna, degrees).over(range)
+
+    // This is range - middle_range, which changes far more slowly than either. Subtracting the two
+    // would add their sags, so it's worked out from the difference of their squares.
+    further_m = try drop.scaled(2.0).shifted(offset).scaled(offset).over(range.plus(middle_range))
+    lag_ns = further_m.scaled(1.0 / light_m_per_ns)
+
+    first.add_through(drive, Wave.delayed(site.channel, amplitude.from, lag_ns.from))
+    last.add_through(drive, Wave.delayed(site.channel, amplitude.to, lag_ns.to))
+    strength = drive.amplitudes().max() else panic("there are three frequencies")
+    slack += strength * wave_sag(amplitude, lag_ns.scaled(radians_per_ns))
+    in_phase += strength * amplitude.high()
+  }
+
+  (at_first, at_last) = (first.amplitudes(), last.amplitudes())
+  Piece {
+    from,
+    to,
+    least: first.least_amplitudes_toward(last),
+    most: arrays.map([0, 1, 2], i => max(at_first[i], at_last[i])),
+    slack,
+    is_exact: slack <= finest_slack * in_phase,
+  }
+}
+
+pub fn Piece.middle(self) -> Place { @from.toward(@to, 0.5) }
+
+// Returns none if the halves' bounds would be no better, as far as floats can tell.
+pub fn Piece.halves(self, site: Site, drives: [Wave]) -> (Piece, Piece)? {
+  middle = @middle()
+  if @is_exact or middle == @from or middle == @to { return none }
+  (Piece.new(site, drives, @from, middle), Piece.new(site, drives, middle, @to))
+}
