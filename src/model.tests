@@ -149,3 +149,67 @@ fn from_db(db: F64) -> F64 { F64(10).pow(db / 10.0) }
 
 // The program takes a dipole's field as 136.92 dBu, which is higher than the model's by this much.
 pub fn dipole_rounding_db() -> F64 { 136.92 - 120.0 - 10.0 * F64(30.0 * 1.64).log10() }
+
+// A place on a stretch, its field at each frequency, and the length of ground that it stands for.
+pub data Reading { place: Place, dbu: List<F64>, length_m: F64 }
+
+// Walks a stretch with a meter. It stops at even steps along each line, and wherever a panel sees
+// it at a corner of the pattern, since a notch may be far narrower than a step.
+pub fn walk(site: Site, feeds: [Feed], places: [Place], steps: Int) -> List<Reading> {
+  var readings = List<Reading>()
+  for leg in 1..places.size {
+    (from, to) = (places[leg - 1], places[leg])
+    step_m = (to.distance_m - from.distance_m).hypot(to.height_m - from.height_m) / F64(steps)
+    for step in 0..=steps {
+      here = between(from, to, F64(step) / F64(steps))
+      length_m = if step == 0 or step == steps { step_m / 2.0 } else { step_m }
+      readings.push(read_meter(site, feeds, here, length_m))
+      if step == steps { break }
+      for corner in corners(site, here, between(from, to, F64(step + 1) / F64(steps))) {
+        readings.push(read_meter(site, feeds, corner, 0.0))
+      }
+    }
+  }
+
+  readings
+}
+
+pub fn read_meter(site: Site, feeds: [Feed], place: Place, length_m: F64) -> Reading {
+  Reading { place, dbu: frequencies(site).map(mhz => field_dbu(site, feeds, place, mhz)), length_m }
+}
+
+pub fn Reading.worst_dbu(self) -> F64 { min(min(@dbu[0], @dbu[1]), @dbu[2]) }
+
+fn corners(site: Site, from: Place, to: Place) -> List<Place> {
+  var found = List<Place>()
+  points = site.antenna.panel_pattern
+  for panel in 0..site.panel_count() {
+    raised_m = site.antenna.spacing_m * (F64(site.panel_count() - 1) / 2.0 - F64(panel))
+    (first, last) = (seen_at(site, raised_m, from), seen_at(site, raised_m, to))
+    for (listed, _) in points {
+      for degrees in [F64(listed), -listed] {
+        if (first < degrees) == (last < degrees) { continue }
+        var near = from, far = to
+        for _ in 0..60 {
+          middle = between(near, far, 0.5)
+          is_before = (seen_at(site, raised_m, middle) < degrees) == (first < degrees)
+          if is_before { near = middle } else { far = middle }
+        }
+
+        found.push(near)
+      }
+    }
+  }
+
+  found
+}
+
+fn seen_at(site: Site, raised_m: F64, place: Place) -> F64 {
+  degrees_down(site, Place { ..place, height_m: place.height_m - raised_m })
+}
+
+// The part of the walk that's under a level at any frequency, in percent.
+pub fn percent_under(readings: [Reading], dbu: F64) -> F64 {
+  under_m = readings.filter(reading => reading.worst_dbu() < dbu).sum(reading => reading.length_m)
+  100.0 * under_m / readings.sum(reading => reading.length_m)
+}

@@ -7,7 +7,7 @@ import math { tau }
 import ./curve { Curve, polar, wave_sag }
 import ./probe { drop_along, offset_m, panel_field_along }
 import ./site { Place, Site }
-import ./wave { Wave, frequencies_mhz, light_m_per_ns }
+import ./wave { Least, Wave, frequencies_mhz, light_m_per_ns }
 
 // Slack that's this small a part of all the panels' fields is lost in the rounding of their sum.
 const finest_slack = 1e-13
@@ -16,15 +16,16 @@ const finest_slack = 1e-13
 pub type Piece {
   pub readonly from: Place,
   pub readonly to: Place,
-  pub readonly least: [F64; 3],  // on the straight line
+  pub readonly least: [Least; 3],  // on the straight line
   pub readonly most: [F64; 3],
   pub readonly slack: F64,  // how far the true field may be from that line
   is_exact: Bool,
 }
 
 pub fn Piece.new(site: Site, drives: [Wave], from: Place, to: Place) -> Piece {
+  least = [Least { amplitude: 0.0, part: 0.0 }; 3]
   Piece.bounded(site, drives, from, to)
-    else Piece { from, to, least: [0.0; 3], most: [0.0; 3], slack: F64.infinity(), is_exact: false }
+    else Piece { from, to, least, most: [0.0; 3], slack: F64.infinity(), is_exact: false }
 }
 
 // Returns none if the piece is too long for how near it comes to a panel.
@@ -56,18 +57,16 @@ fn Piece.bounded(site: Site, drives: [Wave], from: Place, to: Place) -> Piece? {
   Piece {
     from,
     to,
-    least: first.least_amplitudes_toward(last),
+    least: first.least_toward(last),
     most: arrays.map([0, 1, 2], i => max(at_first[i], at_last[i])),
     slack,
     is_exact: slack <= finest_slack * in_phase,
   }
 }
 
-pub fn Piece.middle(self) -> Place { @from.toward(@to, 0.5) }
-
 // Returns none if the halves' bounds would be no better, as far as floats can tell.
 pub fn Piece.halves(self, site: Site, drives: [Wave]) -> (Piece, Piece)? {
-  middle = @middle()
+  middle = @from.toward(@to, 0.5)
   if @is_exact or middle == @from or middle == @to { return none }
   (Piece.new(site, drives, @from, middle), Piece.new(site, drives, middle, @to))
 }

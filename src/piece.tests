@@ -21,7 +21,7 @@ fn check_bounds(site: Site, harness: Harness, from: Place, to: Place, seed: Int)
       for i, mhz in model.frequencies(site) {
         db = model.field_dbu(site, feeds, place, mhz) - target_dbu + model.dipole_rounding_db()
         field = F64(10).pow(db / 20.0) / scale
-        expect piece.least[i] - piece.slack <= field * (1.0 + 1e-7)
+        expect piece.least[i].amplitude - piece.slack <= field * (1.0 + 1e-7)
         expect piece.most[i] + piece.slack >= field * (1.0 - 1e-7)
       }
     }

@@ -63,6 +63,19 @@ pub fn random_place(edit rng: Rng) -> Place {
   Place { distance_m: F64(rng.between(50, 9000)), height_m: F64(rng.between(-100, 300)) }
 }
 
+// Two to four places, which may repeat, or be straight above one another.
+pub fn random_stretch(edit rng: Rng) -> List<Place> {
+  var places: List<Place> = [random_place(edit rng)]
+  for at in 0..rng.between(1, 3) {
+    var next = random_place(edit rng)
+    if rng.chance(0.3) { next.distance_m = places[at].distance_m }
+    if rng.chance(0.3) { next.height_m = places[at].height_m }
+    places.push(next)
+  }
+
+  places
+}
+
 // The site's panels get three notches, from a degree wide to a billionth of one.
 pub fn with_notches(take site: Site, edit rng: Rng) -> Site {
   var points: List<(F64, F64)> = [(if rng.chance(0.5) { 0.0 } else { -90.0 }, 0.9)]

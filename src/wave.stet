@@ -11,13 +11,15 @@ fn Phasor.power(self) -> F64 { @re * @re + @im * @im }
 fn Phasor.level_db(self) -> F64 { 10.0 * @power().log10() }
 fn Phasor.amplitude(self) -> F64 { @re.hypot(@im) }
 
-// The least amplitude on the straight line from this phasor to another.
-fn Phasor.least_toward(self, other: Phasor) -> F64 {
+// The least amplitude of a wave that changes steadily, and what part of the way along it is.
+pub data Least { amplitude: F64, part: F64 }
+
+fn Phasor.least_toward(self, other: Phasor) -> Least {
   length = (other.re - @re).hypot(other.im - @im)
-  if length == 0.0 { return @amplitude() }
+  if length == 0.0 { return Least { amplitude: @amplitude(), part: 0.0 } }
   (re, im) = ((other.re - @re) / length, (other.im - @im) / length)
   along = (-@re * re - @im * im).clamp(0.0, length)
-  (@re + along * re).hypot(@im + along * im)
+  Least { amplitude: (@re + along * re).hypot(@im + along * im), part: along / length }
 }
 
 // A Wave also stands for what a cable or a path through the air does to a wave of 1.
@@ -75,8 +77,7 @@ pub fn Wave.weakest_power(self) -> F64 {
 
 pub fn Wave.amplitudes(self) -> [F64; 3] { arrays.map(@phasors, phasor => phasor.amplitude()) }
 
-// The least amplitudes of a wave that changes steadily from this one to another.
-pub fn Wave.least_amplitudes_toward(self, other: Wave) -> [F64; 3] {
+pub fn Wave.least_toward(self, other: Wave) -> [Least; 3] {
   arrays.map([0, 1, 2], i => @phasors[i].least_toward(other.phasors[i]))
 }
 

@@ -1,0 +1,98 @@
+// Finds where a stretch is weakest, and how much of it is short, by halving its pieces until their
+// bounds settle the question.
+import ./piece { Piece }
+import ./probe { field_at_1_m }
+import ./site { Neighborhood, Place, Site }
+import ./wave { Least, Wave }
+
+// A stretch's margins err low by this much, which covers the rounding of the sums, and of the
+// dipole's field to 136.92 dBu.
+pub const caution_db = 0.0004
+
+// The part of a stretch that may be left out of how much is short.
+const short_tolerance = 0.0001
+
+pub type Band = lower_edge | center | upper_edge | all_three
+
+fn least_of(piece: Piece, band: Band) -> Least {
+  match band {
+    :lower_edge => piece.least[0]
+    :center => piece.least[1]
+    :upper_edge => piece.least[2]
+    :all_three => piece.least.min_by(least => least.amplitude) else panic("there are three")
+  }
+}
+
+// No place on the piece has a weaker field than this.
+fn floor_of(piece: Piece, band: Band) -> F64 {
+  max(least_of(piece, band).amplitude - piece.slack, 0.0)
+}
+
+// The weakest place on a stretch.
+pub data Dip { place: Place, margin_db: F64, pieces_tried: Int }
+
+pub fn weakest(site: Site, stretch: Neighborhood, drives: [Wave], band: Band) -> Dip {
+  var lowest = Lowest { place: stretch.places[0], field: F64.infinity(), pieces_tried: 0 }
+  for leg in legs(site, stretch, drives).sorted_by(leg => least_of(leg, band).amplitude) {
+    lowest.look_in(site, drives, band, leg)
+  }
+
+  margin_db = 20.0 * (lowest.field * field_at_1_m(site, stretch)).log10() - caution_db
+  Dip { place: lowest.place, margin_db, pieces_tried: lowest.pieces_tried }
+}
+
+// The lines from each of a stretch's places to the next.
+fn legs(site: Site, stretch: Neighborhood, drives: [Wave]) -> List<Piece> {
+  places = stretch.places
+  List.filled_by(places.size - 1, at => Piece.new(site, drives, places[at], places[at + 1]))
+}
+
+// The least floor so far, among the pieces that can't be halved.
+data Lowest { place: Place, field: F64, pieces_tried: Int }
+
+fn Lowest.look_in(edit self, site: Site, drives: [Wave], band: Band, piece: Piece) {
+  @pieces_tried += 1
+  floor = floor_of(piece, band)
+  if floor >= @field { return }
+  (first, second) = piece.halves(site, drives) else {
+    (@place, @field) = (piece.from.toward(piece.to, least_of(piece, band).part), floor)
+    return
+  }
+
+  // The sooner the lowest is found, the more pieces it rules out.
+  if least_of(first, band).amplitude <= least_of(second, band).amplitude {
+    @look_in(site, drives, band, first)
+    @look_in(site, drives, band, second)
+  } else {
+    @look_in(site, drives, band, second)
+    @look_in(site, drives, band, first)
+  }
+}
+
+// The part of a stretch's length, from 0 to 1, that's short at one frequency or more. It's none if
+// the stretch has no length.
+pub fn short_part(site: Site, stretch: Neighborhood, drives: [Wave]) -> F64? {
+  target = 1.0 / field_at_1_m(site, stretch)
+  var unsettled = legs(site, stretch, drives), short_m = 0.0
+  total_m = unsettled.sum(length_m)
+  if total_m == 0.0 { return none }
+
+  while unsettled.sum(length_m) > short_tolerance * total_m {
+    for piece in replace(edit unsettled, []) {
+      if floor_of(piece, :all_three) >= target { continue }
+      is_all_short = piece.most.any(most => most + piece.slack < target)
+      if not is_all_short and piece.halves(site, drives) is some((first, second)) {
+        unsettled += [first, second]
+      } else {
+        short_m += length_m(piece)
+      }
+    }
+  }
+
+  // The pieces' lengths may add up to a rounding error more than the whole.
+  min(short_m / total_m, 1.0)
+}
+
+fn length_m(piece: Piece) -> F64 {
+  (piece.to.distance_m - piece.from.distance_m).hypot(piece.to.height_m - piece.from.height_m)
+}

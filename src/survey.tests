@@ -1,0 +1,113 @@
+import random
+import ./coverage { Coverage }
+import ./model { Feed }
+import ./probe { unfilled_drives }
+import ./report
+import ./samples {
+  neighborhood_at, random_harness, random_site, random_stretch, ridge, with_notches,
+}
+
+fn check_dips(site: Site, stretch: Neighborhood, drives: [Wave], feeds: [Feed]) {
+  readings = model.walk(site, feeds, stretch.places, 300)
+  target_dbu = site.target_for(stretch)
+  for i, band in [Band.lower_edge, :center, :upper_edge] {
+    dip = weakest(site, stretch, drives, band)
+
+    // No place is weaker than the margin, and the place that's named is hardly stronger.
+    expect readings.all(reading => reading.dbu[i] - target_dbu >= dip.margin_db)
+    there_db = model.read_meter(site, feeds, dip.place, 0.0).dbu[i] - target_dbu
+    expect there_db.is_near(dip.margin_db + 0.0003, 0.0003)
+    expect is_on(stretch, dip.place)
+    expect weakest(site, stretch, drives, :all_three).margin_db <= dip.margin_db + 1e-6
+  }
+}
+
+fn is_on(stretch: Neighborhood, place: Place) -> Bool {
+  for leg in 1..stretch.places.size {
+    (from, to) = (stretch.places[leg - 1], stretch.places[leg])
+    if apart_m(from, place) + apart_m(place, to) <= apart_m(from, to) + 1e-9 { return true }
+  }
+
+  false
+}
+
+fn apart_m(a: Place, b: Place) -> F64 {
+  (a.distance_m - b.distance_m).hypot(a.height_m - b.height_m)
+}
+
+test "a walk with a meter finds nothing weaker than a stretch's margins" (seed: u16) {
+  set_time_limit(120s)
+  check_random_stretch(seed)
+}
+
+test "on a notch's steep side, the weakest place isn't taken for the middle of its piece" {
+  check_random_stretch(20)
+}
+
+fn check_random_stretch(seed: Int) {
+  var rng = random.stream(seed, 2), site = random_site(seed)
+  if rng.chance(0.5) { site = with_notches(site, edit rng) }
+  stretch = Neighborhood { name: "stretch", places: random_stretch(edit rng) }
+
+  harness = random_harness(site, seed)
+  drives = harness.drives(site)
+  feeds = model.build(site, report.render(site, harness, Coverage.of(site, drives)))
+  check_dips(site, stretch, drives, feeds)
+}
+
+test "a notch is found however narrow it is, even if no float falls inside it" {
+  var site = ridge()
+  site.antenna.reach_m = [2.0, 2.0]
+  width = each(1e-3, 1e-9, 1e-13, 4.5e-16)
+  site.antenna.panel_pattern = [
+    (0.0, 1.0),
+    (2.0, 1.0),
+    (2.0 + width, 0.0),
+    (2.0 + 2.0 * width, 1.0),
+    (90.0, 1.0),
+  ]
+
+  // Where one of the two panels is silent, the field is about 6 dB down.
+  road = neighborhood_at("road", [(6000.0, 10.0), (6100.0, 10.0)])
+  notched = weakest(site, road, unfilled_drives(site), :center)
+  site.antenna.panel_pattern = [(0.0, 1.0), (90.0, 1.0)]
+  smooth = weakest(site, road, unfilled_drives(site), :center)
+  expect (smooth.margin_db - notched.margin_db).is_near(5.7, 0.2)
+}
+
+test "the bottom of a dip that's kilometers wide is found to the meter" {
+  var site = ridge()
+  site.antenna.reach_m = [2.0, 2.0]
+  site.antenna.spacing_m = 20.0
+  drives = [Wave.delayed(site.channel, 0.9, 0.0), Wave.delayed(site.channel, 0.4, 0.0)]
+  feeds = [Feed { watts: 810.0, seconds: 0.0 }, Feed { watts: 160.0, seconds: 0.0 }]
+  road = neighborhood_at("road", [(12_000.0, 0.0), (22_000.0, 0.0)])
+  bottom = model.walk(site, feeds, road.places, 10_000).min_by(reading => reading.dbu[1])
+    else panic("there are readings")
+  expect 12_000.0 < bottom.place.distance_m < 22_000.0
+  expect apart_m(weakest(site, road, drives, :center).place, bottom.place) <= 0.5
+}
+
+test "the part that's short is what a walk finds" (seed: u8) {
+  set_time_limit(120s)
+  var rng = random.stream(seed, 2)
+  site = random_site(seed)
+  places = random_stretch(edit rng)
+  harness = random_harness(site, seed)
+  drives = harness.drives(site)
+  feeds = model.build(site, report.render(site, harness, Coverage.of(site, drives)))
+  readings = model.walk(site, feeds, places, 2000)
+
+  // The target is one that the field crosses.
+  target_dbu = readings[rng.below(readings.size)].worst_dbu()
+  stretch = Neighborhood { name: "stretch", places, target_dbu }
+  part = short_part(site, stretch, drives) else {
+    expect places.all(place => place == places[0])
+    return
+  }
+
+  // The walk may be out by half a step at each crossing.
+  level = target_dbu - model.dipole_rounding_db()
+  crossings = readings.chunks_by(reading => reading.worst_dbu() < level).size - 1
+  expect (100.0 * part).is_near(model.percent_under(readings, level), 0.01 + 0.025 * F64(crossings))
+}
