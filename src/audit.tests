@@ -1,6 +1,6 @@
 // Compares every figure that's printed with what the model measures, once it has built the design.
 import ./model { Feed, number, table_heading, table_rows }
-import ./site { Site }
+import ./site { Neighborhood, Site }
 
 pub fn check_report(site: Site, report: Str) {
   feeds = model.build(site, report)
@@ -51,8 +51,14 @@ fn check_margins(site: Site, feeds: [Feed], report: Str) {
   for at, neighborhood in site.neighborhoods {
     (row, place) = (rows[at], neighborhood.places[0])
     target_dbu = neighborhood.target_dbu else site.target_dbu
-    expect number(row[1]).is_near(model.degrees_down(site, place), 0.00501)
     expect number(row[2]) == target_dbu
+    expect row[7] == if row[4..7].all(cell => cell.starts_with("+")) { "yes" } else { "NO" }
+    if neighborhood.places.size > 1 {
+      check_stretch(site, feeds, neighborhood, row, report)
+      continue
+    }
+
+    expect number(row[1]).is_near(model.degrees_down(site, place), 0.00501)
 
     unfilled = model.frequencies(site)
       .map(mhz => { model.field_dbu(site, model.perfect_feeds(site), place, mhz) })
@@ -61,8 +67,58 @@ fn check_margins(site: Site, feeds: [Feed], report: Str) {
     for i, mhz in model.frequencies(site) {
       check_margin(row[4 + i], model.field_dbu(site, feeds, place, mhz) - target_dbu)
     }
+  }
 
-    expect row[7] == if row[4..7].all(cell => cell.starts_with("+")) { "yes" } else { "NO" }
+  stretches = site.neighborhoods.filter(neighborhood => neighborhood.places.size > 1)
+  expect report.contains("STRETCHES") == (stretches.size > 0)
+  if stretches.size > 0 {
+    title = "STRETCHES, at their weakest"
+    expect table_heading(report, title).join("|") == "Neighborhood|Distance m|Height m|Short %"
+    expect table_rows(report, title).map(row => row[0]) == stretches.map(one => "{one.name}")
+  }
+}
+
+fn check_stretch(site: Site, feeds: [Feed], stretch: Neighborhood, row: [Text], report: Str) {
+  angles = stretch.places.map(place => model.degrees_down(site, place)).sorted()
+  (least, some(greatest)) = row[1].cut_text("..") else panic("not a range of angles")
+  expect number(least).is_near(angles[0], 0.00501)
+  expect number(greatest).is_near(angles[angles.size - 1], 0.00501)
+
+  target_dbu = stretch.target_dbu else site.target_dbu
+  unfilled = model.walk(site, model.perfect_feeds(site), stretch.places, 500)
+  check_least(row[3], model.least(unfilled, reading => reading.worst_dbu()) - target_dbu)
+  readings = model.walk(site, feeds, stretch.places, 500)
+  for i in 0..3 {
+    check_least(row[4 + i], model.least(readings, one => one.dbu[i]) - target_dbu)
+  }
+
+  // The place that's printed is within half a meter each way of one that's as weak as any.
+  weak = table_rows(report, "STRETCHES").first_where(other => other[0] == row[0])
+    else panic("a stretch has no row")
+  weakest_dbu = model.least(readings, reading => reading.worst_dbu())
+  expect readings.any(reading => {
+    reading.worst_dbu() <= max(weakest_dbu + 0.001, target_dbu - 40.0)
+      and reading.place.distance_m.is_near(number(weak[1]), 0.51)
+      and reading.place.height_m.is_near(number(weak[2]), 0.51)
+  })
+
+  short = number(weak[3])
+  expect (short == 0.0) == (row[7] == "yes")
+  if stretch.places.all(place => place == stretch.places[0]) {
+    expect short == 0.0 or short == 100.0
+  } else {
+    // On a level stretch, even the rounding of the dipole's field moves the crossings a long way.
+    (at_least, at_most) = model.percent_under(readings, target_dbu - model.dipole_rounding_db())
+    expect (at_least - 0.1).ceil() <= short <= (at_most + 0.1).ceil()
+  }
+}
+
+// No place is weaker than what's printed, which errs low by up to 0.001 and is then rounded down.
+fn check_least(cell: Str, measured_db: F64) {
+  if cell == "<-40" {
+    expect measured_db < -39.999
+  } else {
+    expect number(cell) >= -40.0 and 0.0 <= measured_db - number(cell) < 0.011
   }
 }
 

@@ -1,13 +1,18 @@
 // Judges a feed against the site's targets.
+import arrays
 import ./probe { Probe }
-import ./site { Neighborhood, Site }
+import ./site { Neighborhood, Place, Site }
+import ./survey { Band }
 import ./wave { Wave }
 
 // Each array is for the channel's lower edge, center and upper edge.
 pub data Coverage {
   margins_db: List<[F64; 3]>,  // above each neighborhood's target
   horizon_loss_db: [F64; 3],
+  weaknesses: List<Weakness?> = [],  // of each neighborhood that's a stretch
 }
+
+pub data Weakness { weakest: Place, short_percent: Int }
 
 pub fn Coverage.of(site: Site, drives: [Wave]) -> Coverage {
   // No neighborhood is left out, or given another's margins.
@@ -22,14 +27,37 @@ pub fn Coverage.of(site: Site, drives: [Wave]) -> Coverage {
   }
 
   [low, center, high] = Probe.horizon(site).receive(drives).levels_db()
-  Coverage {
-    margins_db: site.neighborhoods.map(neighborhood => margins_of(site, neighborhood, drives)),
-    horizon_loss_db: [-low, -center, -high],
+  margins_db = site.neighborhoods.map(neighborhood => margins_of(site, neighborhood, drives))
+  weaknesses = List.filled_by(margins_db.size, at => {
+    weakness_of(site, site.neighborhoods[at], drives, is_covered(margins_db[at]))
+  })
+
+  Coverage { margins_db, horizon_loss_db: [-low, -center, -high], weaknesses }
+}
+
+// A stretch's are the least anywhere along it.
+pub fn margins_of(site: Site, neighborhood: Neighborhood, drives: [Wave]) -> [F64; 3] {
+  if not neighborhood.is_stretch() {
+    return Probe.at(site, neighborhood, neighborhood.places[0]).receive(drives).levels_db()
+  }
+
+  arrays.map([Band.lower_edge, :center, :upper_edge], band => {
+    survey.weakest(site, neighborhood, drives, band).margin_db
+  })
+}
+
+fn weakness_of(site: Site, stretch: Neighborhood, drives: [Wave], covered: Bool) -> Weakness? {
+  if not stretch.is_stretch() { return none }
+  Weakness {
+    weakest: survey.weakest(site, stretch, drives, :all_three).place,
+    short_percent: if covered { 0 } else { percent_up(survey.short_part(site, stretch, drives)) },
   }
 }
 
-fn margins_of(site: Site, neighborhood: Neighborhood, drives: [Wave]) -> [F64; 3] {
-  Probe.at(site, neighborhood, neighborhood.places[0]).receive(drives).levels_db()
+// A dip may be too narrow to measure, and still counts. A stretch with no length is all short.
+fn percent_up(short_part: F64?) -> Int {
+  part = short_part else return 100
+  max((100.0 * part).ceil().to_int(0, 100) else panic("a part is from 0 to 1"), 1)
 }
 
 pub fn is_covered(margins_db: [F64; 3]) -> Bool {

@@ -150,32 +150,75 @@ fn from_db(db: F64) -> F64 { F64(10).pow(db / 10.0) }
 // The program takes a dipole's field as 136.92 dBu, which is higher than the model's by this much.
 pub fn dipole_rounding_db() -> F64 { 136.92 - 120.0 - 10.0 * F64(30.0 * 1.64).log10() }
 
-// A place on a stretch, its field at each frequency, and the length of ground that it stands for.
-pub data Reading { place: Place, dbu: List<F64>, length_m: F64 }
+// A place on a stretch, and its field at each frequency.
+pub data Reading { place: Place, dbu: List<F64> }
 
-// Walks a stretch with a meter. It stops at even steps along each line, and wherever a panel sees
-// it at a corner of the pattern, since a notch may be far narrower than a step.
+// Walks a stretch with a meter, and gives the readings in order. It takes at least `steps` along
+// each line, and shorter ones near the antenna. It also stops wherever a panel sees it at a corner
+// of the pattern, since a notch may be far narrower than a step, and at the bottom of each dip.
 pub fn walk(site: Site, feeds: [Feed], places: [Place], steps: Int) -> List<Reading> {
   var readings = List<Reading>()
+  antenna = Place { distance_m: 0.0, height_m: site.antenna.height_m }
   for leg in 1..places.size {
     (from, to) = (places[leg - 1], places[leg])
-    step_m = (to.distance_m - from.distance_m).hypot(to.height_m - from.height_m) / F64(steps)
-    for step in 0..=steps {
-      here = between(from, to, F64(step) / F64(steps))
-      length_m = if step == 0 or step == steps { step_m / 2.0 } else { step_m }
-      readings.push(read_meter(site, feeds, here, length_m))
-      if step == steps { break }
-      for corner in corners(site, here, between(from, to, F64(step + 1) / F64(steps))) {
-        readings.push(read_meter(site, feeds, corner, 0.0))
+    var stops: List<Place> = [from], here = from, part = 0.0
+    while part < 1.0 {
+      part = min(part + min(apart_m(antenna, here) / apart_m(from, to), 1.0) / F64(steps), 1.0)
+      next = between(from, to, part)
+      turns = corners(site, here, next).sorted_by(corner => apart_m(here, corner))
+      for stop in turns + [next] {
+        // The field changes quickly between corners, and may dip again just beside one.
+        if not turns.is_empty() {
+          stops += [0.001, 0.1, 0.3, 0.5, 0.7, 0.9, 0.999].map(
+            nearby => between(here, stop, nearby)
+          )
+        }
+
+        stops.push(stop)
+        here = stop
       }
     }
+
+    taken = stops.map(stop => read_meter(site, feeds, stop))
+    readings += (taken + bottoms(site, feeds, taken)).sorted_by(one => apart_m(from, one.place))
   }
 
   readings
 }
 
-pub fn read_meter(site: Site, feeds: [Feed], place: Place, length_m: F64) -> Reading {
-  Reading { place, dbu: frequencies(site).map(mhz => field_dbu(site, feeds, place, mhz)), length_m }
+pub fn apart_m(a: Place, b: Place) -> F64 {
+  (a.distance_m - b.distance_m).hypot(a.height_m - b.height_m)
+}
+
+// Searches the steps on both sides of each reading that's lower than those beside it.
+fn bottoms(site: Site, feeds: [Feed], readings: [Reading]) -> List<Reading> {
+  var found = List<Reading>()
+  for i, mhz in frequencies(site) {
+    for at, reading in readings {
+      beside = [readings[max(at - 1, 0)], readings[min(at + 1, readings.size - 1)]]
+      if beside.any(other => other.dbu[i] < reading.dbu[i]) { continue }
+      for other in beside.filter(other => other.dbu[i] > reading.dbu[i]) {
+        var near = reading.place, far = other.place
+        for _ in 0..40 {
+          (a, b) = (between(near, far, 0.4), between(near, far, 0.6))
+          is_nearer = field_dbu(site, feeds, a, mhz) < field_dbu(site, feeds, b, mhz)
+          if is_nearer { far = b } else { near = a }
+        }
+
+        found.push(read_meter(site, feeds, near))
+      }
+    }
+  }
+
+  found
+}
+
+pub fn read_meter(site: Site, feeds: [Feed], place: Place) -> Reading {
+  Reading { place, dbu: frequencies(site).map(mhz => field_dbu(site, feeds, place, mhz)) }
+}
+
+pub fn least(readings: [Reading], level: fn(Reading) -> F64) -> F64 {
+  readings.map(level).min() else panic("a walk has readings")
 }
 
 pub fn Reading.worst_dbu(self) -> F64 { min(min(@dbu[0], @dbu[1]), @dbu[2]) }
@@ -208,8 +251,16 @@ fn seen_at(site: Site, raised_m: F64, place: Place) -> F64 {
   degrees_down(site, Place { ..place, height_m: place.height_m - raised_m })
 }
 
-// The part of the walk that's under a level at any frequency, in percent.
-pub fn percent_under(readings: [Reading], dbu: F64) -> F64 {
-  under_m = readings.filter(reading => reading.worst_dbu() < dbu).sum(reading => reading.length_m)
-  100.0 * under_m / readings.sum(reading => reading.length_m)
+// The least and the most that can be under a level at some frequency, in percent of the walk.
+pub fn percent_under(readings: [Reading], dbu: F64) -> (F64, F64) {
+  var total_m = 0.0, surely_m = 0.0, maybe_m = 0.0
+  for at in 1..readings.size {
+    step_m = apart_m(readings[at - 1].place, readings[at].place)
+    ends_under = readings[at - 1..at + 1].count(reading => reading.worst_dbu() < dbu)
+    total_m += step_m
+    if ends_under == 2 { surely_m += step_m }
+    if ends_under >= 1 { maybe_m += step_m }
+  }
+
+  (100.0 * surely_m / total_m, 100.0 * maybe_m / total_m)
 }

@@ -84,6 +84,12 @@ pub fn degrees_down_to(site: Site, place: Place) -> F64 {
   drop_m(site, place).atan2(place.distance_m).to_degrees()
 }
 
+// The least and the greatest of those angles, among the places that a neighborhood lists.
+pub fn degrees_spanned(site: Site, neighborhood: Neighborhood) -> (F64, F64) {
+  angles = neighborhood.places.map(place => degrees_down_to(site, place)).sorted()
+  (angles[0], angles[angles.size - 1])
+}
+
 // How far a place is below the middle of the stack, counting the earth's curve.
 fn drop_m(site: Site, place: Place) -> F64 {
   site.antenna.height_m - place.height_m + place.distance_m.powi(2) / (2.0 * earth_radius_m)

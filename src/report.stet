@@ -1,20 +1,26 @@
 // The printed design: what to build, and how well it does.
 import unicode { format_table }
-import ./coverage { Coverage, is_covered, worst_margin_db }
+import ./coverage { Coverage, is_covered, margins_of, worst_margin_db }
 import ./harness { Harness }
-import ./probe { degrees_down_to, horizon_degrees, unfilled_drives }
-import ./site { Meters, Site }
+import ./probe { degrees_spanned, horizon_degrees, unfilled_drives }
+import ./site { Meters, Neighborhood, Site }
 import ./wave { frequency_labels }
 import ./wiring { Output }
 
 pub fn render(site: Site, harness: Harness, coverage: Coverage) -> Text {
-  [
+  var sections: List<Text> = [
     summary(site, coverage),
     divider_table(site, harness),
     cable_table(site, harness),
     margin_table(site, coverage),
-    horizon_table(site, coverage),
-  ].join("\n")
+  ]
+
+  if site.neighborhoods.any(neighborhood => neighborhood.is_stretch()) {
+    sections.push(stretch_table(site, coverage))
+  }
+
+  sections.push(horizon_table(site, coverage))
+  sections.join("\n")
 }
 
 fn summary(site: Site, coverage: Coverage) -> Text {
@@ -69,7 +75,7 @@ fn length_text(length: Meters, step: Meters) -> Text {
 }
 
 fn margin_table(site: Site, coverage: Coverage) -> Text {
-  unfilled = Coverage.of(site, unfilled_drives(site))
+  unfilled = unfilled_drives(site)
   var heading: List<Text> = ["Neighborhood", "Down °", "Target dBu", "Unfilled"]
   heading += frequency_labels(site.channel)
   heading.push("Covered")
@@ -78,17 +84,46 @@ fn margin_table(site: Site, coverage: Coverage) -> Text {
   for at, neighborhood in site.neighborhoods {
     var row: List<Text> = [
       neighborhood.name,
-      degrees_down_to(site, neighborhood.places[0]).to_fixed(2),
+      angle_text(site, neighborhood),
       "{site.target_for(neighborhood)}",
-      margin_text(worst_margin_db(unfilled.margins_db[at])),
+      margin_cell(neighborhood, worst_margin_db(margins_of(site, neighborhood, unfilled))),
     ]
-    row += coverage.margins_db[at].map(margin_text)
+    row += coverage.margins_db[at].map(db => margin_cell(neighborhood, db))
     row.push(if is_covered(coverage.margins_db[at]) { "yes" } else { "NO" })
     rows.push(row)
   }
 
   "MARGINS, in dB above the target\n"
     + format_table(rows, [:left, :right, :right, :right, :right, :right, :right])
+}
+
+fn angle_text(site: Site, neighborhood: Neighborhood) -> Text {
+  (least, greatest) = degrees_spanned(site, neighborhood)
+  if not neighborhood.is_stretch() { return least.to_fixed(2) }
+  "{least.to_fixed(2)}..{greatest.to_fixed(2)}"
+}
+
+fn margin_cell(neighborhood: Neighborhood, db: F64) -> Text {
+  if neighborhood.is_stretch() and db < -40.0 { "<-40" } else { margin_text(db) }
+}
+
+fn stretch_table(site: Site, coverage: Coverage) -> Text {
+  var rows: List<List<Text>> = [["Neighborhood", "Distance m", "Height m", "Short %"]]
+  for at, neighborhood in site.neighborhoods {
+    weakness = coverage.weaknesses[at] else continue
+    rows.push([
+      neighborhood.name,
+      meters_text(weakness.weakest.distance_m),
+      meters_text(weakness.weakest.height_m),
+      "{weakness.short_percent}",
+    ])
+  }
+
+  "STRETCHES, at their weakest\n" + format_table(rows, [:left, :right, :right, :right])
+}
+
+fn meters_text(meters: F64) -> Text {
+  "{meters.round().to_int() else panic("a site's ranges keep this small")}"
 }
 
 fn horizon_table(site: Site, coverage: Coverage) -> Text {

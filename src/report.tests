@@ -1,6 +1,8 @@
 import ./audit
 import ./model { number, table_rows }
-import ./samples { random_harness, random_site, ridge, ridge_wiring }
+import ./samples {
+  neighborhood_at, random_harness, random_site, random_site_with_stretches, ridge, ridge_wiring,
+}
 import ./search
 
 fn report_on(site: Site, harness: Harness) -> Text {
@@ -18,6 +20,40 @@ test "what's printed can be built, and measures as it says" (seed: u16) {
 test "so does any other design" (seed: u16) {
   site = random_site(seed)
   audit.check_report(site, report_on(site, random_harness(site, seed)))
+}
+
+test "so does a design for a site with stretches" (seed: u16) {
+  set_time_limit(120s)
+  site = random_site_with_stretches(seed)
+  audit.check_report(site, report_on(site, random_harness(site, seed)))
+}
+
+test "so does one with two dips a few meters apart, in a notch" {
+  site = random_site_with_stretches(255)
+  audit.check_report(site, report_on(site, random_harness(site, 255)))
+}
+
+test "a stretch with no length has its point's margins, and is all short or not at all" {
+  var site = ridge()
+  (target_dbu, short) = each((60.0, "0"), (110.0, "100"))
+  site.target_dbu = target_dbu
+  site.neighborhoods = [
+    neighborhood_at("point", [(1500.4, -0.2)]),
+    neighborhood_at("stretch", [(1500.4, -0.2), (1500.4, -0.2)]),
+  ]
+
+  report = report_on(site, Harness.new(site, ridge_wiring(), [0, 105, 210, 315, 315, 210, 105, 0]))
+  rows = table_rows(report, "MARGINS")
+  expect rows[1][1] == "{rows[0][1]}..{rows[0][1]}" and rows[1][2..] == rows[0][2..]
+  expect table_rows(report, "STRETCHES").map(row => row.join("|")) == ["stretch|1500|0|{short}"]
+}
+
+test "only a stretch's figures stop at -40" {
+  figures = [-40.0, -40.001, -F64.infinity()]
+  stretch = neighborhood_at("stretch", [(1.0, 0.0), (2.0, 0.0)])
+  expect figures.map(db => margin_cell(stretch, db)) == ["-40.00", "<-40", "<-40"]
+  expect figures.map(db => margin_cell(ridge().neighborhoods[0], db))
+    == ["-40.00", "-40.01", "-Infinity"]
 }
 
 test "a neighborhood that's served at the center, but not at one edge, isn't covered" {

@@ -89,6 +89,13 @@ pub fn with_notches(take site: Site, edit rng: Rng) -> Site {
   site
 }
 
+// Three of its five neighborhoods are stretches, and its panels' pattern may have notches.
+pub fn random_site_with_stretches(seed: Int) -> Site {
+  var rng = random.stream(seed, 3), site = random_site(seed)
+  for at in [0, 2, 3] { site.neighborhoods[at].places = random_stretch(edit rng) }
+  if rng.chance(0.3) { with_notches(site, edit rng) } else { site }
+}
+
 fn random_divider(name: Str, ways: Size, edit rng: Rng) -> Divider {
   Divider {
     name,

@@ -60,7 +60,10 @@ pub data Horizon { max_loss_db: Loss, degrees_below: Degrees? = none }
 pub data Place { distance_m: F64, height_m: F64 }
 type Places = List<Place> where it.size >= 1
 
+// A point has one place. A stretch has more, and is all that's on the lines from each to the next.
 pub data Neighborhood { name: Name, places: Places, target_dbu: Level? = none }
+
+pub fn Neighborhood.is_stretch(self) -> Bool { @places.size > 1 }
 
 // A neighborhood as it's written in the site's file.
 pub data Entry { name: Name, distance_m: Positive, height_m: Height, target_dbu: Level? = none }

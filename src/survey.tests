@@ -1,6 +1,6 @@
 import random
 import ./coverage { Coverage }
-import ./model { Feed }
+import ./model { Feed, apart_m }
 import ./probe { unfilled_drives }
 import ./report
 import ./samples {
@@ -15,7 +15,7 @@ fn check_dips(site: Site, stretch: Neighborhood, drives: [Wave], feeds: [Feed]) 
 
     // No place is weaker than the margin, and the place that's named is hardly stronger.
     expect readings.all(reading => reading.dbu[i] - target_dbu >= dip.margin_db)
-    there_db = model.read_meter(site, feeds, dip.place, 0.0).dbu[i] - target_dbu
+    there_db = model.read_meter(site, feeds, dip.place).dbu[i] - target_dbu
     expect there_db.is_near(dip.margin_db + 0.0003, 0.0003)
     expect is_on(stretch, dip.place)
     expect weakest(site, stretch, drives, :all_three).margin_db <= dip.margin_db + 1e-6
@@ -29,10 +29,6 @@ fn is_on(stretch: Neighborhood, place: Place) -> Bool {
   }
 
   false
-}
-
-fn apart_m(a: Place, b: Place) -> F64 {
-  (a.distance_m - b.distance_m).hypot(a.height_m - b.height_m)
 }
 
 test "a walk with a meter finds nothing weaker than a stretch's margins" (seed: u16) {
@@ -85,7 +81,7 @@ test "the bottom of a dip that's kilometers wide is found to the meter" {
   bottom = model.walk(site, feeds, road.places, 10_000).min_by(reading => reading.dbu[1])
     else panic("there are readings")
   expect 12_000.0 < bottom.place.distance_m < 22_000.0
-  expect apart_m(weakest(site, road, drives, :center).place, bottom.place) <= 0.5
+  expect apart_m(weakest(site, road, drives, :center).place, bottom.place) <= 0.05
 }
 
 test "the part that's short is what a walk finds" (seed: u8) {
@@ -106,8 +102,6 @@ test "the part that's short is what a walk finds" (seed: u8) {
     return
   }
 
-  // The walk may be out by half a step at each crossing.
-  level = target_dbu - model.dipole_rounding_db()
-  crossings = readings.chunks_by(reading => reading.worst_dbu() < level).size - 1
-  expect (100.0 * part).is_near(model.percent_under(readings, level), 0.01 + 0.025 * F64(crossings))
+  (at_least, at_most) = model.percent_under(readings, target_dbu - model.dipole_rounding_db())
+  expect at_least - 0.01 <= 100.0 * part <= at_most + 0.01
 }
