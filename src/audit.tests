@@ -171,19 +171,25 @@ pub fn check_pattern(site: Site, output: Str) {
     expect -0.55 <= max(number(row[3]) + 40.0, 0.0) - 2.0 * F64(bar.size) <= 1.55
   }
 
-  check_landmark(rows, "horizon", model.horizon_degrees(site))
-  for place in site.neighborhoods {
-    check_landmark(rows, place.name, model.degrees_down(site, place.places[0]))
+  check_landmark(rows, "horizon", [model.horizon_degrees(site)])
+  for neighborhood in site.neighborhoods {
+    angles = neighborhood.places.map(place => model.degrees_down(site, place))
+    check_landmark(rows, neighborhood.name, angles)
   }
 }
 
 fn check_level(cell: Str, measured_db: F64) { expect number(cell).is_near(measured_db, 0.0501) }
 
-// It's marked on just the nearest row, and the rows go on for 3 degrees on each side of it.
-fn check_landmark(rows: [List<Text>], name: Str, degrees: F64) {
+// It's marked on just the rows from the nearest to its least angle to the nearest to its greatest,
+// and the rows go on for 3 degrees on each side of it.
+fn check_landmark(rows: [List<Text>], name: Str, angles: [F64]) {
+  (least, greatest) = (angles.sorted()[0], angles.sorted()[angles.size - 1])
   half_step = (number(rows[1][0]) - number(rows[0][0])) / 2.0 + 1e-9
-  marked = rows.filter(row => row[row.size - 1].contains(name))
-  expect marked.size == 1 and number(marked[0][0]).is_near(degrees, half_step)
-  expect number(rows[0][0]) <= max(degrees - 3.0, -90.0) + half_step
-  expect number(rows[rows.size - 1][0]) >= min(degrees + 3.0, 90.0) - half_step
+  marked = rows.filter(row => row[row.size - 1].contains(name)).map(row => number(row[0]))
+  (first, last) = (marked[0], marked[marked.size - 1])
+  expect first.is_near(least, half_step) and last.is_near(greatest, half_step)
+  expect marked.size == rows.count(row => first <= number(row[0]) <= last)
+  expect angles.size > 1 or marked.size == 1
+  expect number(rows[0][0]) <= max(least - 3.0, -90.0) + half_step
+  expect number(rows[rows.size - 1][0]) >= min(greatest + 3.0, 90.0) - half_step
 }

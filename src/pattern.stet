@@ -1,6 +1,6 @@
 // The vertical pattern, as a table with a bar for each angle.
 import unicode { format_table }
-import ./probe { Probe, degrees_down_to, horizon_degrees, unfilled_drives }
+import ./probe { Probe, degrees_spanned, horizon_degrees, unfilled_drives }
 import ./site { Site }
 import ./wave { Wave, frequency_labels, light_m_per_ns }
 
@@ -12,8 +12,9 @@ pub fn render(site: Site, drives: [Wave], shows_every_angle: Bool) -> Text {
   step = step_degrees(site)
   marks = landmarks(site)
   border = if shows_every_angle { 180.0 } else { border_degrees }
-  first = row_at(max(marks[0].degrees - border, -90.0), step)
-  last = row_at(min(marks[marks.size - 1].degrees + border, 90.0), step)
+  first = row_at(max(marks[0].least - border, -90.0), step)
+  greatest = marks.map(mark => mark.greatest).max() else panic("the horizon is a landmark")
+  last = row_at(min(greatest + border, 90.0), step)
 
   var heading: List<Text> = ["Down °", "Unfilled"]
   heading += frequency_labels(site.channel)
@@ -29,7 +30,7 @@ pub fn render(site: Site, drives: [Wave], shows_every_angle: Bool) -> Text {
     var row: List<Text> = [degrees.to_fixed(2), unfilled_level.to_fixed(1)]
     row += levels.map(level => level.to_fixed(1))
     row.push(bar(levels[1]))
-    names = marks.filter(mark => row_at(mark.degrees, step) == at).map(mark => mark.name)
+    names = marks.filter(mark => mark.is_on_row(at, step)).map(mark => mark.name)
     if not names.is_empty() { row.push("< " + names.join(", ")) }
     rows.push(row)
   }
@@ -38,16 +39,23 @@ pub fn render(site: Site, drives: [Wave], shows_every_angle: Bool) -> Text {
     + format_table(rows, [:right, :right, :right, :right, :right])
 }
 
-data Landmark { name: Text, degrees: F64 }
+// Only a stretch's least and greatest angles differ.
+data Landmark { name: Text, least: F64, greatest: F64 }
+
+fn Landmark.is_on_row(self, at: Int, step: F64) -> Bool {
+  row_at(@least, step) <= at <= row_at(@greatest, step)
+}
 
 // The horizon and the neighborhoods, from the highest down.
 fn landmarks(site: Site) -> List<Landmark> {
-  var marks: List<Landmark> = [Landmark { name: "horizon", degrees: horizon_degrees(site) }]
-  for place in site.neighborhoods {
-    marks.push(Landmark { name: place.name, degrees: degrees_down_to(site, place.places[0]) })
+  horizon = horizon_degrees(site)
+  var marks: List<Landmark> = [Landmark { name: "horizon", least: horizon, greatest: horizon }]
+  for neighborhood in site.neighborhoods {
+    (least, greatest) = degrees_spanned(site, neighborhood)
+    marks.push(Landmark { name: neighborhood.name, least, greatest })
   }
 
-  marks.sorted_by(mark => mark.degrees)
+  marks.sorted_by(mark => mark.least)
 }
 
 fn row_at(degrees: F64, step: F64) -> Int {

@@ -2,7 +2,7 @@ import ./coverage { Coverage }
 import ./harness { Harness }
 import ./model { number, table_rows }
 import ./report
-import ./samples { ridge, ridge_wiring }
+import ./samples { neighborhood_at, ridge, ridge_wiring }
 
 fn unfilled_rows(site: Site, shows_every_angle: Bool) -> List<List<Text>> {
   table_rows(render(site, unfilled_drives(site), shows_every_angle), "VERTICAL")
@@ -35,6 +35,26 @@ test "the rows run from above the horizon to below the nearest neighborhood, and
     "7.50 < Old Town",
     "11.50 < Riverside",
     "15.00 < Tower Road",
+  ]
+}
+
+test "a stretch is named on every row that it spans, in the order of its least angle" {
+  var site = ridge()
+  site.neighborhoods = [
+    neighborhood_at("point", [(3000.0, 10.0)]),
+    neighborhood_at("valley", [(3000.0, 0.0), (3000.0, -40.0), (4000.0, 10.0), (3500.0, 10.0)]),
+  ]
+
+  rows = unfilled_rows(site, false)
+  expect rows[rows.size - 1][0] == "8.00"
+  marked = rows.filter(row => row[row.size - 1].starts_with("<"))
+  expect marked.map(row => "{row[0]} {row[row.size - 1]}") == [
+    "0.50 < horizon",
+    "3.00 < valley",
+    "3.50 < valley",
+    "4.00 < valley, point",
+    "4.50 < valley",
+    "5.00 < valley",
   ]
 }
 
