@@ -3,6 +3,7 @@
 // The ranges are far wider than any real station needs. They keep every later sum finite.
 import json { Json }
 import unicode
+import ./wave { light_m_per_ns }
 
 // Cable lengths are exact, so that no rounding can leave a cable short.
 pub type Meters = Decimal(6)
@@ -65,18 +66,37 @@ pub data Neighborhood { name: Name, places: Places, target_dbu: Level? = none }
 
 pub fn Neighborhood.is_stretch(self) -> Bool { @places.size > 1 }
 
-// A neighborhood as it's written in the site's file.
-pub data Entry { name: Name, distance_m: Positive, height_m: Height, target_dbu: Level? = none }
+type Pairs = List<(Positive, Height)> where it.size >= 2, "must list at least two pairs"
+
+// A neighborhood as it's written in the site's file. Only its target may be null.
+pub data Entry {
+  name: Name,
+  distance_m: Positive? = none,
+  height_m: Height? = none,
+  stretch: Pairs? = none,
+  target_dbu: Level?? = none,
+}
+
+pub Entry is Json { null_is_none = false }
 
 pub Neighborhood is StandIn {
+  rejection = "must have distance_m and height_m, or else a stretch and neither of those"
+
   fn stand_in(self) -> Entry {
-    Place { distance_m, height_m } = @places[0]
-    Entry { name: @name, distance_m, height_m, target_dbu: @target_dbu }
+    entry = Entry { name: @name, target_dbu: some(@target_dbu) }
+    pairs = @places.map(place => (Positive(place.distance_m), Height(place.height_m)))
+    if @is_stretch() { return Entry { ..entry, stretch: pairs } }
+    Entry { ..entry, distance_m: pairs[0].0, height_m: pairs[0].1 }
   }
 
   fn from_stand_in(take entry: Entry) -> Neighborhood? {
-    place = Place { distance_m: entry.distance_m, height_m: entry.height_m }
-    Neighborhood { name: entry.name, places: [place], target_dbu: entry.target_dbu }
+    places: List<Place> = match (entry.distance_m, entry.height_m, entry.stretch) {
+      (some(distance_m), some(height_m), none) => [Place { distance_m, height_m }]
+      (none, none, some(pairs)) => pairs.map(pair => Place { distance_m: pair.0, height_m: pair.1 })
+      else => return none
+    }
+
+    Neighborhood { name: entry.name, places, target_dbu: entry.target_dbu else none }
   }
 }
 
@@ -117,8 +137,48 @@ fn without_invisibles(text: Str) -> Text {
 
 Site is Json
 
+// The work of checking a stretch grows with the number of lobes that it can cross. Real stacks are
+// less than a hundredth of this tall.
+const max_wavelengths_tall = 10_000.0
+
 pub fn Site.parse(source: [u8]) -> Site {
-  json.decode_strict<Site>(source, accepts_non_finite: false)
+  site = json.decode_strict<Site>(source, accepts_non_finite: false) catch e {
+    fail clarified(e, source)
+  }
+
+  if site.wavelengths_tall() > max_wavelengths_tall
+      and site.neighborhoods.find_where(neighborhood => neighborhood.is_stretch()) is some(at) {
+    reason: LogLine = "can't be checked for a stack over {max_wavelengths_tall} wavelengths tall"
+    fail clarified(json.Error { path: "neighborhoods[{at}].stretch", reason }, source)
+  }
+
+  site
+}
+
+// An error in a neighborhood gets the name of its stretch, or the field that its point lacks.
+fn clarified(error: json.Error, source: [u8]) -> json.Error {
+  document = json.parse(source) catch _ { return error }
+  entries = document.at("neighborhoods").items() catch _ { return error }
+  for at, entry in entries.list() {
+    if not error.path.starts_with("neighborhoods[{at}]") { continue }
+    if entry.get("stretch") is not none {
+      name = entry.at("name").as_text() else return error
+      return json.Error { ..error, reason: "{error.reason} (in the stretch {name})" }
+    }
+
+    if error.path == "neighborhoods[{at}]" and entry.get("name") is not none {
+      for field in ["distance_m", "height_m"] {
+        _ = entry.at(field).float() catch e { return e }
+      }
+    }
+  }
+
+  error
+}
+
+// From the top panel's center to the bottom one's, at the channel's center.
+pub fn Site.wavelengths_tall(self) -> F64 {
+  @antenna.spacing_m * F64(@panel_count() - 1) * @channel.center_mhz / (1000.0 * light_m_per_ns)
 }
 
 pub fn Site.panel_count(self) -> Size { @antenna.reach_m.size }

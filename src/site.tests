@@ -127,6 +127,63 @@ test "a stack has at least two panels, and their reaches aren't rounded" {
     == "antenna.reach_m[1]: must have at most 6 digits after the point"
 }
 
+const old_town = `"distance_m": 1550, "height_m": 12`
+
+test "a stretch's distances may rise, fall or repeat, and it may be listed among points" {
+  stretch = `"stretch": [[1500, 0], [1500, 70], [0.000001, -100000], [1000000, 100000]]`
+  site = Site.parse(ridge_json.replace(old_town, stretch))
+  expect site.neighborhoods.map(one => one.is_stretch()) == [false, true, false, false, false]
+  expect site.neighborhoods[1].places.map(place => (place.distance_m, place.height_m))
+    == [(1500.0, 0.0), (1500.0, 70.0), (0.000001, -100_000.0), (1e6, 100_000.0)]
+}
+
+test "a malformed stretch is refused, by its position and its name" {
+  pairs = each(
+    "null",
+    "5",
+    "[]",
+    "[[1200, 10]]",
+    "[1200, 10]",
+    "[[1200, 10], [2000]]",
+    "[[1200, 10], [2000, 10, 5]]",
+    `[[1200, 10], [2000, "10"]]`,
+    "[[1200, 10], null]",
+    "[[0, 10], [2000, 10]]",
+    "[[1200, 10], [1000001, 10]]",
+    "[[1200, 10], [1e999, 10]]",
+    "[[1200, -100001], [2000, 10]]",
+  )
+  message = complaint(old_town, `"stretch": ` + pairs)
+  expect message.starts_with("neighborhoods[1].stretch")
+  expect message.ends_with(`(in the stretch "Old Town")`)
+}
+
+test "so is a stretch that's given with either of a point's fields" {
+  field =
+    each(`"distance_m": 1550`, `"height_m": 12`, old_town, `"height_m": null`, `"distance_m": 0`)
+  message = complaint(old_town, field + `, "stretch": ` + each("[[1200, 10], [2000, 10]]", "null"))
+  expect message.starts_with("neighborhoods[1]") and message.ends_with(`stretch "Old Town")`)
+}
+
+test "a point needs both of its fields, but its target may be null" {
+  expect complaint(old_town, `"height_m": 12`) == "neighborhoods[1].distance_m: is needed"
+  expect complaint(old_town, `"distance_m": 1550`) == "neighborhoods[1].height_m: is needed"
+  expect complaint(old_town, `"target_dbu": 90`) == "neighborhoods[1].distance_m: is needed"
+  expect complaint("1550", "null") == "neighborhoods[1].distance_m: is null"
+  expect Site.parse(ridge_json.replace("102", "null")).neighborhoods[4].target_dbu is none
+}
+
+test "only a stretch is refused for a stack over 10,000 wavelengths tall" {
+  tall = ridge_json.replace("220", "9000").replace("1.05", "752.7")
+  expect complaint(ridge_json, tall) == "accepted"
+
+  stretched = tall.replace(old_town, `"stretch": [[1200, 10], [2000, 10]]`)
+  expect complaint(ridge_json, stretched.replace("752.7", "752.6")) == "accepted"
+  expect complaint(ridge_json, stretched)
+    == "neighborhoods[1].stretch: can't be checked for a stack over 10000 wavelengths tall"
+      + ` (in the stretch "Old Town")`
+}
+
 test "a misspelled field isn't taken for a missing one" {
   expect complaint("delay_ns", "delay").starts_with("dividers[0].delay: ")
 }
