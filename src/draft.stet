@@ -2,6 +2,7 @@
 // trying another length for one cable doesn't add up all the others again.
 import ./cable
 import ./harness { Harness, Signal, output_signals }
+import ./lookout { Lookout }
 import ./probe { Probe, horizon_degrees, lag_ns }
 import ./site { Site }
 import ./wave { Wave }
@@ -19,7 +20,8 @@ pub type Problem {
   pub readonly steps_per_wavelength: F64,
   max_spare_steps: List<Int>,  // for a panel that's on the slowest output
   step_ns: F64,
-  probes: List<Probe>,  // the horizon, and then each neighborhood
+  probes: List<Probe>,            // the horizon, and then each neighborhood that's a point
+  pub readonly lookout: Lookout,  // as it is before any start has added to it
 }
 
 pub fn Problem.new(site: Site) -> Problem {
@@ -32,11 +34,19 @@ pub fn Problem.new(site: Site) -> Problem {
 
   var probes: List<Probe> = [Probe.horizon(site)]
   for neighborhood in site.neighborhoods {
+    if neighborhood.is_stretch() { continue }
     probes.push(Probe.at(site, neighborhood, neighborhood.places[0]))
   }
 
   max_spare_steps = shortest.map(steps => longest - steps)
-  Problem { site, steps_per_wavelength, max_spare_steps, step_ns, probes }
+  Problem {
+    site,
+    steps_per_wavelength,
+    max_spare_steps,
+    step_ns,
+    probes,
+    lookout: Lookout.new(site),
+  }
 }
 
 fn whole(steps: F64) -> Int {
@@ -48,8 +58,9 @@ pub type Draft {
   pub readonly spare_steps: List<Size>,
   outputs: List<Signal>,
   slowest_ns: F64,  // the longest delay among the outputs
-  drives: List<Wave>,
-  received: List<Wave>,  // by each of the problem's probes
+  pub readonly drives: List<Wave>,
+  received: List<Wave>,                // by each of the problem's probes
+  pub stretch_powers: List<F64> = [],  // The search gets these from a Lookout after each change.
 }
 
 // Starts with cables that put all the panels in phase at the horizon.
@@ -137,6 +148,11 @@ pub fn Draft.trim(edit self, problem: Problem) {
 // At the worst of the three frequencies.
 pub fn Draft.horizon_loss_db(self) -> F64 { -10.0 * @received[0].weakest_power().log10() }
 
-pub fn Draft.neighborhood_waves(self) -> [Wave] { @received[1..] }
+pub fn Draft.point_waves(self) -> [Wave] { @received[1..] }
+
+// Adds up a score for each neighborhood, given its weakest power, where its target is 1.
+pub fn Draft.total(self, score: fn(F64) -> F64) -> F64 {
+  @point_waves().sum(received => score(received.weakest_power())) + @stretch_powers.sum(score)
+}
 
 pub fn Draft.finish(self, site: Site) -> Harness { Harness.new(site, @wiring, @spare_steps) }

@@ -3,10 +3,10 @@ import parallel
 import random { Rng }
 import ./draft { Draft, Problem }
 import ./harness { Harness, can_be_built }
+import ./lookout { Lookout }
 import ./moves { log_uniform }
 import ./site { Site }
 import ./trees
-import ./wave { Wave }
 
 const starts_per_batch = 256  // Only one batch's drafts are held in memory.
 const moves_per_panel = 6000
@@ -107,11 +107,10 @@ proof fn no_worse_is_transitive(site: Site, a: Draft?, b: Draft?, c: Draft?) {
 }
 
 // What makes one design better than another, most important first. Less is better.
-fn rank(site: Site, draft: Draft) -> (F64, Int, F64, F64) {
-  waves = draft.neighborhood_waves()
+fn rank(site: Site, draft: Draft) -> (F64, F64, F64, F64) {
   loss_db = draft.horizon_loss_db()
-  uncovered = waves.count(received => shortfall(received) > 0.0)
-  (excess_db(site, loss_db), uncovered, waves.sum(shortfall), loss_db)
+  uncovered = draft.total(power => if shortfall(power) > 0.0 { 1.0 } else { 0.0 })
+  (excess_db(site, loss_db), uncovered, draft.total(shortfall), loss_db)
 }
 
 fn excess_db(site: Site, horizon_loss_db: F64) -> F64 {
@@ -119,8 +118,8 @@ fn excess_db(site: Site, horizon_loss_db: F64) -> F64 {
 }
 
 // The part of its target field that a neighborhood lacks at its worst frequency, from 0 to 1.
-fn shortfall(received: Wave) -> F64 {
-  max(1.0 + rounding_allowance - received.weakest_power().sqrt(), 0.0)
+fn shortfall(weakest_power: F64) -> F64 {
+  max(1.0 + rounding_allowance - weakest_power.sqrt(), 0.0)
 }
 
 // Annealing needs one smooth cost in place of the rank. No one weighting suits every site, so each
@@ -131,8 +130,8 @@ data Weighting {
 }
 
 fn Weighting.cost(self, site: Site, draft: Draft) -> F64 {
-  lacking = draft.neighborhood_waves().sum(received => {
-    lack = shortfall(received)
+  lacking = draft.total(power => {
+    lack = shortfall(power)
     lack * (1.0 + @patience) / (lack + @patience)
   })
 
@@ -143,15 +142,38 @@ fn Weighting.cost(self, site: Site, draft: Draft) -> F64 {
 }
 
 fn search_once(problem: Problem, seed: Int, start: Int) -> Draft? {
-  var rng = random.stream(seed, start)
-  drawn = Draft.new(problem, try trees.draw(problem.site, edit rng))
-  var best = polish(problem, anneal(problem, drawn, edit rng), edit rng)
+  var rng = random.stream(seed, start), lookout = copy problem.lookout
+  var drawn = Draft.new(problem, try trees.draw(problem.site, edit rng))
+  drawn.stretch_powers = lookout.survey(problem.site, drawn.drives)
+
+  var leader = Leader { draft: drawn, rank: rank(problem.site, drawn), surveyed: drawn }
+  anneal(problem, edit leader, edit lookout, edit rng)
+  polish(problem, edit leader, edit lookout, edit rng)
+
+  var best = take leader.surveyed
   best.trim(problem)
+  best.stretch_powers = lookout.survey(problem.site, best.drives)
   best
 }
 
-// Returns the best draft that it passes through.
-fn anneal(problem: Problem, start: Draft, edit rng: Rng) -> Draft {
+// The best draft so far. It may have a dip between the lookout's posts, so the last one that was
+// surveyed is kept to fall back on.
+type Leader { draft: Draft, rank: (F64, F64, F64, F64), surveyed: Draft, is_surveyed: Bool = true }
+
+fn Leader.offer(edit self, site: Site, trial: Draft) {
+  trial_rank = rank(site, trial)
+  if trial_rank < @rank { (@draft, @rank, @is_surveyed) = (trial, trial_rank, false) }
+}
+
+fn Leader.survey(edit self, site: Site, edit lookout: Lookout) {
+  if @is_surveyed { return }
+  @draft.stretch_powers = lookout.survey(site, @draft.drives)
+  if rank(site, @surveyed) < rank(site, @draft) { @draft = @surveyed } else { @surveyed = @draft }
+  (@rank, @is_surveyed) = (rank(site, @draft), true)
+}
+
+// Starts from the leader, and offers it each draft that it passes through.
+fn anneal(problem: Problem, edit leader: Leader, edit lookout: Lookout, edit rng: Rng) {
   site = problem.site
   weighting = Weighting {
     neighborhood_db: log_uniform(0.5, 8.0, edit rng),
@@ -162,30 +184,51 @@ fn anneal(problem: Problem, start: Draft, edit rng: Rng) -> Draft {
   var temperature_db = weighting.neighborhood_db * log_uniform(0.05, 1.0, edit rng)
   cooling = (final_temperature_db / temperature_db).pow(1.0 / F64(move_count))
 
-  var current = start, current_cost = weighting.cost(site, start)
-  var best = start, best_rank = rank(site, start)
+  var current = leader.draft, current_cost = weighting.cost(site, leader.draft)
   for _ in 0..move_count {
-    temperature_db *= cooling
-    trial = moves.neighbor(problem, current, edit rng)
-    trial_cost = weighting.cost(site, trial)
-    if not (rng.float() < ((current_cost - trial_cost) / temperature_db).exp()) { continue }
+    if lookout.can_afford_survey() and not leader.is_surveyed {
+      leader.survey(site, edit lookout)
 
-    trial_rank = rank(site, trial)
-    if trial_rank < best_rank { (best, best_rank) = (trial, trial_rank) }
+      // The new posts may show that the current draft is worse than it seemed.
+      current.stretch_powers = lookout.scan(current.drives)
+      current_cost = weighting.cost(site, current)
+    }
+
+    temperature_db *= cooling
+    var trial = moves.neighbor(problem, current, edit rng), trial_cost = 0.0
+    luck = rng.float()
+    is_accepted = passes(edit trial, edit lookout, draft => {
+      trial_cost = weighting.cost(site, draft)
+      luck < ((current_cost - trial_cost) / temperature_db).exp()
+    })
+
+    if not is_accepted { continue }
+    leader.offer(site, trial)
     (current, current_cost) = (trial, trial_cost)
   }
 
-  best
+  leader.survey(site, edit lookout)
 }
 
 // Keeps only the changes that improve the rank itself.
-fn polish(problem: Problem, take best: Draft, edit rng: Rng) -> Draft {
-  var best_rank = rank(problem.site, best)
-  for _ in 0..moves_per_panel / 8 * problem.site.panel_count() {
-    trial = moves.neighbor(problem, best, edit rng)
-    trial_rank = rank(problem.site, trial)
-    if trial_rank < best_rank { (best, best_rank) = (trial, trial_rank) }
+fn polish(problem: Problem, edit leader: Leader, edit lookout: Lookout, edit rng: Rng) {
+  site = problem.site
+  for _ in 0..moves_per_panel / 8 * site.panel_count() {
+    if lookout.can_afford_survey() { leader.survey(site, edit lookout) }
+    var trial = moves.neighbor(problem, leader.draft, edit rng)
+    if passes(edit trial, edit lookout, draft => rank(site, draft) < leader.rank) {
+      leader.offer(site, trial)
+    }
   }
 
-  best
+  leader.survey(site, edit lookout)
+}
+
+// Only a trial that passes the test at a glance is worth a scan.
+fn passes(edit trial: Draft, edit lookout: Lookout, is_good: fn(Draft) -> Bool) -> Bool {
+  if lookout.is_idle() { return is_good(trial) }
+  trial.stretch_powers = lookout.glance(trial.drives)
+  if not is_good(trial) { return false }
+  trial.stretch_powers = lookout.scan(trial.drives)
+  is_good(trial)
 }

@@ -2,7 +2,7 @@ import ./cable
 import ./coverage { Coverage, is_covered }
 import ./harness { output_signals }
 import ./probe { horizon_degrees, lag_ns }
-import ./samples { neighborhood_at, random_harness, random_site, ridge }
+import ./samples { neighborhood_at, random_harness, random_site, random_site_with_stretches, ridge }
 import ./site { Divider }
 import ./wiring { Wiring }
 
@@ -53,6 +53,65 @@ fn small_site(target_dbu: F64) -> Site {
   ]
 
   site
+}
+
+// Two panels, so that every design's stretches can be surveyed. The notch is between the posts.
+fn two_panel_site(target_dbu: F64) -> Site {
+  var site = small_site(target_dbu)
+  site.antenna.reach_m = [2.0, 2.0]
+  site.antenna.spacing_m = 2.1
+  site.antenna.panel_pattern = [(0.0, 1.0), (3.0, 0.9), (3.001, 0.1), (3.002, 0.9), (90.0, 0.1)]
+  site.horizon.max_loss_db = 1.0
+  site.dividers = [
+    Divider { name: "55/45", shares: [55.0, 45.0] },
+    Divider { name: "80/20", shares: [80.0, 20.0] },
+  ]
+  site.neighborhoods = [
+    neighborhood_at("across the null", [(1200.0, 10.0), (2000.0, 10.0)]),
+    neighborhood_at("point", [(2500.0, 0.0)]),
+    neighborhood_at("across the notch", [(3000.0, 10.0), (6000.0, 10.0)]),
+  ]
+
+  site
+}
+
+test "with stretches too, the search does as well as trying every design" {
+  set_time_limit(120s)
+  site = two_panel_site(each(80.0, 96.0, 100.0, 102.0, 110.0))
+  var allowed = List<Coverage>()
+  for choice in 0..4 {
+    var wiring = Wiring.new(choice / 2, 2)
+    wiring.swap_panels(0, choice % 2)
+    for longer in -19..=19 {
+      harness = Harness.new(site, wiring, [max(longer, 0), max(-longer, 0)])
+      design = Coverage.of(site, harness.drives(site))
+      if design.keeps_horizon(site) { allowed.push(design) }
+    }
+  }
+
+  best = allowed.min_by(one => (-one.covered_count(), missing_field(one), worst_loss_db(one)))
+    else panic("an even feed keeps the horizon")
+  found = found_coverage(site, 8)
+  expect found.covered_count() == best.covered_count()
+  expect missing_field(found).is_near(missing_field(best), 1e-9)
+  expect worst_loss_db(found).is_near(worst_loss_db(best), 1e-9)
+}
+
+test "on the example's tower, a long stretch is filled for under 0.7 dB" {
+  var site = ridge()
+  site.neighborhoods = [neighborhood_at("plain", [(700.0, 10.0), (7000.0, 10.0)])]
+  coverage = found_coverage(site, 4)
+  expect coverage.is_good(site) and worst_loss_db(coverage) < 0.7
+}
+
+test "each start is ranked by the weakest places that the report will show" (seed: u16) {
+  set_time_limit(120s)
+  site = random_site_with_stretches(seed)
+  draft = search_once(Problem.new(site), seed, 0) else panic("the stock is enough")
+  coverage = Coverage.of(site, draft.finish(site).drives(site))
+  (_, uncovered, lacking, _) = rank(site, draft)
+  expect uncovered == F64(site.neighborhoods.size - coverage.covered_count())
+  expect lacking.is_near(missing_field(coverage), 1e-6)
 }
 
 // Both dividers, each way around, with cables from 2 m to two wavelengths more.
