@@ -3,7 +3,10 @@ import json
 import server/scenarios { CommandResult, run_command }
 import ./audit
 import ./model { table_rows }
-import ./samples { extreme_site, random_site, ridge, ridge_json }
+import ./samples {
+  extreme_site, extreme_site_with_stretches, random_site, random_site_with_stretches, ridge,
+  ridge_json,
+}
 
 fn with_tool(scene: fn()) {
   scenarios.run(main, autostart: false, files: [("ridge.json", ridge_json)], scene)
@@ -28,11 +31,52 @@ test "all that the command prints is true of the design that it prints" (seed: u
   with_tool(() => check_run(site, run_command("- --starts 1 --seed {seed}", json.encode(site))))
 }
 
+test "so is what it prints about stretches" (seed: u16) with scenarios {
+  set_time_limit(120s)
+  site = random_site_with_stretches(seed)
+  with_tool(() => check_run(site, run_command("- --starts 1 --seed {seed}", json.encode(site))))
+}
+
 test "so is the example's full pattern" with scenarios {
   with_tool(() => {
     run = run_command("ridge.json --starts 1 --full-pattern")
     check_run(ridge(), run)
     expect table_rows(run.stdout, "VERTICAL").size == 361
+  })
+}
+
+const cases = embed "../test/cases/"
+
+fn case_file(name: Str) -> Text {
+  (_, contents) = cases.first_where(file => file.0 == name) else panic("no such case")
+  contents.utf8_lossy()
+}
+
+test "the owner's sites with stretches get the owner's reports" with scenarios {
+  set_time_limit(120s)
+  (name, exit_code) =
+    each(("null", 0), ("null_unfilled", 1), ("mixed", 0), ("notch", 1), ("hillside", 1))
+  with_tool(() => {
+    expect run_command("-", input: case_file("{name}.json"))
+      == CommandResult { exit_code, stdout: case_file("{name}.txt") }
+  })
+}
+
+test "a bad stretch is refused, and named" with scenarios {
+  (fields, message) = each(
+    (
+      `"distance_m": 1550, "stretch": [[1200, 10], [2000, 10]]`,
+      `"neighborhoods[1]": must have distance_m and height_m, or else a stretch and neither of those`,
+    ),
+    (`"stretch": [[1200, 10]]`, `"neighborhoods[1].stretch": must list at least two pairs`),
+    (
+      `"stretch": [[0, 10], [2000, 10]]`,
+      `"neighborhoods[1].stretch[0][0]": must be 0.000001 to 1000000`,
+    ),
+  )
+  with_tool(() => {
+    expect design_for(ridge_json.replace(`"distance_m": 1550, "height_m": 12`, fields))
+      == refusal(message + ` (in the stretch "Old Town")`)
   })
 }
 
@@ -61,7 +105,15 @@ test "bad input is refused, with the place and the reason" with scenarios {
 
 test "any site that's accepted gets a design that can be built" (seed: u16) with scenarios {
   set_time_limit(120s)
-  site = extreme_site(seed)
+  check_extreme(extreme_site(seed))
+}
+
+test "so does one with stretches" (seed: u16) with scenarios {
+  set_time_limit(120s)
+  check_extreme(extreme_site_with_stretches(seed))
+}
+
+fn check_extreme(site: Site) {
   with_tool(() => {
     run = run_command("- --starts 1", json.encode(site))
     expect run.exit_code == if run.stdout.contains("meets every target") { 0 } else { 1 }

@@ -154,6 +154,21 @@ pub fn extreme_site(seed: Int) -> Site {
   site
 }
 
+// A stack that's too tall for a stretch would be refused, so it's shrunk to 100 wavelengths, and
+// test/tall.sh tries the limit itself.
+pub fn extreme_site_with_stretches(seed: Int) -> Site {
+  var rng = random.stream(seed, 3), site = extreme_site(seed)
+  if site.wavelengths_tall() > 10_000.0 {
+    site.antenna.spacing_m *= 100.0 / site.wavelengths_tall()
+  }
+
+  for at in 0..2 {
+    site.neighborhoods[at].places += List.filled_by(at + 1, _ => extreme_place(edit rng))
+  }
+
+  site
+}
+
 fn extreme_place(edit rng: Rng) -> Place {
   Place {
     distance_m: one_of(0.000001, 1000.0, 1e6, edit rng),
