@@ -89,7 +89,7 @@ pub fn Lookout.survey(edit self, site: Site, drives: [Wave]) -> List<F64> {
   var powers = @scan(drives)
   @glances_to_wait = 0
   for at in 0..@watches.size {
-    dip = survey.weakest(site, @watches[at].stretch, drives, :all_three)
+    dip = survey.weakest(site, @watches[at].stretch, drives, :all_three, :rough)
     @glances_to_wait += glances_per_piece * dip.pieces_tried
     power = power_ratio(dip.margin_db)
     if power < min(powers[at], 1.0) { @watches[at].add_post(site, drives, dip.place) }

@@ -31,8 +31,28 @@ fn floor_of(piece: Piece, band: Band) -> F64 {
 // The weakest place on a stretch.
 pub data Dip { place: Place, margin_db: F64, pieces_tried: Int }
 
-pub fn weakest(site: Site, stretch: Neighborhood, drives: [Wave], band: Band) -> Dip {
-  var lowest = Lowest { place: stretch.places[0], field: F64.infinity(), pieces_tried: 0 }
+// A place counts as the weakest if no other's field is under this part of its own. Where the field
+// is level, telling them apart any more finely would take hours. The bottom of a dip that's
+// kilometers wide is nearly level, so finding it to the meter needs the finer of the two.
+pub table Precision | nearly_all: F64 {
+  rough             | 0.999_999
+  fine              | 0.999_999_999_99
+}
+
+pub fn weakest(
+  site: Site,
+  stretch: Neighborhood,
+  drives: [Wave],
+  band: Band,
+  precision: Precision = :fine,
+) -> Dip {
+  var lowest = Lowest {
+    precision,
+    place: stretch.places[0],
+    field: F64.infinity(),
+    pieces_tried: 0,
+  }
+
   for leg in legs(site, stretch, drives).sorted_by(leg => least_of(leg, band).amplitude) {
     lowest.look_in(site, drives, band, leg)
   }
@@ -47,15 +67,16 @@ fn legs(site: Site, stretch: Neighborhood, drives: [Wave]) -> List<Piece> {
   List.filled_by(places.size - 1, at => Piece.new(site, drives, places[at], places[at + 1]))
 }
 
-// The least floor so far, among the pieces that can't be halved.
-data Lowest { place: Place, field: F64, pieces_tried: Int }
+// `field` is just under the least floor so far, among the pieces that can't be halved.
+data Lowest { precision: Precision, place: Place, field: F64, pieces_tried: Int }
 
 fn Lowest.look_in(edit self, site: Site, drives: [Wave], band: Band, piece: Piece) {
   @pieces_tried += 1
   floor = floor_of(piece, band)
   if floor >= @field { return }
   (first, second) = piece.halves(site, drives) else {
-    (@place, @field) = (piece.from.toward(piece.to, least_of(piece, band).part), floor)
+    @place = piece.from.toward(piece.to, least_of(piece, band).part)
+    @field = floor * @precision.nearly_all
     return
   }
 

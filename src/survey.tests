@@ -84,6 +84,17 @@ test "the bottom of a dip that's kilometers wide is found to the meter" {
   expect apart_m(weakest(site, road, drives, :center).place, bottom.place) <= 0.05
 }
 
+test "a field that's the same all along a stretch doesn't take millions of pieces" {
+  var site = ridge()
+  site.antenna.reach_m = [2.0, 2.0]
+  site.antenna.spacing_m = 0.000001
+  site.antenna.panel_pattern = [(0.0, 0.0), (90.0, 1.0)]
+
+  // The earth's curve takes this down the pattern just as fast as distance weakens it.
+  level = neighborhood_at("level", [(100.0, 220.0), (1000.0, 220.0)])
+  expect weakest(site, level, unfilled_drives(site), :all_three, :rough).pieces_tried < 20_000
+}
+
 test "the part that's short is what a walk finds" (seed: u8) {
   set_time_limit(120s)
   var rng = random.stream(seed, 2)
