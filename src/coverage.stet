@@ -21,6 +21,18 @@ pub fn Coverage.of(site: Site, drives: [Wave]) -> Coverage {
     identical(result.margins_db[at], margins_of(site, neighborhood, drives))
   }
 
+  // Each stretch has a weakest place, and none of it is short just when it's covered.
+  claim result.weaknesses.size == site.neighborhoods.size
+  claim every at, neighborhood in site.neighborhoods {
+    if result.weaknesses[at] is some(weakness) {
+      neighborhood.places.size > 1
+        and 0 <= weakness.short_percent <= 100
+        and (weakness.short_percent == 0) == is_covered(result.margins_db[at])
+    } else {
+      neighborhood.places.size == 1
+    }
+  }
+
   // The losses are this same feed's, each at its own frequency.
   claim every at, level in Probe.horizon(site).receive(drives).levels_db() {
     identical(result.horizon_loss_db[at], -level)
@@ -35,8 +47,21 @@ pub fn Coverage.of(site: Site, drives: [Wave]) -> Coverage {
   Coverage { margins_db, horizon_loss_db: [-low, -center, -high], weaknesses }
 }
 
-// A stretch's are the least anywhere along it.
 pub fn margins_of(site: Site, neighborhood: Neighborhood, drives: [Wave]) -> [F64; 3] {
+  claim if neighborhood.places.size == 1 {
+    identical(
+      result,
+      Probe.at(site, neighborhood, neighborhood.places[0]).receive(drives).levels_db(),
+    )
+  }
+
+  // A stretch is never judged by just some of its places.
+  claim if neighborhood.places.size > 1 {
+    identical(result[0], survey.weakest(site, neighborhood, drives, :lower_edge).margin_db)
+      and identical(result[1], survey.weakest(site, neighborhood, drives, :center).margin_db)
+      and identical(result[2], survey.weakest(site, neighborhood, drives, :upper_edge).margin_db)
+  }
+
   if not neighborhood.is_stretch() {
     return Probe.at(site, neighborhood, neighborhood.places[0]).receive(drives).levels_db()
   }

@@ -23,6 +23,8 @@ pub type Piece {
 }
 
 pub fn Piece.new(site: Site, drives: [Wave], from: Place, to: Place) -> Piece {
+  claim identical(result.from, from) and identical(result.to, to)
+
   least = [Least { amplitude: 0.0, part: 0.0 }; 3]
   Piece.bounded(site, drives, from, to)
     else Piece { from, to, least, most: [0.0; 3], slack: F64.infinity(), is_exact: false }
@@ -66,6 +68,12 @@ fn Piece.bounded(site: Site, drives: [Wave], from: Place, to: Place) -> Piece? {
 
 // Returns none if the halves' bounds would be no better, as far as floats can tell.
 pub fn Piece.halves(self, site: Site, drives: [Wave]) -> (Piece, Piece)? {
+  // The halves leave no gap, and each is bounded afresh.
+  claim if result is some((first, second)) {
+    identical(first, Piece.new(site, drives, @from, first.to))
+      and identical(second, Piece.new(site, drives, first.to, @to))
+  }
+
   middle = @from.toward(@to, 0.5)
   if @is_exact or middle == @from or middle == @to { return none }
   (Piece.new(site, drives, @from, middle), Piece.new(site, drives, middle, @to))

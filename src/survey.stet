@@ -25,11 +25,12 @@ fn least_of(piece: Piece, band: Band) -> Least {
 
 // No place on the piece has a weaker field than this.
 fn floor_of(piece: Piece, band: Band) -> F64 {
-  max(least_of(piece, band).amplitude - piece.slack, 0.0)
+  floor = least_of(piece, band).amplitude - piece.slack
+  if floor > 0.0 { floor } else { 0.0 }
 }
 
 // The weakest place on a stretch.
-pub data Dip { place: Place, margin_db: F64, pieces_tried: Int }
+pub data Dip { place: Place, field: F64, margin_db: F64, pieces_tried: Int }
 
 // A place counts as the weakest if no other's field is under this part of its own. Where the field
 // is level, telling them apart any more finely would take hours. The bottom of a dip that's
@@ -46,6 +47,20 @@ pub fn weakest(
   band: Band,
   precision: Precision = :fine,
 ) -> Dip {
+  // No part of any line is passed over unless its bound shows that it's at least this strong.
+  claim every at in 1..stretch.places.size {
+    every depth: Size {
+      stays_above(
+        site,
+        drives,
+        band,
+        Piece.new(site, drives, stretch.places[at - 1], stretch.places[at]),
+        result.field,
+        depth,
+      )
+    }
+  }
+
   var lowest = Lowest {
     precision,
     place: stretch.places[0],
@@ -53,12 +68,24 @@ pub fn weakest(
     pieces_tried: 0,
   }
 
-  for leg in legs(site, stretch, drives).sorted_by(leg => least_of(leg, band).amplitude) {
+  likeliest_first = legs(site, stretch, drives).sorted_by(leg => least_of(leg, band).amplitude)
+  for at, leg in likeliest_first {
+    invariant lowest.field >= 0.0
+    invariant every done in likeliest_first[..at] {
+      every depth: Size { stays_above(site, drives, band, done, lowest.field, depth) }
+    }
+
+    spec before = lowest.field
     lowest.look_in(site, drives, band, leg)
+    prove every done in likeliest_first[..at] {
+      every depth: Size { stays_above(site, drives, band, done, lowest.field, depth) }
+    } by {
+      stays_above_less(site, drives, band, done, before, lowest.field, depth)
+    }
   }
 
   margin_db = 20.0 * (lowest.field * field_at_1_m(site, stretch)).log10() - caution_db
-  Dip { place: lowest.place, margin_db, pieces_tried: lowest.pieces_tried }
+  Dip { place: lowest.place, field: lowest.field, margin_db, pieces_tried: lowest.pieces_tried }
 }
 
 // The lines from each of a stretch's places to the next.
@@ -71,6 +98,11 @@ fn legs(site: Site, stretch: Neighborhood, drives: [Wave]) -> List<Piece> {
 data Lowest { precision: Precision, place: Place, field: F64, pieces_tried: Int }
 
 fn Lowest.look_in(edit self, site: Site, drives: [Wave], band: Band, piece: Piece) {
+  proved require @field >= 0.0
+
+  claim 0.0 <= @field <= old @field
+  claim every depth: Size { stays_above(site, drives, band, piece, @field, depth) }
+
   @pieces_tried += 1
   floor = floor_of(piece, band)
   if floor >= @field { return }
@@ -81,13 +113,50 @@ fn Lowest.look_in(edit self, site: Site, drives: [Wave], band: Band, piece: Piec
   }
 
   // The sooner the lowest is found, the more pieces it rules out.
-  if least_of(first, band).amplitude <= least_of(second, band).amplitude {
-    @look_in(site, drives, band, first)
-    @look_in(site, drives, band, second)
-  } else {
-    @look_in(site, drives, band, second)
-    @look_in(site, drives, band, first)
+  is_in_order = least_of(first, band).amplitude <= least_of(second, band).amplitude
+  (sooner, later) = if is_in_order { (first, second) } else { (second, first) }
+  @look_in(site, drives, band, sooner)
+  spec between = @field
+  @look_in(site, drives, band, later)
+  prove every depth: Size { stays_above(site, drives, band, sooner, @field, depth) } by {
+    stays_above_less(site, drives, band, sooner, between, @field, depth)
   }
+}
+
+// The piece's floor is at least `field`, or else it has halves that both stay above it, as far down
+// as `depth` more halvings.
+spec fn stays_above(
+  site: Site,
+  drives: [Wave],
+  band: Band,
+  piece: Piece,
+  field: F64,
+  depth: Int,
+) -> Bool {
+  if floor_of(piece, band) >= field { return true }
+  (first, second) = piece.halves(site, drives) else return false
+  depth <= 0
+    or (stays_above(site, drives, band, first, field, depth - 1)
+      and stays_above(site, drives, band, second, field, depth - 1))
+}
+
+proof fn stays_above_less(
+  site: Site,
+  drives: [Wave],
+  band: Band,
+  piece: Piece,
+  field: F64,
+  less: F64,
+  depth: Size,
+) {
+  require less <= field, stays_above(site, drives, band, piece, field, depth)
+
+  claim stays_above(site, drives, band, piece, less, depth)
+
+  if floor_of(piece, band) >= field or depth == 0 { return }
+  (first, second) = piece.halves(site, drives) else return
+  stays_above_less(site, drives, band, first, field, less, depth - 1)
+  stays_above_less(site, drives, band, second, field, less, depth - 1)
 }
 
 // The part of a stretch's length, from 0 to 1, that's short at one frequency or more. It's none if
