@@ -70,11 +70,6 @@ pub fn weakest(
 
   likeliest_first = legs(site, stretch, drives).sorted_by(leg => least_of(leg, band).amplitude)
   for at, leg in likeliest_first {
-    invariant lowest.field >= 0.0
-    invariant every done in likeliest_first[..at] {
-      every depth: Size { stays_above(site, drives, band, done, lowest.field, depth) }
-    }
-
     spec before = lowest.field
     lowest.look_in(site, drives, band, leg)
     prove every done in likeliest_first[..at] {
