@@ -62,6 +62,12 @@ test "the owner's sites with stretches get the owner's reports" with scenarios {
   })
 }
 
+test "the example, which has no stretches, gets what it got before there were any" with scenarios {
+  with_tool(() => {
+    expect design_for(ridge_json).stdout == case_file("ridge.txt")
+  })
+}
+
 test "a bad stretch is refused, and named" with scenarios {
   (fields, message) = each(
     (

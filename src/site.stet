@@ -138,7 +138,7 @@ fn without_invisibles(text: Str) -> Text {
 Site is Json
 
 // The work of checking a stretch grows with the number of lobes that it can cross. Real stacks are
-// less than a hundredth of this tall.
+// about a hundredth of this at most.
 const max_wavelengths_tall = 10_000.0
 
 pub fn Site.parse(source: [u8]) -> Site {

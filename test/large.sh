@@ -1,5 +1,6 @@
 #!/bin/sh
-# Designs a stack that's as tall as real ones get: 32 panels, for 100 neighborhoods.
+# Designs a stack that's as tall as real ones get: 32 panels, for 100 neighborhoods, and then for
+# ten stretches.
 set -eu
 
 reaches=$(seq -s , 2 33)
@@ -34,3 +35,13 @@ END
 
 "$PROGRAM" site.json --starts 8 > out
 grep -q 'Neighborhoods covered: 100 of 100' out
+
+stretches=$(
+  for height in $(seq 0 5 45); do
+    echo "{ \"name\": \"$height m up\", \"stretch\": [[700, $height], [9000, $height]] }"
+  done | paste -sd , -
+)
+
+sed "s/\"neighborhoods\": .*/\"neighborhoods\": [$stretches]/" site.json > stretches.json
+"$PROGRAM" stretches.json --starts 8 > out
+grep -q 'Neighborhoods covered: 10 of 10' out

@@ -46,6 +46,10 @@ fi
 expect_exit 0 "$PROGRAM" ridge.json --full-pattern --starts 4 --seed 7
 expect_text out '-90.00'
 
+# With the default options, 6.3 km of ground is filled for under 0.7 dB.
+expect_exit 0 "$PROGRAM" "$(dirname "$0")/../examples/plain.json"
+grep -q '^Loss at the horizon: 0\.[0-6]' out
+
 expect_exit 2 "$PROGRAM" missing
 expect_text err 'no such file or folder'
 
