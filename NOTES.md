@@ -22,6 +22,7 @@ None.
 - A stretch is every place on the straight lines from each of its pairs to the next, with one target. It counts as one neighborhood, in the search and the summary, and its shortfall is its weakest place's.
 - A stretch that's malformed, or given with `distance_m` or `height_m`, is refused. The message says which neighborhood, and has the word "stretch".
 - A stretch's margin at each frequency is the least anywhere along it, to within 0.001 dB, erring low. Under -40 it's printed as `<-40`. Its "Down °" is its pairs' least and greatest angles.
+- Because its margins err low, a stretch that clears its target by less than 0.0004 dB isn't covered.
 - A stretch's weakest place is the weakest at any of the three frequencies, to the nearest meter. Where separate dips are within 0.001 dB, or both under -40, either will do.
 - "Short %" is how much of a stretch's length, along its lines, is short at one frequency or more, to within 0.1 and rounded up. It's 0 just when the stretch is covered. One with no length gets 0 or 100.
 - If some neighborhoods can't be covered, the rest of the allowed horizon loss is spent on bringing them closer to their targets.

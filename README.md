@@ -4,6 +4,7 @@ Chooses power dividers and feed cable lengths for a stacked television antenna, 
 
     stet build
     tmp/main examples/ridge.json
+    tmp/main examples/plain.json
     tmp/main examples/ridge.json --starts 256 --seed 2 --full-pattern
 
 Part of what the first run prints:
@@ -32,14 +33,32 @@ Start from [examples/ridge.json](examples/ridge.json). Heights are above the tow
 | `cable` | Its `velocity_factor`, `loss_db_per_100m` and cutting `step_m` |
 | `horizon` | The `max_loss_db` that you allow. Optional: `degrees_below` (the radio horizon over level ground) |
 | `target_dbu` | The field strength that a neighborhood needs, in dBµV/m |
-| `neighborhoods` | Each one's `name`, `distance_m` and `height_m`. Optional: its own `target_dbu` |
+| `neighborhoods` | Each one's `name`, and either the `distance_m` and `height_m` of a point, or a `stretch`. Optional: its own `target_dbu` |
+
+## Stretches
+
+A stretch is two or more pairs of a distance and a height, and is every place on the straight lines from each pair to the next. Distances may rise, fall or repeat.
+
+    { "name": "Old Town", "stretch": [[1200, 10], [2000, 10]] },
+    { "name": "Tower Flats", "stretch": [[1500, 0], [1500, 70]], "target_dbu": 95 }
+
+It counts as one neighborhood, and is covered only if all of it is. Its row has the least margin anywhere along it, found to within 0.001 dB and erring low, or `<-40` for anything under that. A second table says where it's weakest, and how much of its length is short at one frequency or more, rounded up:
+
+    Neighborhood      Down °  Target dBu  Unfilled  566 MHz  569 MHz  572 MHz  Covered
+    Old Town      6.00..9.93          98      <-40    -9.53    -9.91   -10.32  NO
+
+    Neighborhood  Distance m  Height m  Short %
+    Old Town            1629        10       69
+
+A stretch is refused as too costly to check if the stack is over 10,000 wavelengths tall, from the top panel's center to the bottom one's at the channel's center. Real stacks are under a hundred or so.
 
 ## Before you cut cable
 
 - **Enter each divider's `delay_ns`,** with its adapters. Panels may be behind different numbers of dividers, and at UHF one nanosecond is about half a cycle.
 - **Put your safety margin in the target.** Fields are for free space and a clear line of sight, and the search fills only as much as the targets need.
-- **List the near and far edges of a wide neighborhood.** Only the listed points are protected, and filling one null can move it to a place that isn't listed.
-- **The search may miss the best design.** More `--starts` search longer. On four cores the example takes under a second, and 64 panels with 500 neighborhoods take two or three minutes.
+- **"Covered" doesn't mean that the tower is in sight.** The target is a free-space field even beyond the radio horizon, so a place 200 km from a 220 m tower can get a "yes" that no receiver there would agree with.
+- **Give a wide neighborhood as a stretch,** such as `"stretch": [[1200, 10], [2000, 10]]`. Only what's listed is protected, and filling one null can move it to a place that isn't listed.
+- **The search may miss the best design.** More `--starts` search longer. On four cores each example takes about a second, 32 panels with ten stretches take from 15 seconds to a minute and a half, and 64 panels with 500 points take two or three minutes.
 
 ## What's proved, and what isn't
 
@@ -49,6 +68,8 @@ Proved:
 - **One design.** The report and the pattern are given the site that was read, and the margins and losses are worked out from the design that's reported. The pattern is handed that design's feed. That it uses it, and that all of these are worked out and written down correctly, is only tested.
 - **The three frequencies** are the channel's center and its two edges, to within 0.01 Hz, for any width. That the waves are added up at those frequencies is only tested.
 - **The verdict.** Given its three margins, a neighborhood is covered exactly when none is negative. Given those and the horizon losses, the count of covered neighborhoods, the worst margin and the worst loss are right, and a design is good exactly when all are covered and no loss is over the limit. That the report puts these in the right places is only tested.
+- **No part of a stretch is passed over.** At each of the three frequencies, every line of a stretch is halved, without gaps, until each piece's lower bound is at least the field that its margin is worked out from. That the bounds are true of the waves, and turning that field into decibels, are only tested.
+- **"Short %"** is from 0 to 100, and is 0 exactly when the stretch is covered. Its value otherwise, and the weakest place, are only tested.
 - **The exit code.** Apart from `--help`, the command exits with 0 or 1 only after printing the whole report and pattern, and then with 0 exactly when the design is good.
 - **No start is forgotten.** By the search's own ranking, the design that's reported is made from a draft that's at least as good as each start's, for as many `--starts` as you ask. The ranking itself, and that the design has its draft's dividers and lengths, are only tested.
 
@@ -58,5 +79,6 @@ Checked on every run: the design has as many outputs for panels as the stack has
 
 Only tested:
 - Working out the margins, losses and pattern, and printing them and the design. On random sites, a separate model builds what the command printed, measures it, and compares the powers, phases, margins, losses, pattern and summary. The sums are also compared with textbook formulas.
-- The search. It finds a tree of dividers whenever the stock can make one. On a three-panel stack it's compared with trying every design, also where the targets or the horizon's limit can't be met. On random sites with slow dividers, it has to keep a horizon limit that a harness of equal delays keeps by 0.1 dB.
+- The bounds on a stretch. They come from how fast each panel's wave can change along a piece, and from every corner of its pattern, so they don't depend on a sample landing in a dip. The model walks random stretches, stopping at each corner and at the bottom of each dip, and compares the margins, the weakest place and "Short %". Its patterns have notches down to a billionth of a degree wide. One that's too narrow for floats to tell its sides apart is still found, but its margin may err lower than 0.001 dB.
+- The search. It finds a tree of dividers whenever the stock can make one. On a three-panel stack, and on a two-panel one with stretches, it's compared with trying every design, also where the targets or the horizon's limit can't be met. On random sites with slow dividers, it has to keep a horizon limit that a harness of equal delays keeps by 0.1 dB.
 - Reading the site's file. Sites whose numbers are at the ends of their ranges still get a design that can be built, but its figures aren't compared with the model's.
