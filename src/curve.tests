@@ -15,9 +15,10 @@ fn Curve.stray_at(self, part: F64, edit rng: Rng) -> F64 {
 }
 
 fn Curve.allows(self, part: F64, value: F64) -> Bool {
-  value.is_near(@steady_at(part), @sag + 1e-12)
-    and @low() - 1e-12 <= value <= @high() + 1e-12
-    and value.abs() <= @most_magnitude() + 1e-12
+  rounding = max(1e-12, 1e-15 * value.abs())
+  value.is_near(@steady_at(part), @sag + rounding)
+    and @low() - rounding <= value <= @high() + rounding
+    and value.abs() <= @most_magnitude() + rounding
 }
 
 test "each rule allows every value that its operands do" (seed: u16) {

@@ -111,7 +111,9 @@ test "each start is ranked by the weakest places that the report will show" (see
   coverage = Coverage.of(site, draft.finish(site).drives(site))
   (_, uncovered, lacking, _) = rank(site, draft)
   expect uncovered == F64(site.neighborhoods.size - coverage.covered_count())
-  expect lacking.is_near(missing_field(coverage), 1e-6)
+
+  // The search's rough survey may put each of the three stretches a millionth lower.
+  expect -1e-8 < lacking - missing_field(coverage) < 3.01e-6
 }
 
 // Both dividers, each way around, with cables from 2 m to two wavelengths more.
