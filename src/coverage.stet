@@ -1,8 +1,7 @@
 // Judges a feed against the site's targets.
-import arrays
 import ./probe { Probe }
 import ./site { Neighborhood, Place, Site }
-import ./survey { Band }
+import ./survey
 import ./wave { Wave }
 
 // Each array is for the channel's lower edge, center and upper edge.
@@ -66,9 +65,11 @@ pub fn margins_of(site: Site, neighborhood: Neighborhood, drives: [Wave]) -> [F6
     return Probe.at(site, neighborhood, neighborhood.places[0]).receive(drives).levels_db()
   }
 
-  arrays.map([Band.lower_edge, :center, :upper_edge], band => {
-    survey.weakest(site, neighborhood, drives, band).margin_db
-  })
+  [
+    survey.weakest(site, neighborhood, drives, :lower_edge).margin_db,
+    survey.weakest(site, neighborhood, drives, :center).margin_db,
+    survey.weakest(site, neighborhood, drives, :upper_edge).margin_db,
+  ]
 }
 
 fn weakness_of(site: Site, stretch: Neighborhood, drives: [Wave], covered: Bool) -> Weakness? {

@@ -2,7 +2,6 @@
 //
 // Each panel's wave stays near the straight line, in the complex plane, between its values at the
 // piece's ends, so their sum does too. No dip can hide from that, as one can between samples.
-import arrays
 import math { tau }
 import ./curve { Curve, polar, wave_sag }
 import ./probe { drop_along, offset_m, panel_field_along }
@@ -55,12 +54,14 @@ fn Piece.bounded(site: Site, drives: [Wave], from: Place, to: Place) -> Piece? {
     in_phase += strength * amplitude.high()
   }
 
-  (at_first, at_last) = (first.amplitudes(), last.amplitudes())
+  var most = first.amplitudes()
+  for i, amplitude in last.amplitudes() { most[i] = max(most[i], amplitude) }
+
   Piece {
     from,
     to,
     least: first.least_toward(last),
-    most: arrays.map([0, 1, 2], i => max(at_first[i], at_last[i])),
+    most,
     slack,
     is_exact: slack <= finest_slack * in_phase,
   }

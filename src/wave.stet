@@ -1,5 +1,4 @@
 // A wave's amplitude and phase at the channel's lower edge, center and upper edge.
-import arrays
 import math { tau }
 import ./site { Channel }
 
@@ -75,10 +74,14 @@ pub fn Wave.weakest_power(self) -> F64 {
   min(min(low.power(), center.power()), high.power())
 }
 
-pub fn Wave.amplitudes(self) -> [F64; 3] { arrays.map(@phasors, phasor => phasor.amplitude()) }
+pub fn Wave.amplitudes(self) -> [F64; 3] {
+  [low, center, high] = @phasors
+  [low.amplitude(), center.amplitude(), high.amplitude()]
+}
 
 pub fn Wave.least_toward(self, other: Wave) -> [Least; 3] {
-  arrays.map([0, 1, 2], i => @phasors[i].least_toward(other.phasors[i]))
+  (a, b) = (@phasors, other.phasors)
+  [a[0].least_toward(b[0]), a[1].least_toward(b[1]), a[2].least_toward(b[2])]
 }
 
 // Where there's no wave at all, its level is minus infinity.
