@@ -11,6 +11,14 @@ pub fn ridge() -> Site {
   Site.parse(ridge_json) catch e { panic("the example is invalid: {e}") }
 }
 
+pub fn ridge_json_keeping(keep_m: Str) -> Text {
+  ridge_json.replace(`"reach_m"`, `"keep_m": ` + keep_m + `, "reach_m"`)
+}
+
+pub fn ridge_keeping(keep_m: Str) -> Site {
+  Site.parse(ridge_json_keeping(keep_m)) catch e { panic("the cables can't be kept: {e}") }
+}
+
 // One pair of a distance and a height makes a point.
 pub fn neighborhood_at(name: Str, pairs: [(F64, F64)]) -> Neighborhood {
   Neighborhood {

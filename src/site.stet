@@ -43,7 +43,8 @@ pub data Antenna {
   spacing_m: Positive,
   panel_gain_dbd: Level,
   panel_pattern: PanelPattern,
-  reach_m: Reaches,  // the shortest run from the dividers to each panel
+  reach_m: Reaches,               // the shortest run from the dividers to each panel
+  keep_m: List<Length?>? = none,  // the cable that stays on each panel, or none for a new one
 } where spacing_m * F64(reach_m.size - 1) < 2.0 * height_m, "the lowest panel is underground"
 
 // One kind of power divider.
@@ -152,7 +153,31 @@ pub fn Site.parse(source: [u8]) -> Site {
     fail clarified(json.Error { path: "neighborhoods[{at}].stretch", reason }, source)
   }
 
+  check_kept_cables(site)
   site
+}
+
+// A kept cable can't be recut, so it has to obey the rules for every cable as it is.
+fn check_kept_cables(site: Site) {
+  entries = site.antenna.keep_m else return
+  if entries.size != site.panel_count() {
+    fail json.Error {
+      path: "antenna.keep_m",
+      reason: "must have an entry for each of the {site.panel_count()} panels, but has {entries.size}",
+    }
+  }
+
+  for panel, entry in entries {
+    length = entry else continue
+    path = "antenna.keep_m[{panel}]"
+    if length < site.antenna.reach_m[panel] {
+      fail json.Error { path, reason: "is shorter than the reach_m of panel {panel + 1}" }
+    }
+
+    if length.units % site.cable.step_m.units != 0 {
+      fail json.Error { path, reason: "must be a whole number of cutting steps (cable.step_m)" }
+    }
+  }
 }
 
 // An error in a neighborhood gets the name of its stretch, or the field that its point lacks.
@@ -182,6 +207,12 @@ pub fn Site.wavelengths_tall(self) -> F64 {
 }
 
 pub fn Site.panel_count(self) -> Size { @antenna.reach_m.size }
+
+pub fn Site.kept_length(self, panel: Int) -> Length? { (try @antenna.keep_m)[panel] }
+
+pub fn Site.keeps_a_cable(self) -> Bool {
+  @antenna.keep_m is some(entries) and entries.any(entry => entry is not none)
+}
 
 pub fn Site.target_for(self, neighborhood: Neighborhood) -> F64 {
   neighborhood.target_dbu else @target_dbu

@@ -1,5 +1,5 @@
 import random { Rng }
-import ./samples { ridge, ridge_json }
+import ./samples { ridge, ridge_json, ridge_json_keeping, ridge_keeping }
 
 // Returns the complaint about the example, once a piece of it has been replaced.
 fn complaint(piece: Str, replacement: Str) -> Text {
@@ -182,6 +182,54 @@ test "only a stretch is refused for a stack over 10,000 wavelengths tall" {
   expect complaint(ridge_json, stretched)
     == "neighborhoods[1].stretch: can't be checked for a stack over 10000 wavelengths tall"
       + ` (in the stretch "Old Town")`
+}
+
+fn keep_complaint(keep_m: Str) -> Text { complaint(ridge_json, ridge_json_keeping(keep_m)) }
+
+fn second_kept_complaint(entry: Str) -> Text {
+  keep_complaint("[null, {entry}, null, null, null, null, null, 6]")
+}
+
+test "kept cables are read from the top down" {
+  site = ridge_keeping("[5.2, null, 10000, null, null, null, null, 6.07]")
+  expect List.filled_by(8, panel => site.kept_length(panel))
+    == [5.2, none, 10_000, none, none, none, none, 6.07]
+  expect site.keeps_a_cable()
+}
+
+test "no cable is kept without keep_m, or with only nulls" {
+  nulls = "[null, null, null, null, null, null, null, null]"
+  site = each(ridge(), ridge_keeping("null"), ridge_keeping(nulls))
+  expect not site.keeps_a_cable() and site.kept_length(each(0..8)) is none
+}
+
+test "keep_m needs an entry for each panel" {
+  count = each(0, 1, 7, 9)
+  entries: List<Text> = List.filled(count, each("null", "6"))
+  expect keep_complaint("[{entries.join(", ")}]")
+    == "antenna.keep_m: must have an entry for each of the 8 panels, but has {count}"
+}
+
+test "a kept cable has to reach its panel, and be a whole number of steps" {
+  expect second_kept_complaint("4.15") == "accepted"
+  expect second_kept_complaint(each("4.14", "4.149999"))
+    == "antenna.keep_m[1]: is shorter than the reach_m of panel 2"
+  expect second_kept_complaint(each("4.155", "4.150001"))
+    == "antenna.keep_m[1]: must be a whole number of cutting steps (cable.step_m)"
+}
+
+test "a kept cable's length is a number in the range of a reach" {
+  entry = each("0", "-5", "10000.01", "1e999", "5.0000001", "true", `"keep"`, `""`, "[5]", `{}`)
+  expect second_kept_complaint(entry).starts_with("antenna.keep_m[1]: ")
+}
+
+test "like a reach, it's read exactly even in quotes" {
+  expect complaint("[5.2,", `["5.2",`) == "accepted"
+  expect ridge_keeping(`["5.27", null, null, null, null, null, null, null]`).kept_length(0) == 5.27
+}
+
+test "keep_m is a list" {
+  expect keep_complaint(each("5.2", "false", `"all"`, `{}`)).starts_with("antenna.keep_m: ")
 }
 
 test "a misspelled field isn't taken for a missing one" {
