@@ -8,9 +8,9 @@ import ./site { Site }
 import ./wave { Wave }
 import ./wiring { Wiring }
 
-// How far a cable may go past the longest reach, once it has made up for the dividers' delays. Two
-// wavelengths give every phase, with room to tilt the beam, but a coarse cutting step needs more
-// than that to offer a choice of phases.
+// How far a new cable may go past the longest reach or kept cable, once it has made up for the
+// dividers' delays. Two wavelengths give every phase, with room to tilt the beam, but a coarse
+// cutting step needs more than that to offer a choice of phases.
 const spare_wavelengths = 2.0
 const min_length_choices = 16
 
@@ -19,6 +19,7 @@ pub type Problem {
   pub readonly site: Site,
   pub readonly steps_per_wavelength: F64,
   max_spare_steps: List<Int>,  // for a panel that's on the slowest output
+  kept_spare_steps: List<Size?>,
   step_ns: F64,
   probes: List<Probe>,            // the horizon, and then each neighborhood that's a point
   pub readonly lookout: Lookout,  // as it is before any start has added to it
@@ -29,7 +30,11 @@ pub fn Problem.new(site: Site) -> Problem {
   step_ns = cable.delay_ns(site.cable, step)
   steps_per_wavelength = 1000.0 / site.channel.center_mhz / step_ns
   shortest = site.antenna.reach_m.map(reach => cable.cut(reach, step, 0).units / step.units)
-  longest = (shortest.max() else panic("a site has panels"))
+  kept = List.filled_by(shortest.size, panel => {
+    site.kept_length(panel).map(length => length.units / step.units)
+  })
+
+  longest = ((shortest + kept.filter_map(steps => steps)).max() else panic("a site has panels"))
     + max(whole(spare_wavelengths * steps_per_wavelength), min_length_choices)
 
   var probes: List<Probe> = [Probe.horizon(site)]
@@ -39,10 +44,14 @@ pub fn Problem.new(site: Site) -> Problem {
   }
 
   max_spare_steps = shortest.map(steps => longest - steps)
+  kept_spare_steps =
+    List.filled_by(kept.size, panel => { kept[panel].map(steps => Size(steps - shortest[panel])) })
+
   Problem {
     site,
     steps_per_wavelength,
     max_spare_steps,
+    kept_spare_steps,
     step_ns,
     probes,
     lookout: Lookout.new(site),
@@ -102,7 +111,9 @@ fn at_panel(site: Site, output: Signal, panel: Int, spare_steps: Size) -> Signal
   output.through_cable(site, cable.cut(site.antenna.reach_m[panel], site.cable.step_m, spare_steps))
 }
 
-pub fn Draft.recut(edit self, problem: Problem, panel: Int, spare_steps: Size) {
+// Every change of length comes through here, and a kept cable ignores it.
+pub fn Draft.recut(edit self, problem: Problem, panel: Int, wanted_spare_steps: Size) {
+  spare_steps = problem.kept_spare_steps[panel] else wanted_spare_steps
   drive = at_panel(problem.site, @outputs[panel], panel, spare_steps).wave(problem.site.channel)
   change = drive.minus(@drives[panel])
   for at, target in problem.probes { @received[at].add_through(change, target.paths[panel]) }
@@ -138,10 +149,11 @@ pub fn Draft.rewire(edit self, problem: Problem, take wiring: Wiring) {
   @wiring = wiring
 }
 
-// Takes off any spare length that all the cables have, since it only loses power.
+// Takes off any spare length that all the cables have, since it only loses power. If one is kept,
+// shortening just the others would change the pattern.
 pub fn Draft.trim(edit self, problem: Problem) {
   common = @spare_steps.min() else panic("a site has panels")
-  if common == 0 { return }
+  if common == 0 or problem.site.keeps_a_cable() { return }
   for panel in 0..@spare_steps.size { @recut(problem, panel, @spare_steps[panel] - common) }
 }
 

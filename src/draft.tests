@@ -1,6 +1,6 @@
 import random
 import ./coverage { Coverage }
-import ./samples { ridge, ridge_wiring }
+import ./samples { ridge, ridge_keeping, ridge_wiring }
 import ./trees
 
 type Panel = Int where 0 <= it < 8
@@ -32,6 +32,20 @@ test "cables may run two wavelengths past the longest reach, or 16 steps if that
   expect Problem.new(site).max_spare_steps[..4] == [16, 20, 24, 28]
 }
 
+test "they may run as far past the longest kept cable, if that's longer than every reach" {
+  (length, most) = each(("4.5", [93, 303, 408]), ("9", [473, 683, 788]))
+  problem = Problem.new(ridge_keeping("[null, {length}, null, null, null, null, null, null]"))
+  expect [0, 2, 3].map(panel => problem.max_spare_steps[panel]) == most
+}
+
+test "a draft with a kept cable isn't trimmed" {
+  problem = Problem.new(ridge_keeping("[null, 9, null, null, null, null, null, null]"))
+  var draft = Draft.new(problem, ridge_wiring())
+  for panel in 0..8 { draft.recut(problem, panel, 20) }
+  draft.trim(problem)
+  expect draft.spare_steps == [20, 485, 20, 20, 20, 20, 20, 20]
+}
+
 test "a cable may run further by the delay of the dividers that its panel isn't behind" {
   var site = ridge()
   site.antenna.reach_m = [2.0, 2.0, 2.0]
@@ -46,7 +60,7 @@ test "a cable may run further by the delay of the dividers that its panel isn't 
 }
 
 test "after any changes, the running sums agree with the finished harness" (changes: List<Change>) {
-  site = ridge()
+  site = each(ridge(), ridge_keeping("[5.2, null, null, 9, null, null, 4.4, null]"))
   problem = Problem.new(site)
   var draft = Draft.new(problem, ridge_wiring())
   for change in changes {

@@ -31,6 +31,7 @@ pub spec fn stock_is_enough(site: Site, wiring: Wiring) -> Bool {
 }
 
 // This is the only way to make a Harness, so its claims hold for every design that's printed.
+// A kept cable has the site's length for it, whatever its spare steps are.
 pub fn Harness.new(site: Site, wiring: Wiring, spare_steps: [Size]) -> Harness {
   require wiring.panels.size == site.panel_count(), spare_steps.size == site.panel_count()
   require is_in_stock(site, wiring)
@@ -39,7 +40,10 @@ pub fn Harness.new(site: Site, wiring: Wiring, spare_steps: [Size]) -> Harness {
 
   var lengths = List<Meters>()
   for panel, reach in site.antenna.reach_m {
-    lengths.push(cable.cut(reach, site.cable.step_m, spare_steps[panel]))
+    lengths.push(match site.kept_length(panel) {
+      some(length) => length
+      none => cable.cut(reach, site.cable.step_m, spare_steps[panel])
+    })
   }
 
   Harness { wiring, lengths }

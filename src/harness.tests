@@ -1,4 +1,4 @@
-import ./samples { ridge, ridge_wiring }
+import ./samples { ridge, ridge_keeping, ridge_wiring }
 
 test "a panel's signal has passed through each divider above it, and its own cable" {
   site = ridge()
@@ -9,6 +9,12 @@ test "a panel's signal has passed through each divider above it, and its own cab
   bottom = harness.signals(site)[7]
   expect bottom.power.is_near(0.069930, 0.000001)
   expect bottom.delay_ns.is_near(24.943, 0.001)
+}
+
+test "a kept cable isn't cut, whatever is asked for" {
+  site = ridge_keeping("[null, 4.15, null, null, null, null, null, 9]")
+  expect Harness.new(site, ridge_wiring(), [1; 8]).lengths
+    == [5.21, 4.15, 3.11, 2.06, 2.06, 3.11, 4.16, 9]
 }
 
 test "without losses, the panels get all of the power" {

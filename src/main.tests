@@ -5,7 +5,7 @@ import ./audit
 import ./model { table_rows }
 import ./samples {
   extreme_site, extreme_site_with_stretches, random_site, random_site_with_stretches, ridge,
-  ridge_json,
+  ridge_json, with_kept_cables,
 }
 
 fn with_tool(scene: fn()) {
@@ -34,6 +34,13 @@ test "all that the command prints is true of the design that it prints" (seed: u
 test "so is what it prints about stretches" (seed: u16) with scenarios {
   set_time_limit(120s)
   site = random_site_with_stretches(seed)
+  with_tool(() => check_run(site, run_command("- --starts 1 --seed {seed}", json.encode(site))))
+}
+
+test "so is what it prints when cables are kept" (seed: u16) with scenarios {
+  set_time_limit(120s)
+  plain = if seed % 4 == 0 { random_site_with_stretches(seed) } else { random_site(seed) }
+  site = with_kept_cables(plain, seed)
   with_tool(() => check_run(site, run_command("- --starts 1 --seed {seed}", json.encode(site))))
 }
 
@@ -117,6 +124,11 @@ test "any site that's accepted gets a design that can be built" (seed: u16) with
 test "so does one with stretches" (seed: u16) with scenarios {
   set_time_limit(120s)
   check_extreme(extreme_site_with_stretches(seed))
+}
+
+test "so does one with kept cables" (seed: u16) with scenarios {
+  set_time_limit(120s)
+  check_extreme(with_kept_cables(extreme_site(seed), seed))
 }
 
 fn check_extreme(site: Site) {

@@ -1,7 +1,7 @@
 // A plain model of an engineer who builds what a report says, and then measures it. It reads only
 // the site's fields and the printed text, and shares no calculation with the program.
 import math { pi }
-import ./site { Meters, Place, Site }
+import ./site { Length, Meters, Place, Site }
 
 const light_m_per_s = 299_792_458.0
 const earth_diameter_m = 12_742_000.0 / 0.75  // as radio waves see it
@@ -35,6 +35,10 @@ pub fn frequencies(site: Site) -> List<F64> {
   [-0.5, 0.0, 0.5].map(part => site.channel.center_mhz + part * site.channel.width_mhz)
 }
 
+pub fn kept_m(site: Site) -> List<Length?> {
+  site.antenna.keep_m else List.filled(site.antenna.reach_m.size, none)
+}
+
 pub data Feed { watts: F64, seconds: F64 }
 
 // Panics if the report can't be built as it stands.
@@ -61,6 +65,7 @@ pub fn build(site: Site, report: Str) -> List<Feed> {
     steps = row[3].to_int() else panic("not whole steps")
     if length.units != steps * site.cable.step_m.units { panic("the steps aren't the length") }
     if length < site.antenna.reach_m[panel] { panic("a cable doesn't reach") }
+    if kept_m(site)[panel] is some(kept) and length != kept { panic("a kept cable is changed") }
     feeds.push(Feed {
       watts: input.watts / from_db(site.cable.loss_db_per_100m * number(row[2]) / 100.0),
       seconds: input.seconds + number(row[2]) / site.cable.velocity_factor / light_m_per_s,

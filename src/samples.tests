@@ -104,6 +104,21 @@ pub fn random_site_with_stretches(seed: Int) -> Site {
   if rng.chance(0.3) { with_notches(site, edit rng) } else { site }
 }
 
+// Keeps from one cable to all of them, each from as short as it can be to about 30 m more.
+pub fn with_kept_cables(take site: Site, seed: Int) -> Site {
+  var rng = random.stream(seed, 4), entries = List<Length?>()
+  (surely_kept, share) = (rng.below(site.panel_count()), one_of(0.0, 0.5, 1.0, edit rng))
+  step = site.cable.step_m.units
+  for panel, reach in site.antenna.reach_m {
+    spare = rng.between(0, [0, 1_000_000, 30_000_000][rng.below(3)])
+    length = Length.of(Meters.units((reach.units + spare).round_up(step)))
+    entries.push(if panel == surely_kept or rng.chance(share) { length } else { none })
+  }
+
+  site.antenna.keep_m = entries
+  site
+}
+
 fn random_divider(name: Str, ways: Size, edit rng: Rng) -> Divider {
   Divider {
     name,
