@@ -15,11 +15,15 @@ pub fn check_report(site: Site, report: Str) {
 // The other checks read each figure by its position, as the engineer does by these.
 fn check_headings(site: Site, report: Str) {
   expect table_heading(report, "DIVIDERS").join("|") == "Divider|Kind|Fed by|Outputs' shares"
-  expect table_heading(report, "CABLES").join("|") == "Panel|Fed by|Length m|Steps|Power %|Phase °"
+  last = if keeps_any(site) { "|Cable" } else { "" }
+  expect table_heading(report, "CABLES").join("|")
+    == "Panel|Fed by|Length m|Steps|Power %|Phase °{last}"
   expect table_heading(report, "MARGINS").join("|")
     == "Neighborhood|Down °|Target dBu|Unfilled|{frequency_heading(site)}|Covered"
   expect table_heading(report, "LOSS").join("|") == frequency_heading(site)
 }
+
+fn keeps_any(site: Site) -> Bool { model.kept_m(site).any(entry => entry is not none) }
 
 fn frequency_heading(site: Site) -> Text {
   model.frequencies(site).map(mhz => "{mhz} MHz").join("|")
@@ -42,6 +46,9 @@ fn check_cables(site: Site, feeds: [Feed], report: Str) {
     turns = lag_turns + number(row[5]) / 360.0
     expect turns.is_near(turns.round(), 0.0501 / 360.0)
     expect number(row[5]).abs() <= 180.0
+
+    fate = if model.kept_m(site)[panel] is not none { "keep" } else { "cut" }
+    expect row[6..].join("|") == if keeps_any(site) { fate } else { "" }
   }
 }
 

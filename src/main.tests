@@ -5,7 +5,7 @@ import ./audit
 import ./model { table_rows }
 import ./samples {
   extreme_site, extreme_site_with_stretches, random_site, random_site_with_stretches, ridge,
-  ridge_json, with_kept_cables,
+  ridge_json, ridge_json_keeping, with_kept_cables,
 }
 
 fn with_tool(scene: fn()) {
@@ -72,6 +72,35 @@ test "the owner's sites with stretches get the owner's reports" with scenarios {
 test "the example, which has no stretches, gets what it got before there were any" with scenarios {
   with_tool(() => {
     expect design_for(ridge_json).stdout == case_file("ridge.txt")
+  })
+}
+
+test "the owner's sites with keep_m get the owner's reports" with scenarios {
+  set_time_limit(120s)
+  (name, exit_code) =
+    each(("keep_top", 0), ("keep_long", 0), ("keep_middle", 0), ("keep_all", 1), ("keep_none", 0))
+  with_tool(() => {
+    expect run_command("-", input: case_file("{name}.json"))
+      == CommandResult { exit_code, stdout: case_file("{name}.txt") }
+  })
+}
+
+test "with only nulls in keep_m, the example gets what it gets without it" with scenarios {
+  with_tool(() => {
+    expect design_for(ridge_json_keeping("[null, null, null, null, null, null, null, null]")).stdout
+      == case_file("ridge.txt")
+  })
+}
+
+test "a keep_m that can't be used is refused, with the reason" with scenarios {
+  (keep_m, message) = each(
+    ("[3.7]", `"antenna.keep_m": must have an entry for each of the 2 panels, but has 1`),
+    ("[true, null]", `"antenna.keep_m[0]": must be a number`),
+    ("[3.4, null]", `"antenna.keep_m[0]": is shorter than the reach_m of panel 1`),
+    ("[null, 3.72]", `"antenna.keep_m[1]": must be a whole number of cutting steps (cable.step_m)`),
+  )
+  with_tool(() => {
+    expect design_for(case_file("keep_top.json").replace("[3.7, null]", keep_m)) == refusal(message)
   })
 }
 

@@ -51,20 +51,26 @@ fn output_name(output: Output) -> Text { "D{output.divider + 1} output {output.n
 fn cable_table(site: Site, harness: Harness) -> Text {
   signals = harness.signals(site)
   var rows: List<List<Text>> = [["Panel", "Fed by", "Length m", "Steps", "Power %", "Phase °"]]
+  if site.keeps_a_cable() { rows[0].push("Cable") }
   for panel, length in harness.lengths {
     lead_cycles = (signals[0].delay_ns - signals[panel].delay_ns) * site.channel.center_mhz / 1000.0
-    rows.push([
+    var row: List<Text> = [
       "{panel + 1}",
       output_name(harness.wiring.panels[panel]),
       length_text(length, site.cable.step_m),
       "{length.units / site.cable.step_m.units}",
       (100.0 * signals[panel].power).to_fixed(1),
       (360.0 * (lead_cycles - lead_cycles.round())).to_fixed(1),
-    ])
+    ]
+    if site.keeps_a_cable() {
+      row.push(if site.kept_length(panel) is none { "cut" } else { "keep" })
+    }
+
+    rows.push(row)
   }
 
   "CABLES, from the top panel down\n"
-    + format_table(rows, [:right, :left, :right, :right, :right, :right])
+    + format_table(rows, [:right, :left, :right, :right, :right, :right, :left])
 }
 
 // Shows as many decimal places as the step has, which is exact for any whole number of steps.

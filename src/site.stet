@@ -160,24 +160,30 @@ pub fn Site.parse(source: [u8]) -> Site {
 // A kept cable can't be recut, so it has to obey the rules for every cable as it is.
 fn check_kept_cables(site: Site) {
   entries = site.antenna.keep_m else return
-  if entries.size != site.panel_count() {
-    fail json.Error {
-      path: "antenna.keep_m",
-      reason: "must have an entry for each of the {site.panel_count()} panels, but has {entries.size}",
-    }
+  panels = site.panel_count()
+  if entries.size != panels {
+    fail error_at(
+      "antenna.keep_m",
+      "must have an entry for each of the {panels} panels, but has {entries.size}",
+    )
   }
 
   for panel, entry in entries {
     length = entry else continue
-    path = "antenna.keep_m[{panel}]"
+    path: LogLine = "antenna.keep_m[{panel}]"
     if length < site.antenna.reach_m[panel] {
-      fail json.Error { path, reason: "is shorter than the reach_m of panel {panel + 1}" }
+      fail error_at(path, "is shorter than the reach_m of panel {panel + 1}")
     }
 
     if length.units % site.cable.step_m.units != 0 {
-      fail json.Error { path, reason: "must be a whole number of cutting steps (cable.step_m)" }
+      fail error_at(path, "must be a whole number of cutting steps (cable.step_m)")
     }
   }
+}
+
+// Without a logged path, the message would have "*" in place of the field.
+fn error_at(path: LogLine, reason: LogLine) -> json.Error {
+  json.Error { path: "{path}", reason }.with_logged_path(path)
 }
 
 // An error in a neighborhood gets the name of its stretch, or the field that its point lacks.
