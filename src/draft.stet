@@ -135,14 +135,17 @@ pub fn Draft.lengthen(edit self, problem: Problem, panel: Int, steps: F64) {
   @recut(problem, panel, whole(wanted))
 }
 
-// Changes the dividers, and recuts the cables so that each panel keeps about the same phase.
-pub fn Draft.rewire(edit self, problem: Problem, take wiring: Wiring) {
+// Changes the dividers, and recuts the new cables so that each of their panels keeps about the same
+// phase. A kept cable's phase changes with its output, so they can be told to follow that panel.
+pub fn Draft.rewire(edit self, problem: Problem, take wiring: Wiring, following: Int? = none) {
   outputs = output_signals(problem.site, wiring)
   @slowest_ns = longest_delay_ns(outputs)
+  shift_ns = following.map(panel => outputs[panel].delay_ns - @outputs[panel].delay_ns) else 0.0
   for panel, output in outputs {
-    before = replace(edit @outputs[panel], output)
-    if before != output or @spare_steps[panel] > @max_spare_steps(problem, panel) {
-      @lengthen(problem, panel, (before.delay_ns - output.delay_ns) / problem.step_ns)
+    var wanted = replace(edit @outputs[panel], output)
+    wanted.delay_ns += shift_ns
+    if wanted != output or @spare_steps[panel] > @max_spare_steps(problem, panel) {
+      @lengthen(problem, panel, (wanted.delay_ns - output.delay_ns) / problem.step_ns)
     }
   }
 

@@ -4,7 +4,7 @@ import ./samples { ridge, ridge_keeping, ridge_wiring }
 import ./trees
 
 type Panel = Int where 0 <= it < 8
-type Change = lengthen(Panel, i16) | rewire(u8) | trim
+type Change = lengthen(Panel, i16) | rewire(u8, Panel?) | trim
 
 test "a new draft loses only what its hardware does" {
   problem = Problem.new(ridge())
@@ -59,6 +59,24 @@ test "a cable may run further by the delay of the dividers that its panel isn't 
   expect [0, 1, 2].map(panel => draft.max_spare_steps(problem, panel)) == [1055 + 93, 93, 93]
 }
 
+test "new cables can follow a kept one onto a slower output" {
+  var site = ridge()
+  site.antenna.reach_m = [2.0, 2.0, 2.0]
+  site.antenna.keep_m = [12.55, none, none]
+  site.dividers[0].delay_ns = 40.0
+  var wiring = Wiring.new(0, 2)
+  wiring.split(0, 0, 2)
+
+  problem = Problem.new(site)
+  var draft = Draft.new(problem, wiring)
+  expect draft.finish(site).lengths == [12.55, 2, 2.01]
+
+  // The top panel gains 40 ns, which is 10.55 m, and the middle one loses as much.
+  wiring.swap_panels(0, 1)
+  draft.rewire(problem, wiring, following: 0)
+  expect draft.finish(site).lengths == [12.55, 23.11, 12.56]
+}
+
 test "after any changes, the running sums agree with the finished harness" (changes: List<Change>) {
   site = each(ridge(), ridge_keeping("[5.2, null, null, 9, null, null, 4.4, null]"))
   problem = Problem.new(site)
@@ -66,9 +84,9 @@ test "after any changes, the running sums agree with the finished harness" (chan
   for change in changes {
     match change {
       :lengthen(panel, steps) => draft.lengthen(problem, panel, F64(steps))
-      :rewire(seed) => {
+      :rewire(seed, following) => {
         var rng = random.new(seed)
-        draft.rewire(problem, trees.vary(site, draft.wiring, edit rng))
+        draft.rewire(problem, trees.vary(site, draft.wiring, edit rng), following)
       }
       :trim => draft.trim(problem)
     }

@@ -9,6 +9,10 @@ import ./wiring { Wiring }
 pub fn neighbor(problem: Problem, take draft: Draft, edit rng: Rng) -> Draft {
   panel = rng.below(problem.site.panel_count())
   other = rng.below(problem.site.panel_count())
+  if problem.site.kept_length(panel) is not none {
+    return around_kept_cable(problem, draft, panel, other, edit rng)
+  }
+
   match rng.below(100) {
     0..=34 => draft.lengthen(problem, panel, nudge(problem, edit rng))
     35..=59 => {
@@ -25,18 +29,45 @@ pub fn neighbor(problem: Problem, take draft: Draft, edit rng: Rng) -> Draft {
     66..=73 => draft.lengthen(problem, panel, sign(edit rng) * problem.steps_per_wavelength)
     74..=79 => draft.recut(problem, panel, rng.between(0, draft.max_spare_steps(problem, panel)))
     80 => draft.trim(problem)
-    81..=92 => {
-      var swapped = draft.wiring
-      swapped.swap_panels(panel, other)
-      draft.rewire(problem, swapped)
-    }
-    else => {
-      varied = trees.vary(problem.site, draft.wiring, edit rng)
-      draft.rewire(problem, ordered_like(problem.site, varied, draft.wiring))
-    }
+    81..=92 => draft.rewire(problem, swapped(draft.wiring, panel, other))
+    else => draft.rewire(problem, varied(problem.site, draft.wiring, edit rng))
   }
 
   draft
+}
+
+// A kept cable can't be recut, so its turn goes to moving all the new cables against it, or to
+// changing what feeds it.
+fn around_kept_cable(
+  problem: Problem,
+  take draft: Draft,
+  kept: Int,
+  other: Int,
+  edit rng: Rng,
+) -> Draft {
+  site = problem.site
+  match rng.below(100) {
+    0..=39 => {
+      most = F64(draft.max_spare_steps(problem, other))
+      steps = sign(edit rng) * log_uniform(0.7, most, edit rng)
+      for panel in 0..site.panel_count() {
+        if site.kept_length(panel) is none { draft.lengthen(problem, panel, steps) }
+      }
+    }
+    40..=74 => draft.rewire(problem, swapped(draft.wiring, kept, other), following: kept)
+    else => draft.rewire(problem, varied(site, draft.wiring, edit rng), following: kept)
+  }
+
+  draft
+}
+
+fn swapped(take wiring: Wiring, panel: Int, other: Int) -> Wiring {
+  wiring.swap_panels(panel, other)
+  wiring
+}
+
+fn varied(site: Site, wiring: Wiring, edit rng: Rng) -> Wiring {
+  ordered_like(site, trees.vary(site, wiring, edit rng), wiring)
 }
 
 // From one step to about a quarter of a wavelength, either way.

@@ -2,8 +2,10 @@ import ./cable
 import ./coverage { Coverage, is_covered }
 import ./harness { output_signals }
 import ./probe { horizon_degrees, lag_ns }
-import ./samples { neighborhood_at, random_harness, random_site, random_site_with_stretches, ridge }
-import ./site { Divider }
+import ./samples {
+  neighborhood_at, random_harness, random_site, random_site_with_stretches, ridge, with_kept_cables,
+}
+import ./site { Divider, Length }
 import ./wiring { Wiring }
 
 fn found_coverage(site: Site, starts: Int) -> Coverage {
@@ -169,6 +171,75 @@ test "if no design is within the horizon's limit, the one that loses least is ch
   expect worst_loss_db(found_coverage(site, 8)).is_near(least_db, 1e-9)
 }
 
+// Two unlike 2-ways, so that the three panels' outputs differ in both power and delay.
+fn chained_site(target_dbu: F64, keep_m: List<Length?>) -> Site {
+  var site = small_site(target_dbu)
+  site.antenna.keep_m = keep_m
+  site.dividers = [
+    Divider { name: "2:1", shares: [2.0, 1.0], delay_ns: 0.7 },
+    Divider { name: "3:2", shares: [3.0, 2.0], delay_ns: 2.3 },
+  ]
+
+  site
+}
+
+fn every_chain() -> List<Wiring> {
+  List.filled_by(24, choice => {
+    var wiring = Wiring.new(choice % 2, 2)
+    wiring.split(choice / 2 % 2, 1 - choice % 2, 2)
+    wiring.swap_panels(1, choice / 4 % 2)
+    wiring.swap_panels(2, choice / 8)
+    wiring
+  })
+}
+
+// New cables run 19 steps, which is two wavelengths, past the longest kept one.
+fn every_chained_design(site: Site, longest_spare_steps: Int) -> List<Coverage> {
+  var designs = List<Coverage>()
+  step_ns = cable.delay_ns(site.cable, site.cable.step_m)
+  for wiring in every_chain() {
+    delays_ns = output_signals(site, wiring).map(output => output.delay_ns)
+    choices = List.filled_by(3, panel => {
+      lead =
+        ((delays_ns.sorted()[2] - delays_ns[panel]) / step_ns).round().to_int() else panic("finite")
+      if site.kept_length(panel) is none { longest_spare_steps + 19 + lead + 1 } else { 1 }
+    })
+
+    for at in 0..choices[0] * choices[1] * choices[2] {
+      spare_steps: [Size; 3] = [
+        at % choices[0],
+        at / choices[0] % choices[1],
+        at / choices[0] / choices[1],
+      ]
+      designs.push(Coverage.of(site, Harness.new(site, wiring, spare_steps).drives(site)))
+    }
+  }
+
+  designs
+}
+
+test "around kept cables, the search does as well as trying every design" {
+  set_time_limit(120s)
+  cases: List<(List<Length?>, Int)> = [
+    ([none, 2, none], 0),
+    ([none, none, 3.5], 30),
+    ([9, none, 8.1], 140),
+    ([20, 12, none], 360),
+    ([2.2, 2, 2.65], 13),
+  ]
+  (keep_m, longest_spare_steps) = cases[each(0..5)]
+  site = chained_site(each(98.0, 105.0, 115.0), keep_m)
+  best = every_chained_design(site, longest_spare_steps).min_by(one => {
+    over_db = max(worst_loss_db(one) - site.horizon.max_loss_db, 0.0)
+    (over_db, -one.covered_count(), missing_field(one), worst_loss_db(one))
+  }) else panic("there are designs")
+
+  found = found_coverage(site, 64)
+  expect found.covered_count() == best.covered_count()
+  expect missing_field(found).is_near(missing_field(best), 1e-9)
+  expect worst_loss_db(found).is_near(worst_loss_db(best), 1e-9)
+}
+
 test "a cable makes up for the delay of a divider that its panel isn't behind" {
   var site = small_site(90.0)
   site.neighborhoods = []
@@ -227,9 +298,21 @@ test "one cable is as short as it can be, and none is longer than those that are
   })
 
   expect spare.any(units => units < step)
+  check_longest(site, harness)
+}
+
+test "nor is one longer than those that are tried past a kept cable" (seed: u16) {
+  set_time_limit(120s)
+  site = with_kept_cables(random_site(seed), seed)
+  check_longest(site, best_harness(site, 1, seed) else panic("the stock is enough"))
+}
+
+fn check_longest(site: Site, harness: Harness) {
+  step = site.cable.step_m.units
+  kept = (site.antenna.keep_m else []).filter_map(entry => entry)
 
   // The longest reach is rounded up to a step, and the two wavelengths to the nearest.
-  reach = site.antenna.reach_m.sorted()[site.panel_count() - 1].units
+  reach = ((kept + site.antenna.reach_m).max() else panic("a site has panels")).units
   wavelength = 299_792_458.0 * site.cable.velocity_factor / site.channel.center_mhz
   most_steps = F64(reach.ceil_div(step)) + max(2.0 * wavelength / F64(step) + 0.5, 16.0)
 
