@@ -1,7 +1,8 @@
 // The random changes that the search tries.
+import math { tau }
 import random { Rng }
 import ./draft { Draft, Problem }
-import ./harness { output_signals }
+import ./harness { Signal, output_signals }
 import ./site { Site }
 import ./trees
 import ./wiring { Wiring }
@@ -67,7 +68,8 @@ fn swapped(take wiring: Wiring, panel: Int, other: Int) -> Wiring {
 }
 
 fn varied(site: Site, wiring: Wiring, edit rng: Rng) -> Wiring {
-  ordered_like(site, trees.vary(site, wiring, edit rng), wiring)
+  ordered = ordered_like(site, trees.vary(site, wiring, edit rng), wiring)
+  if site.keeps_a_cable() { phased_like(site, ordered, wiring) } else { ordered }
 }
 
 // From one step to about a quarter of a wavelength, either way.
@@ -97,4 +99,34 @@ fn ordered_like(site: Site, take wiring: Wiring, model: Wiring) -> Wiring {
 fn weakest_first(site: Site, wiring: Wiring) -> List<Int> {
   signals = output_signals(site, wiring)
   List.filled_by(signals.size, panel => Int(panel)).sorted_by(panel => signals[panel].power)
+}
+
+// A kept cable can't make up for another output's delay, so its panel trades outputs with any other
+// if that leaves the two of them more like they were in `model`.
+fn phased_like(site: Site, take wiring: Wiring, model: Wiring) -> Wiring {
+  before = output_signals(site, model)
+  var after = output_signals(site, wiring)
+  for kept in 0..after.size {
+    if site.kept_length(kept) is none or after[kept] == before[kept] { continue }
+    for other in 0..after.size {
+      if after[other] == after[kept] { continue }
+      gain = likeness(site, kept, before[kept], after[other])
+        - likeness(site, kept, before[kept], after[kept])
+      loss = likeness(site, other, before[other], after[other])
+        - likeness(site, other, before[other], after[kept])
+      if gain > loss {
+        after.swap(kept, other)
+        wiring.swap_panels(kept, other)
+      }
+    }
+  }
+
+  wiring
+}
+
+// The product of a panel's waves from two outputs. A new cable would be recut to keep its phase.
+fn likeness(site: Site, panel: Int, before: Signal, after: Signal) -> F64 {
+  in_phase = (before.power * after.power).sqrt()
+  if site.kept_length(panel) is none { return in_phase }
+  in_phase * (tau * site.channel.center_mhz * (after.delay_ns - before.delay_ns) / 1000.0).cos()
 }

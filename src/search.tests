@@ -240,6 +240,24 @@ test "around kept cables, the search does as well as trying every design" {
   expect worst_loss_db(found).is_near(worst_loss_db(best), 1e-9)
 }
 
+// Its panels are behind different numbers of dividers, so each cable suits only some outputs.
+test "keeping a tall design's cables gets a design that's about as good" {
+  set_time_limit(120s)
+  var site = ridge()
+  site.antenna.reach_m = List.filled(13, 7)
+  for edit divider in site.dividers { divider.count = 4 }
+  first = best_harness(site, 8, 2) else panic("the stock is enough")
+  first_db = worst_loss_db(Coverage.of(site, first.drives(site)))
+
+  new_count = each(0, 2, 12)
+  site.antenna.keep_m = List.filled_by(13, panel => {
+    if panel < new_count { none } else { Length.of(first.lengths[panel]) }
+  })
+
+  again = found_coverage(site, 16)
+  expect again.is_good(site) and worst_loss_db(again) < first_db + 0.05
+}
+
 test "a cable makes up for the delay of a divider that its panel isn't behind" {
   var site = small_site(90.0)
   site.neighborhoods = []
