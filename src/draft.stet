@@ -142,10 +142,10 @@ pub fn Draft.rewire(edit self, problem: Problem, take wiring: Wiring, following:
   @slowest_ns = longest_delay_ns(outputs)
   shift_ns = following.map(panel => outputs[panel].delay_ns - @outputs[panel].delay_ns) else 0.0
   for panel, output in outputs {
-    var wanted = replace(edit @outputs[panel], output)
-    wanted.delay_ns += shift_ns
-    if wanted != output or @spare_steps[panel] > @max_spare_steps(problem, panel) {
-      @lengthen(problem, panel, (wanted.delay_ns - output.delay_ns) / problem.step_ns)
+    before = replace(edit @outputs[panel], output)
+    is_changed = before != output or shift_ns != 0.0
+    if is_changed or @spare_steps[panel] > @max_spare_steps(problem, panel) {
+      @lengthen(problem, panel, (before.delay_ns + shift_ns - output.delay_ns) / problem.step_ns)
     }
   }
 

@@ -77,6 +77,19 @@ test "new cables can follow a kept one onto a slower output" {
   expect draft.finish(site).lengths == [12.55, 23.11, 12.56]
 }
 
+test "the panels' waves change with a slower divider, even if no cable has to" {
+  var site = ridge()
+  site.antenna.reach_m = [2.0, 2.0]
+  site.antenna.keep_m = [6, none]
+  site.dividers[1].shares = [1.0, 1.0]
+  (site.dividers[0].delay_ns, site.dividers[1].delay_ns) = (1.0, 1.5)
+
+  problem = Problem.new(site)
+  var draft = Draft.new(problem, Wiring.new(0, 2))
+  draft.rewire(problem, Wiring.new(1, 2), following: 0)
+  expect draft.drives == draft.finish(site).drives(site)
+}
+
 test "after any changes, the running sums agree with the finished harness" (changes: List<Change>) {
   site = each(ridge(), ridge_keeping("[5.2, null, null, 9, null, null, 4.4, null]"))
   problem = Problem.new(site)

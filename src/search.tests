@@ -118,6 +118,13 @@ test "each start is ranked by the weakest places that the report will show" (see
   expect -1e-8 < lacking - missing_field(coverage) < 3.01e-6
 }
 
+test "with kept cables too, each start is ranked by the design that it makes" (seed: u16) {
+  set_time_limit(120s)
+  site = with_kept_cables(random_site(seed), seed)
+  draft = search_once(Problem.new(site), seed, 0) else panic("the stock is enough")
+  expect draft.drives == draft.finish(site).drives(site)
+}
+
 // Both dividers, each way around, with cables from 2 m to two wavelengths more.
 fn every_design(site: Site) -> List<Coverage> {
   var designs = List<Coverage>()
