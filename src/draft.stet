@@ -4,7 +4,7 @@ import ./cable
 import ./harness { Harness, Signal, output_signals }
 import ./lookout { Lookout }
 import ./probe { Probe, horizon_degrees, lag_ns }
-import ./site { Site }
+import ./site { Site, kept_cables_fit }
 import ./wave { Wave }
 import ./wiring { Wiring }
 
@@ -170,4 +170,8 @@ pub fn Draft.total(self, score: fn(F64) -> F64) -> F64 {
   @point_waves().sum(received => score(received.weakest_power())) + @stretch_powers.sum(score)
 }
 
-pub fn Draft.finish(self, site: Site) -> Harness { Harness.new(site, @wiring, @spare_steps) }
+pub fn Draft.finish(self, site: Site) -> Harness {
+  proved require kept_cables_fit(site)
+
+  Harness.new(site, @wiring, @spare_steps)
+}

@@ -1,6 +1,6 @@
 // A design that can be built: the dividers, and a cable to each panel.
 import ./cable
-import ./site { Channel, Meters, Site }
+import ./site { Channel, Meters, Site, kept_cables_fit }
 import ./wave { Wave, power_ratio }
 import ./wiring { Output, Wiring }
 
@@ -19,6 +19,14 @@ pub spec fn can_be_built(site: Site, harness: Harness) -> Bool {
     and stock_is_enough(site, harness.wiring)
 }
 
+// Each cable that the site keeps is on its own panel, at exactly the length that was given.
+pub spec fn keeps_cables(site: Site, harness: Harness) -> Bool {
+  entries = site.antenna.keep_m else return true
+  entries.size == harness.lengths.size and every panel, entry in entries {
+    if entry is some(length) { harness.lengths[panel] == length }
+  }
+}
+
 // Each divider is of a kind that the site lists, with that kind's outputs, and no kind runs out.
 pub spec fn stock_is_enough(site: Site, wiring: Wiring) -> Bool {
   (every fitted in wiring.dividers {
@@ -35,8 +43,10 @@ pub spec fn stock_is_enough(site: Site, wiring: Wiring) -> Bool {
 pub fn Harness.new(site: Site, wiring: Wiring, spare_steps: [Size]) -> Harness {
   require wiring.panels.size == site.panel_count(), spare_steps.size == site.panel_count()
   require is_in_stock(site, wiring)
+  proved require kept_cables_fit(site)
 
   claim can_be_built(site, result)
+  claim keeps_cables(site, result)
 
   var lengths = List<Meters>()
   for panel, reach in site.antenna.reach_m {

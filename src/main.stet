@@ -2,7 +2,7 @@
 import cli
 import io
 import ./coverage { Coverage }
-import ./harness { Harness, can_be_built }
+import ./harness { Harness, can_be_built, keeps_cables }
 import ./pattern
 import ./report
 import ./search
@@ -28,6 +28,9 @@ const output_lost: u8 = 3
 claim before report.render(site, harness, _) {
   can_be_built(site, harness) and any Site.parse(_) returned entered { identical(site, entered) }
 }
+
+// Each kept cable is on its own panel in that design, at exactly its length.
+claim before report.render(site, harness, _) { keeps_cables(site, harness) }
 
 // The design is the one that the search chose, with the starts and the seed that were asked for.
 claim before report.render(site, harness, _) {

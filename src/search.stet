@@ -2,10 +2,10 @@
 import parallel
 import random { Rng }
 import ./draft { Draft, Problem }
-import ./harness { Harness, can_be_built }
+import ./harness { Harness, can_be_built, keeps_cables }
 import ./lookout { Lookout }
 import ./moves { log_uniform }
-import ./site { Site }
+import ./site { Site, kept_cables_fit }
 import ./trees
 
 const starts_per_batch = 256  // Only one batch's drafts are held in memory.
@@ -20,8 +20,10 @@ const rounding_allowance = 1e-9
 // the same harness, and more starts never give a worse one.
 pub fn best_harness(site: Site, starts: Int, seed: Int) -> Harness? {
   require starts >= 1
+  proved require kept_cables_fit(site)
 
   claim if result is some(harness) { can_be_built(site, harness) }
+  claim if result is some(harness) { keeps_cables(site, harness) }
 
   // It's the best draft for this site, of all the starts that were asked for.
   claim any best_draft(problem, starts_made, seed_used, _) returned best {

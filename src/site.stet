@@ -143,6 +143,8 @@ Site is Json
 const max_wavelengths_tall = 10_000.0
 
 pub fn Site.parse(source: [u8]) -> Site {
+  claim if succeeds { kept_cables_fit(result) }
+
   site = json.decode_strict<Site>(source, accepts_non_finite: false) catch e {
     fail clarified(e, source)
   }
@@ -158,7 +160,18 @@ pub fn Site.parse(source: [u8]) -> Site {
 }
 
 // A kept cable can't be recut, so it has to obey the rules for every cable as it is.
+pub spec fn kept_cables_fit(site: Site) -> Bool {
+  entries = site.antenna.keep_m else return true
+  entries.size == site.antenna.reach_m.size and every panel, entry in entries {
+    if entry is some(length) {
+      length >= site.antenna.reach_m[panel] and length.units % site.cable.step_m.units == 0
+    }
+  }
+}
+
 fn check_kept_cables(site: Site) {
+  claim succeeds == kept_cables_fit(site)
+
   entries = site.antenna.keep_m else return
   panels = site.panel_count()
   if entries.size != panels {
