@@ -1,6 +1,6 @@
 #!/bin/sh
-# Designs a stack that's as tall as real ones get: 32 panels, for 100 neighborhoods, and then for
-# ten stretches.
+# Designs a stack that's as tall as real ones get: 32 panels, for 100 neighborhoods, then again
+# with every other cable kept, and then for ten stretches.
 set -eu
 
 reaches=$(seq -s , 2 33)
@@ -35,6 +35,17 @@ END
 
 "$PROGRAM" site.json --starts 8 > out
 grep -q 'Neighborhoods covered: 100 of 100' out
+
+every_other_length() {
+  awk '/^CABLES/, /^$/ { if ($3 == "output") print $1 % 2 ? $5 : "null" }' out | paste -sd , -
+}
+
+kept=$(every_other_length)
+sed "s/\"reach_m\"/\"keep_m\": [$kept], &/" site.json > kept.json
+"$PROGRAM" kept.json --starts 8 > out
+grep -q 'Neighborhoods covered: 100 of 100' out
+[ "$(every_other_length)" = "$kept" ]
+[ "$(grep -c ' keep$' out)" = 16 ]
 
 stretches=$(
   for height in $(seq 0 5 45); do
