@@ -29,6 +29,7 @@ Start from [examples/ridge.json](examples/ridge.json). Heights are above the tow
 | `antenna.panel_gain_dbd` | One panel's gain over a dipole |
 | `antenna.panel_pattern` | Pairs of degrees below the horizontal and relative field (0 to 1), from -90 to 90, or from 0 to 90 if it's symmetric |
 | `antenna.reach_m` | The shortest cable run from the dividers to each panel, from the top down. This sets the number of panels |
+| `antenna.keep_m` | Optional: for each panel from the top down, the length of the cable that stays on it, or `null` for a new one |
 | `dividers` | Each kind's `name` and its outputs' power `shares`. Optional: the `count` in stock (1), `loss_db` (0) and `delay_ns` (0) |
 | `cable` | Its `velocity_factor`, `loss_db_per_100m` and cutting `step_m` |
 | `horizon` | The `max_loss_db` that you allow. Optional: `degrees_below` (the radio horizon over level ground) |
@@ -52,6 +53,20 @@ It counts as one neighborhood, and is covered only if all of it is. Its row has 
 
 A stretch is refused as too costly to check if the stack is over 10,000 wavelengths tall, from the top panel's center to the bottom one's at the channel's center. Real stacks are under a hundred or so.
 
+## Keeping cables
+
+To leave cables on the tower, give `antenna` a `keep_m`, with an entry for each panel. This keeps the top panel's 3.7 m cable, and asks for a new one below it:
+
+    "reach_m": [3.45, 2.05], "keep_m": [3.7, null]
+
+A kept cable stays on its panel, but may be plugged into any divider output. It's taken to have the velocity factor and loss that `cable` gives. The dividers and the other cables are chosen around it. If the targets can't be met that way, the best design found that keeps it is printed, and the exit code is 1. The table of cables gets one more column:
+
+    Panel  Fed by       Length m  Steps  Power %  Phase °  Cable
+        1  D1 output 2      3.70     74     18.8      0.0  keep
+        2  D1 output 1      3.25     65     75.9    -10.6  cut
+
+Like any cable, a kept one has to be a whole number of `step_m`, and at least its panel's `reach_m`. One that isn't is refused, and never rounded. To keep a cable that falls between steps, give a finer `step_m`, which the new cables will use too.
+
 ## Before you cut cable
 
 - **Enter each divider's `delay_ns`,** with its adapters. Panels may be behind different numbers of dividers, and at UHF one nanosecond is about half a cycle.
@@ -59,12 +74,14 @@ A stretch is refused as too costly to check if the stack is over 10,000 waveleng
 - **"Covered" doesn't mean that the tower is in sight.** The target is a free-space field even beyond the radio horizon, so a place 200 km from a 220 m tower can get a "yes" that no receiver there would agree with.
 - **Give a wide neighborhood as a stretch,** such as `"stretch": [[1200, 10], [2000, 10]]`. Only what's listed is protected, and filling one null can move it to a place that isn't listed.
 - **The search may miss the best design.** More `--starts` search longer. On four cores each example takes about a second, 32 panels with ten stretches take from 15 seconds to a minute and a half, and 64 panels with 500 points take two or three minutes.
+- **Many kept cables make a tall stack harder to search.** With all of a design's 32 or 64 cables kept, the search has taken up to ten times as long, and lost 0.2 to 0.8 dB more than that design did. It doesn't know how your dividers are connected now.
 
 ## What's proved, and what isn't
 
 Proved:
 - **The wiring.** In the design that's reported, each divider output feeds exactly one panel or one other divider, no panel hangs on an output that doesn't exist, and every divider leads back to the transmitter.
 - **The cables.** Each panel has a cable that's a whole number of cutting steps, and long enough to reach.
+- **Kept cables.** In the design that's reported, each cable that you keep is on its own panel, at exactly its length. The check of `keep_m` passes exactly when it has an entry for each panel, and each length is whole steps and reaches. Reading the lengths from the file, and printing them with `keep` or `cut`, are only tested.
 - **One design.** The report and the pattern are given the site that was read, and the margins and losses are worked out from the design that's reported. The pattern is handed that design's feed. That it uses it, and that all of these are worked out and written down correctly, is only tested.
 - **The three frequencies** are the channel's center and its two edges, to within 0.01 Hz, for any width. That the waves are added up at those frequencies is only tested.
 - **The verdict.** Given its three margins, a neighborhood is covered exactly when none is negative. Given those and the horizon losses, the count of covered neighborhoods, the worst margin and the worst loss are right, and a design is good exactly when all are covered and no loss is over the limit. That the report puts these in the right places is only tested.
@@ -80,5 +97,5 @@ Checked on every run: the design has as many outputs for panels as the stack has
 Only tested:
 - Working out the margins, losses and pattern, and printing them and the design. On random sites, a separate model builds what the command printed, measures it, and compares the powers, phases, margins, losses, pattern and summary. The sums are also compared with textbook formulas.
 - The bounds on a stretch. They come from how fast each panel's wave can change along a piece, and from every corner of its pattern, so they don't depend on a sample landing in a dip. The model walks random stretches, stopping at each corner and at the bottom of each dip, and compares the margins, the weakest place and "Short %". Its patterns have notches down to a billionth of a degree wide. One that's too narrow for floats to tell its sides apart is still found, but its margin may err lower than 0.001 dB.
-- The search. It finds a tree of dividers whenever the stock can make one. On a three-panel stack, and on a two-panel one with stretches, it's compared with trying every design, also where the targets or the horizon's limit can't be met. On random sites with slow dividers, it has to keep a horizon limit that a harness of equal delays keeps by 0.1 dB.
+- The search. It finds a tree of dividers whenever the stock can make one. On a three-panel stack, and on a two-panel one with stretches, it's compared with trying every design, also where the targets or the horizon's limit can't be met, and with one, two or all three cables kept. On 13 panels, keeping a design's cables has to give one within 0.05 dB of it. On random sites with slow dividers, it has to keep a horizon limit that a harness of equal delays keeps by 0.1 dB.
 - Reading the site's file. Sites whose numbers are at the ends of their ranges still get a design that can be built, but its figures aren't compared with the model's.
