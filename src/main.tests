@@ -4,8 +4,9 @@ import server/scenarios { CommandResult, run_command }
 import ./audit
 import ./model { table_rows }
 import ./samples {
-  extreme_site, extreme_site_with_stretches, random_site, random_site_with_stretches, ridge,
-  ridge_json, ridge_json_keeping, with_kept_cables,
+  extreme_site, extreme_site_with_stretches, neighborhood_at, random_site,
+  random_site_with_stretches, ridge, ridge_json, ridge_json_keeping, ridge_keeping,
+  with_kept_cables,
 }
 
 fn with_tool(scene: fn()) {
@@ -82,6 +83,17 @@ test "the owner's sites with keep_m get the owner's reports" with scenarios {
   with_tool(() => {
     expect run_command("-", input: case_file("{name}.json"))
       == CommandResult { exit_code, stdout: case_file("{name}.txt") }
+  })
+}
+
+test "a neighborhood is added to the example by recutting just two cables" with scenarios {
+  set_time_limit(120s)
+  var site = ridge_keeping("[5.51, 5.01, 3.17, 2.73, 2.28, 3.68, null, null]")
+  site.neighborhoods.push(neighborhood_at("New Estate", [(2490.0, 10.0)]))
+  with_tool(() => {
+    run = run_command("- --starts 16", json.encode(site))
+    check_run(site, run)
+    expect run.exit_code == 0
   })
 }
 
