@@ -74,7 +74,7 @@ Like any cable, a kept one has to be a whole number of `step_m`, and at least it
 - **"Covered" doesn't mean that the tower is in sight.** The target is a free-space field even beyond the radio horizon, so a place 200 km from a 220 m tower can get a "yes" that no receiver there would agree with.
 - **Give a wide neighborhood as a stretch,** such as `"stretch": [[1200, 10], [2000, 10]]`. Only what's listed is protected, and filling one null can move it to a place that isn't listed.
 - **The search may miss the best design.** More `--starts` search longer. On four cores each example takes about a second, 32 panels with ten stretches take from 15 seconds to a minute and a half, and 64 panels with 500 points take two or three minutes.
-- **Many kept cables make a tall stack harder to search.** With all of a design's 32 or 64 cables kept, the search has taken up to ten times as long, and lost 0.2 to 0.8 dB more than that design did. It doesn't know how your dividers are connected now.
+- **Many kept cables make a tall stack harder to search.** With all of a design's 32 or 64 cables kept, the search has taken up to ten times as long, and lost 0.2 to 0.9 dB more than that design did. It doesn't know how your dividers are connected now, so it can even fall short where that design didn't. If it does, try more `--starts`.
 
 ## What's proved, and what isn't
 
