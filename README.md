@@ -81,16 +81,16 @@ Like any cable, a kept one has to be a whole number of `step_m`, and at least it
 Proved:
 - **The wiring.** In the design that's reported, each divider output feeds exactly one panel or one other divider, no panel hangs on an output that doesn't exist, and every divider leads back to the transmitter.
 - **The cables.** Each panel has a cable that's a whole number of cutting steps, and long enough to reach.
-- **Kept cables.** In the design that's reported, each cable that you keep is on its own panel, at exactly its length. The check of `keep_m` passes exactly when it has an entry for each panel, and each length is whole steps and reaches. Reading the lengths from the file, and printing them with `keep` or `cut`, are only tested.
-- **One design.** The report and the pattern are given the site that was read, and the margins and losses are worked out from the design that's reported. The pattern is handed that design's feed. That it uses it, and that all of these are worked out and written down correctly, is only tested.
+- **Kept cables.** In the design that's reported, each cable that you keep is on its own panel, at exactly its length. Once it's been read, a `keep_m` is accepted exactly when it has an entry for each panel, and each length is whole steps and reaches.
+- **One design.** The margins and losses are worked out for your site and the design that's reported, and the pattern is given the same site and design.
 - **The three frequencies** are the channel's center and its two edges, to within 0.01 Hz, for any width. That the waves are added up at those frequencies is only tested.
-- **The verdict.** Given its three margins, a neighborhood is covered exactly when none is negative. Given those and the horizon losses, the count of covered neighborhoods, the worst margin and the worst loss are right, and a design is good exactly when all are covered and no loss is over the limit. That the report puts these in the right places is only tested.
-- **No part of a stretch is passed over.** At each of the three frequencies, every line of a stretch is halved, without gaps, until each piece's lower bound is at least the field that its margin is worked out from. That the bounds are true of the waves, and turning that field into decibels, are only tested.
+- **The verdict.** A neighborhood is covered exactly when none of its three margins is negative. A design is good exactly when all are covered, and the horizon loss is within the limit at all three frequencies. The count of covered neighborhoods, the worst margin and the worst loss agree with those figures.
+- **No part of a stretch is skipped.** Each of its lines is cut into pieces that join end to end, and its margins come from a field that's no higher than any piece's lower bound. That the pieces lie on the line, that each bound is true and is for the right frequency, and that the margins are worked out from that field to within 0.001 dB, are only tested.
 - **"Short %"** is from 0 to 100, and is 0 exactly when the stretch is covered. Its value otherwise, and the weakest place, are only tested.
 - **The exit code.** Apart from `--help`, the command exits with 0 or 1 only after printing the whole report and pattern, and then with 0 exactly when the design is good.
-- **No start is forgotten.** By the search's own ranking, the design that's reported is made from a draft that's at least as good as each start's, for as many `--starts` as you ask. The ranking itself, and that the design has its draft's dividers and lengths, are only tested.
+- **No start is forgotten.** However many `--starts` you ask for, the design is made from the best of their results, as the search ranks them. The ranking itself, and that the design has that result's dividers and lengths, are only tested.
 
-The proofs don't say that a design is ever found, or that the program never panics.
+These proofs stop short of reading your file, working out the figures from the waves, and writing the report and the pattern, which are only tested. Nor do they say that a good design is found whenever there is one, or that the program never crashes. So exit code 1 doesn't prove that your targets can't be met, even on a small stack.
 
 Checked on every run: the design has as many outputs for panels as the stack has panels, and uses only dividers that are in stock. It's proved that no report is printed without this check, and that the check counts the stock correctly.
 
