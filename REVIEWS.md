@@ -46,3 +46,32 @@ README.md or NOTES.md names each of these. All are changes to examples/ridge.jso
 
 ### What's called proved
 README.md said that every line of a stretch is halved without gaps, at each of the three frequencies. In a scratch copy, the claims of `weakest`, `Lowest.look_in`, `Piece.halves` and `margins_of` were still proved with the halfway place off the line, and with the upper edge reading the center's bound. README.md now calls those two things only tested. The program as committed gets both right.
+
+## 2027-01-08, second review, at a586c95
+
+I found no new bug in a design or a report. The code hasn't changed since the review above, so its bug is still open.
+
+### Slight bug: `--help` has the wrong exit code when it can't be written
+
+`tmp/main --help >/dev/full` should exit with 3, which README.md gives for output that couldn't be written. It says "The program couldn't write its standard output." and exits with 101. A report that can't be written does get 3.
+
+### Known gaps, for the owner to decide
+
+SPEC.md, README.md or NOTES.md names the rule behind each of these. All are changes to examples/ridge.json.
+
+- **A design that "meets every target" can fail between the channel's center and an edge.** Only three frequencies are checked, as SPEC.md asks, and nothing warns of the rest. Should more be checked, or a dip be pointed out?
+  - *At the horizon, with a long kept cable.* Give `"keep_m": [93, 93, 93, 93, null, null, null, null]` and a `loss_db_per_100m` of 0.5. It cuts the new cables to about 5 m, and prints a loss of 0.60 dB, 5 of 5 covered and exit 0. The stack's halves are 88 m of cable apart, so they add at just those three frequencies. By a separate model, **the horizon loses 22 dB at 567.5 and 570.5 MHz**, against a limit of 1.5. New cables of about 93 m cover all five and lose 0.86 dB at those frequencies too, but the search prefers the 0.60. With only the top cable kept, at 50 m, and the example's own cable loss, it also exits with 0, and Old Town is 4.4 dB short at 567.75 MHz.
+  - *In a neighborhood, with nothing kept.* Give a center of 57 MHz, a spacing of 5.3, reaches of `[44, 39, 33, 28, 23, 17, 12, 7]`, one even 8-way divider (0.1 dB, 2 ns), a target of 92, and one neighborhood at 760 m, 10 m high. Its margins are +1.75, +3.37 and +9.69, with exit 0. Keep that design's cables and ask for a channel 0.01 MHz wide at 55.25 MHz, and the program itself prints -5.06. Of 426 good designs for random sites of 4 to 24 panels, 22 had a covered place over 0.5 dB short somewhere in the channel. The worst was 5.2 dB short, and the worst 15 were all VHF.
+- **A limit that's just out of reach gets a design with no null fill at all.** With a `max_loss_db` of 0.25, it prints one that's over the limit anyway, at 0.27 dB, and leaves four neighborhoods 17 to 29 dB short. Adding 50 m to each reach does the same under the example's own limit. The report doesn't say what covering them would cost, which in the first case is 0.51 dB. It does say FALLS SHORT.
+- **The search also misses on small stacks with only some cables kept, or none, if the step is coarse.** I worked out the best design in the search's range for 784 sites of three to six panels, with steps of 0.05 to 1 m, and set each limit 0.1 to 0.2 dB above its loss. The default search exited with 1 on 10 of the 299 that kept a cable, and on 3 of the other 485. All 13 had a step of 0.1 m or more. Unlike the bug above, more starts cured each one: ten by 1,024, and the rest by 4,096. The report doesn't suggest trying that.
+  - For one, give a center of 207 MHz, a height of 400, a spacing of 2.9, reaches of `[8.8, 5.8, 3, 3, 5.8, 8.8]`, `"keep_m": [null, 6, null, 8, 8, null]`, a step of 1, and neighborhoods at 3200, 4320 and 4430 m, all 10 m high. The first is left 3.64 dB short, and seeds 1 to 20 all exit with 1. `--starts 4096` covers all three by over 1 dB, and loses 1.33 dB.
+
+### Tried, with nothing found
+- The ticket's promise that a site without `keep_m` gets the same output as before. On 60 random sites, it matched a build of f0ca9de byte for byte. On 432, at least one cable was as short as it could be.
+- 133 sites with stretches that had been covered, with the limit set 0.2 dB above their loss and each stretch reversed and cut in two, both with and without about half of that design's cables kept. All were covered again.
+- 243 sites with the limit tightened in the same way, both with and without more dividers in stock. Three fell short, and `--starts 1024` cured them.
+- Steps from 0.000001 to 100 m, targets from -300 to 300, limits from 0 to 300, and horizons from straight up to straight down. No neighborhoods, no dividers, and up to 100 hopeless neighborhoods, which didn't cost the other five their coverage.
+- A file with a byte order mark, with CRLF, in UTF-16 or nested a million deep. A link, a loop of links, a folder, a slow pipe, closed input and output, and odd options. Escape codes and right-to-left marks in names. One core gives the same output as four.
+- 32 panels with 60 kinds of divider (23 seconds), 16 panels with 40 stretches (16 seconds), and 8 panels with 3,000 points (44 seconds).
+
+As the issue asked, I didn't check again what README.md calls proved.
