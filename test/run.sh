@@ -68,3 +68,13 @@ expect_text err --starts
 
 expect_exit 0 "$PROGRAM" --help
 expect_text out usage
+
+# Help that wasn't written out ends as a design does.
+for option in --help -h; do
+  if [ -c /dev/full ]; then
+    expect_exit 3 sh -c '"$PROGRAM" $0 > /dev/full' $option
+    expect_text err 'the output is incomplete'
+  fi
+
+  expect_exit 141 sh -c 'exec 3<> pipe > pipe 3<&-; exec "$PROGRAM" $0' $option
+done
