@@ -56,8 +56,10 @@ claim before pattern.render(site, drives, _) {
 }
 
 fn main() -> u8 {
-  // Exit codes 0 and 1 come with the whole report and pattern, and 0 is just for a good design.
-  claim if result == 0 or result == 1 {
+  // Apart from --help, exit codes 0 and 1 come with the whole report and pattern, and 0 is just for
+  // a good design.
+  claim if (result == 0 or result == 1)
+      and not (cli.read<Options> failed cli.Error { reason: :help, .. }) {
     any report.render(site, _, coverage) returned design {
       any pattern.render(_, _, _) returned chart {
         io.printed() == design.bytes + ['\n'] + chart.bytes
@@ -66,7 +68,12 @@ fn main() -> u8 {
     }
   }
 
-  options = cli.read<Options>("nullfill") catch e { return cli.report(e) }
+  // If the library printed the help, it would choose the exit code for losing it.
+  options = cli.read<Options>("nullfill", prints_help: false) catch e {
+    if e.reason is not :help { return cli.report(e) }
+    return deliver(e.help.map(line => "{line}\n").join(""), 0)
+  }
+
   site = Site.parse(io.reader_or_stdin(options.site.path()).read_all()) catch e {
     return io.report(bad_input, "nullfill: {e}")
   }
@@ -81,9 +88,14 @@ fn main() -> u8 {
   output = report.render(site, harness, coverage)
     + "\n"
     + pattern.render(site, drives, options.full_pattern)
+  deliver(output, if coverage.is_good(site) { 0 } else { falls_short })
+}
+
+// Returns the code to exit with, which is `code` only if all of the output was written.
+fn deliver(output: Str, code: u8) -> u8 {
   io.with_stdout(add => add(output)) catch e {
     return io.report(output_lost, "nullfill: the output is incomplete: {e}")
   }
 
-  if coverage.is_good(site) { 0 } else { falls_short }
+  code
 }
