@@ -86,6 +86,14 @@ test "the owner's sites with keep_m get the owner's reports" with scenarios {
   })
 }
 
+test "a delay that's left out is mentioned, and one of 0 isn't" with scenarios {
+  name = each("no_delay", "zero_delay")
+  with_tool(() => {
+    expect run_command("-", input: case_file("{name}.json"))
+      == CommandResult { exit_code: 0, stdout: case_file("{name}.txt") }
+  })
+}
+
 test "a neighborhood is added to the example by recutting just two cables" with scenarios {
   set_time_limit(120s)
   var site = ridge_keeping("[5.51, 5.01, 3.17, 2.73, 2.28, 3.68, null, null]")
