@@ -1,5 +1,6 @@
 // These tests run the real main on a simulated machine.
 import json
+import random
 import server/scenarios { CommandResult, run_command }
 import ./audit
 import ./model { table_rows }
@@ -91,6 +92,35 @@ test "a delay that's left out is mentioned, and one of 0 isn't" with scenarios {
   with_tool(() => {
     expect run_command("-", input: case_file("{name}.json"))
       == CommandResult { exit_code: 0, stdout: case_file("{name}.txt") }
+  })
+}
+
+// Each kind of divider in the file gets its delay, or a delay of 0, or none.
+test "the summary names just the missing delays that the design depends on" (seed: u16)
+    with scenarios {
+  set_time_limit(120s)
+  var site = random_site(seed), rng = random.stream(seed, 5)
+  site.antenna.reach_m = List.filled(rng.between(2, 7), 3)
+  for edit divider in site.dividers {
+    if rng.chance(0.7) {
+      divider.delay_ns = if rng.chance(0.3) { 0.0 } else { 999.0 }
+    }
+  }
+
+  input = json.encode(site).replace(`,"delay_ns":999`, "")
+  with_tool(() => {
+    report = run_command("- --starts 1 --seed {seed}", input).stdout
+    inner = table_rows(report, "DIVIDERS").filter(row => row[2] != "transmitter").map(row => row[1])
+    names = site.dividers
+      .filter(kind => kind.delay_ns == 999.0 and inner.has(kind.name))
+      .map(kind => "{kind.name}")
+    note = if names.is_empty() {
+      ""
+    } else {
+      "No delay_ns given, so taken as 0: {names.join(", ")}"
+    }
+
+    expect report.split_text("\n\n")[0].lines()[3..].join("\n") == note
   })
 }
 
