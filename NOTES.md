@@ -33,6 +33,7 @@
 - A kept cable may be plugged into any divider output, and has the velocity factor and loss of a new one. It's kept even if that leaves a neighborhood short or the horizon over its limit.
 - If any cable is kept, the CABLES table ends with a column "Cable" that says `keep` or `cut`. A `keep_m` that's null, or has a null for each panel, is the same as none.
 - A `keep_m` is refused unless it has an entry for each panel, and each is null or a length that obeys rule 2. The message has "keep_m", and says what's wrong. Like a reach, a length may be in quotes.
+- The summary names each kind of divider that has no `delay_ns` and is fed by another divider in the design, once, in my order. A `delay_ns` of 0 counts as given, and one of null is refused.
 - The same file and options always give the same design.
 - Margins are printed rounded down, and losses rounded up, to 0.01 dB. The verdict uses the unrounded figures, so a loss printed as 0.46 can be within a limit of 0.458. Where there's no signal at all, a point's level is -Infinity.
 - "Unfilled" is the worst of the three frequencies among the margins, and the center in the pattern, as are the bars.

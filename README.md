@@ -69,7 +69,7 @@ Like any cable, a kept one has to be a whole number of `step_m`, and at least it
 
 ## Before you cut cable
 
-- **Enter each divider's `delay_ns`,** with its adapters. Panels may be behind different numbers of dividers, and at UHF one nanosecond is about half a cycle.
+- **Enter each divider's `delay_ns`,** with its adapters. Panels may be behind different numbers of dividers, and at UHF one nanosecond is about half a cycle. A missing delay is taken as 0. If that divider is fed by another, the summary ends with a line such as `No delay_ns given, so taken as 0: even 2-way, 70/30`, and the exit code is as it would be.
 - **Put your safety margin in the target.** Fields are for free space and a clear line of sight, and the search fills only as much as the targets need.
 - **"Covered" doesn't mean that the tower is in sight.** The target is a free-space field even beyond the radio horizon, so a place 200 km from a 220 m tower can get a "yes" that no receiver there would agree with.
 - **Give a wide neighborhood as a stretch,** such as `"stretch": [[1200, 10], [2000, 10]]`. Only what's listed is protected, and filling one null can move it to a place that isn't listed.

@@ -98,7 +98,7 @@ fn Signal.through_divider(self, site: Site, wiring: Wiring, output: Output) -> S
   share = divider.shares[output.number] / divider.shares.sum()
   Signal {
     power: @power * share * power_ratio(-divider.loss_db),
-    delay_ns: @delay_ns + divider.delay_ns,
+    delay_ns: @delay_ns + divider.assumed_delay_ns(),
   }
 }
 

@@ -53,7 +53,7 @@ pub fn build(site: Site, report: Str) -> List<Feed> {
     for at, share in divider.shares {
       free["{row[0]} output {at + 1}"] = Feed {
         watts: input.watts * share / divider.shares.sum() / from_db(divider.loss_db),
-        seconds: input.seconds + divider.delay_ns * 1e-9,
+        seconds: input.seconds + (divider.delay_ns else 0.0) * 1e-9,
       }
     }
   }

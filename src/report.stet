@@ -9,7 +9,7 @@ import ./wiring { Output }
 
 pub fn render(site: Site, harness: Harness, coverage: Coverage) -> Text {
   var sections: List<Text> = [
-    summary(site, coverage),
+    summary(site, coverage) + missing_delay_line(site, harness),
     divider_table(site, harness),
     cable_table(site, harness),
     margin_table(site, coverage),
@@ -33,6 +33,21 @@ fn summary(site: Site, coverage: Coverage) -> Text {
     Loss at the horizon: {loss_text(worst_db)} dB, {side} the limit of {site.horizon.max_loss_db} dB
 
     """
+}
+
+// The first divider delays every panel alike, so its own delay doesn't matter.
+fn missing_delay_line(site: Site, harness: Harness) -> Text {
+  var names = List<Text>()
+  for kind, divider in site.dividers {
+    is_fed_by_another =
+      harness.wiring.dividers.any(fitted => fitted.kind == kind and fitted.source is not none)
+    if is_fed_by_another and divider.delay_ns is none { names.push(divider.name) }
+  }
+
+  if names.is_empty() { return "" }
+
+  // As a table's cell, a name is spelled as it is below, and can't break the line.
+  format_table([["No delay_ns given, so taken as 0: {names.join(", ")}"]], [])
 }
 
 fn divider_table(site: Site, harness: Harness) -> Text {

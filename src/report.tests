@@ -83,6 +83,14 @@ test "a neighborhood that's served across 6 MHz may not be across 7 or 8" {
   expect table_rows(report, "MARGINS")[1][7] == "NO"
 }
 
+test "a divider's name can't add a line to the summary" {
+  var site = ridge()
+  site.dividers[2].name = "4-way\nAll is well"
+  site.dividers[2].delay_ns = none
+  expect report_on(site, Harness.new(site, ridge_wiring(), [0; 8])).lines()[3..5]
+    == ["No delay_ns given, so taken as 0: 4-way\u{FFFD}All is well", ""]
+}
+
 test "a near miss isn't rounded into a pass" {
   expect [-0.001, 0.0, 0.019].map(margin_text) == ["-0.01", "+0.00", "+0.01"]
   expect loss_text(1.501) == "1.51"

@@ -53,8 +53,13 @@ pub data Divider {
   shares: Shares,   // the outputs' powers, relative to each other
   count: Size = 1,  // how many are in stock
   loss_db: Loss = 0.0,
-  delay_ns: Delay = 0.0,
+  delay_ns: Delay? = none,
 }
+
+pub Divider is Json { null_is_none = false }
+
+// The report says where a design depends on a delay that wasn't given.
+pub fn Divider.assumed_delay_ns(self) -> F64 { @delay_ns else 0.0 }
 
 pub data Cable { velocity_factor: VelocityFactor, loss_db_per_100m: Loss, step_m: Length }
 pub data Horizon { max_loss_db: Loss, degrees_below: Degrees? = none }

@@ -116,7 +116,12 @@ test "two names are accepted just if a reader can see them and tell them apart" 
 test "a divider that leaves out its optional fields is one of a kind, with no loss or delay" {
   site = Site.parse(ridge_json.replace(`, "count": 3, "loss_db": 0.05, "delay_ns": 0.9`, ""))
   expect site.dividers[0].count == 1
-  expect site.dividers[0].loss_db == 0.0 and site.dividers[0].delay_ns == 0.0
+  expect site.dividers[0].loss_db == 0.0 and site.dividers[0].assumed_delay_ns() == 0.0
+  expect site.dividers[0].delay_ns is none
+}
+
+test "a delay can't be null" {
+  expect complaint(`"delay_ns": 1.3`, `"delay_ns": null`) == "dividers[2].delay_ns: is null"
 }
 
 test "a stack has at least two panels, and their reaches aren't rounded" {
