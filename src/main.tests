@@ -87,6 +87,33 @@ test "the owner's sites with keep_m get the owner's reports" with scenarios {
   })
 }
 
+test "the owner's sites with dips inside the channel get the owner's reports" with scenarios {
+  set_time_limit(120s)
+  (name, exit_code) = each(
+    ("long_pair", 0),
+    ("horizon_dip", 1),
+    ("point_dip", 1),
+    ("covered_dip", 0),
+    ("stretch_dip", 1),
+  )
+  with_tool(() => {
+    expect run_command("-", input: case_file("{name}.json"))
+      == CommandResult { exit_code, stdout: case_file("{name}.txt") }
+  })
+}
+
+test "beside four long cables that are kept, the example's new ones are as long" with scenarios {
+  set_time_limit(120s)
+  var site = ridge_keeping("[93, 93, 93, 93, null, null, null, null]")
+  site.cable.loss_db_per_100m = 0.5
+  with_tool(() => {
+    run = run_command("- --starts 8", json.encode(site))
+    expect table_rows(run.stdout, "CABLES").all(row => model.number(row[2]).is_near(93.0, 3.0))
+    expect run.exit_code == 0
+    check_run(site, run)
+  })
+}
+
 test "a delay that's left out is mentioned, and one of 0 isn't" with scenarios {
   name = each("no_delay", "zero_delay")
   with_tool(() => {

@@ -1,0 +1,10 @@
+{
+  "channel": {"center_mhz": 57, "width_mhz": 6},
+  "power_kw": 1,
+  "antenna": {"height_m": 220, "spacing_m": 5.3, "panel_gain_dbd": 8, "panel_pattern": [[0, 1], [10, 0.81], [30, 0.12], [90, 0.03]], "reach_m": [12, 7], "keep_m": [19.5, 10.1]},
+  "dividers": [{"name": "52/48", "shares": [52, 48]}],
+  "cable": {"velocity_factor": 0.88, "loss_db_per_100m": 2.9, "step_m": 0.05},
+  "horizon": {"max_loss_db": 1.5},
+  "target_dbu": 82,
+  "neighborhoods": [{"name": "Tower Road", "stretch": [[360, 10], [380, 10]]}]
+}
