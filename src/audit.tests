@@ -8,6 +8,7 @@ pub fn check_report(site: Site, report: Str) {
   check_dividers(site, report)
   check_cables(site, feeds, report)
   check_margins(site, feeds, report)
+  check_dip_table(site, report)
   check_horizon(site, feeds, report)
   check_summary(site, feeds, report)
 }
@@ -59,7 +60,8 @@ fn check_margins(site: Site, feeds: [Feed], report: Str) {
     (row, place) = (rows[at], neighborhood.places[0])
     target_dbu = neighborhood.target_dbu else site.target_dbu
     expect number(row[2]) == target_dbu
-    expect row[7] == if row[4..7].all(cell => cell.starts_with("+")) { "yes" } else { "NO" }
+    margins = row[4..7] + dip_rows(report).filter(dip => dip[0] == row[0]).map(dip => dip[2])
+    expect row[7] == if margins.all(cell => cell.starts_with("+")) { "yes" } else { "NO" }
     if neighborhood.places.size > 1 {
       check_stretch(site, feeds, neighborhood, row, report)
       continue
@@ -74,6 +76,28 @@ fn check_margins(site: Site, feeds: [Feed], report: Str) {
     for i, mhz in model.frequencies(site) {
       check_margin(row[4 + i], model.field_dbu(site, feeds, place, mhz) - target_dbu)
     }
+
+    // A point's margins are from the program's own figure for a dipole.
+    shifted_dbu = target_dbu - model.dipole_rounding_db()
+    reading = model.read_meter(site, feeds, place)
+    dip = check_dip(
+      report,
+      row,
+      reading.worst_dbu - shifted_dbu,
+      reading.least_of_three() - shifted_dbu,
+    ) else continue
+    if reading.worst_dbu - target_dbu > -40.0 {
+      check_margin(dip[2], reading.worst_dbu - target_dbu)
+    } else {
+      expect number(dip[2]) < -39.99
+    }
+
+    expect is_near_worst(
+      site,
+      dip[1],
+      max(reading.worst_dbu, target_dbu - 40.0),
+      mhz => model.field_dbu(site, feeds, place, mhz),
+    )
   }
 
   stretches = site.neighborhoods.filter(neighborhood => neighborhood.places.size > 1)
@@ -85,6 +109,48 @@ fn check_margins(site: Site, feeds: [Feed], report: Str) {
   }
 }
 
+const dip_title = "DIPS INSIDE THE CHANNEL"
+
+fn dip_rows(report: Str) -> List<List<Text>> {
+  if report.contains(dip_title) { table_rows(report, dip_title) } else { [] }
+}
+
+// The table comes straight after the margins, if it has any rows, and those are in the same order.
+fn check_dip_table(site: Site, report: Str) {
+  if not report.contains(dip_title) { return }
+  sections = report.split_text("\n\n").list()
+  expect sections[3].starts_with("MARGINS") and sections[4].starts_with(dip_title + "\n")
+  expect table_heading(report, dip_title).join("|") == "Neighborhood|MHz|Margin"
+  names = dip_rows(report).map(row => row[0])
+  expect not names.is_empty()
+  expect names == site.neighborhoods.map(one => "{one.name}").filter(name => names.has(name))
+}
+
+// Checks "Covered", and whether there's a dip, given the least margins that were measured in the
+// whole channel and at the three frequencies. Returns the dip's row.
+fn check_dip(report: Str, row: [Text], worst_db: F64, of_three_db: F64) -> List<Text>? {
+  if row[7] == "yes" { expect worst_db >= 0.0 } else { expect worst_db < 0.001 }
+  dip = dip_rows(report).first_where(other => other[0] == row[0])
+  fails_only_between = row[7] == "NO" and row[4..7].all(cell => cell.starts_with("+"))
+  if of_three_db > -40.0 and not fails_only_between {
+    if dip is none {
+      expect of_three_db - worst_db < 0.011
+    } else {
+      expect of_three_db - worst_db > 0.009
+    }
+  }
+
+  copy (try dip)
+}
+
+// The cell is the nearest 0.1 MHz to a frequency in the channel whose level is as low as any.
+fn is_near_worst(site: Site, cell: Str, worst_db: F64, level_db: fn(F64) -> F64) -> Bool {
+  edges = model.frequencies(site)
+  (low, high) = (max(number(cell) - 0.05, edges[0]), min(number(cell) + 0.05, edges[2]))
+  cell == number(cell).to_fixed(1)
+    and model.least_between(low, high, 4, level_db) <= worst_db + 0.001
+}
+
 fn check_stretch(site: Site, feeds: [Feed], stretch: Neighborhood, row: [Text], report: Str) {
   angles = stretch.places.map(place => model.degrees_down(site, place)).sorted()
   (least, some(greatest)) = row[1].cut_text("..") else panic("not a range of angles")
@@ -93,19 +159,35 @@ fn check_stretch(site: Site, feeds: [Feed], stretch: Neighborhood, row: [Text], 
 
   target_dbu = stretch.target_dbu else site.target_dbu
   unfilled = model.walk(site, model.perfect_feeds(site), stretch.places, 500)
-  check_least(row[3], model.least(unfilled, reading => reading.worst_dbu()) - target_dbu)
+  check_least(row[3], model.least(unfilled, reading => reading.least_of_three()) - target_dbu)
   readings = model.walk(site, feeds, stretch.places, 500)
   for i in 0..3 {
     check_least(row[4 + i], model.least(readings, one => one.dbu[i]) - target_dbu)
   }
 
+  weakest = readings.min_by(reading => reading.worst_dbu) else panic("a walk has readings")
+  as_weak = readings.filter(
+    reading => reading.worst_dbu <= max(weakest.worst_dbu + 0.001, target_dbu - 40.0)
+  )
+  of_three_dbu = model.least(readings, reading => reading.least_of_three())
+  if check_dip(report, row, weakest.worst_dbu - target_dbu, of_three_dbu - target_dbu)
+      is some(dip) {
+    check_least(dip[2], weakest.worst_dbu - target_dbu)
+    expect dip[2] == "<-40" or as_weak.any(reading => {
+      is_near_worst(
+        site,
+        dip[1],
+        weakest.worst_dbu,
+        mhz => model.field_dbu(site, feeds, reading.place, mhz),
+      )
+    })
+  }
+
   // The place that's printed is within half a meter each way of one that's as weak as any.
   weak = table_rows(report, "STRETCHES").first_where(other => other[0] == row[0])
     else panic("a stretch has no row")
-  weakest_dbu = model.least(readings, reading => reading.worst_dbu())
-  expect readings.any(reading => {
-    reading.worst_dbu() <= max(weakest_dbu + 0.001, target_dbu - 40.0)
-      and reading.place.distance_m.is_near(number(weak[1]), 0.51)
+  expect as_weak.any(reading => {
+    reading.place.distance_m.is_near(number(weak[1]), 0.51)
       and reading.place.height_m.is_near(number(weak[2]), 0.51)
   })
 
@@ -145,16 +227,32 @@ fn check_horizon(site: Site, feeds: [Feed], report: Str) {
 // The tables that this sums up have already been checked.
 fn check_summary(site: Site, feeds: [Feed], report: Str) {
   covered = table_rows(report, "MARGINS").count(row => row[7] == "yes")
-  worst = table_rows(report, "LOSS")[0].sorted_by(cell => number(cell))[2]
-  is_within = horizon_losses(site, feeds).all(loss => loss <= site.horizon.max_loss_db)
+  worst_db = model.worst_loss_db(site, feeds)
+  of_three_db = horizon_losses(site, feeds).sorted()[2]
+  is_within = worst_db <= site.horizon.max_loss_db
   is_good = covered == site.neighborhoods.size and is_within
+
+  var worst = "{table_rows(report, "LOSS")[0].sorted_by(cell => number(cell))[2]} dB"
+  if worst_db > of_three_db + 0.01 or is_within != (of_three_db <= site.horizon.max_loss_db) {
+    words = report.lines()[2].words().list()
+    worst = "{words[4]} dB at {words[7]} MHz"
+    expect worst_db - 1e-9 <= number(words[4])
+      and (number(words[4]) < worst_db + 0.011 or worst_db > 40.0)
+    degrees = model.horizon_degrees(site)
+    expect is_near_worst(
+      site,
+      words[7],
+      max(-worst_db, -40.0),
+      mhz => model.array_db(site, feeds, degrees, mhz),
+    )
+  }
 
   verdict = if is_good { "meets every target" } else { "FALLS SHORT" }
   side = if is_within { "within" } else { "OVER" }
   expect report.lines()[..3] == [
     "The best design found {verdict}.",
     "Neighborhoods covered: {covered} of {site.neighborhoods.size}",
-    "Loss at the horizon: {worst} dB, {side} the limit of {site.horizon.max_loss_db} dB",
+    "Loss at the horizon: {worst}, {side} the limit of {site.horizon.max_loss_db} dB",
   ]
 }
 

@@ -111,6 +111,11 @@ pub fn between(from: Place, to: Place, part: F64) -> Place {
 }
 
 pub fn field_dbu(site: Site, feeds: [Feed], place: Place, mhz: F64) -> F64 {
+  sum_db(rays_to(site, feeds, place), mhz)
+}
+
+// Each is an amplitude in microvolts per meter, and a delay.
+fn rays_to(site: Site, feeds: [Feed], place: Place) -> List<(F64, F64)> {
   var rays = List<(F64, F64)>()
   for panel, feed in feeds {
     top_m = site.antenna.height_m + site.antenna.spacing_m * F64(feeds.size - 1) / 2.0
@@ -118,21 +123,31 @@ pub fn field_dbu(site: Site, feeds: [Feed], place: Place, mhz: F64) -> F64 {
     path_m = (above_m * above_m + place.distance_m * place.distance_m).sqrt()
     volts = (30.0 * 1.64 * from_db(site.antenna.panel_gain_dbd) * feed.watts).sqrt() / path_m
     relative = panel_field(site, (above_m / path_m).asin().to_degrees())
-    rays.push((volts * relative, feed.seconds + path_m / light_m_per_s))
+    rays.push((1e6 * volts * relative, feed.seconds + path_m / light_m_per_s))
   }
 
-  sum_db(rays, mhz) + 120.0
+  rays
 }
 
 // Far away, for panels that radiate equally at every angle, and compared with a perfect feed.
 pub fn array_db(site: Site, feeds: [Feed], degrees: F64, mhz: F64) -> F64 {
+  sum_db(rays_toward(site, feeds, degrees), mhz)
+}
+
+// The most that's lost at the horizon, anywhere in the channel.
+pub fn worst_loss_db(site: Site, feeds: [Feed]) -> F64 {
+  -least_db(site, rays_toward(site, feeds, horizon_degrees(site)))
+}
+
+fn rays_toward(site: Site, feeds: [Feed], degrees: F64) -> List<(F64, F64)> {
+  perfect_watts = F64(feeds.size) * site.power_kw * 1000.0
   var rays = List<(F64, F64)>()
   for panel, feed in feeds {
     nearer_m = F64(panel) * site.antenna.spacing_m * degrees.to_radians().sin()
-    rays.push((feed.watts.sqrt(), feed.seconds - nearer_m / light_m_per_s))
+    rays.push(((feed.watts / perfect_watts).sqrt(), feed.seconds - nearer_m / light_m_per_s))
   }
 
-  sum_db(rays, mhz) - 10.0 * (F64(feeds.size) * site.power_kw * 1000.0).log10()
+  rays
 }
 
 pub fn panel_field(site: Site, degrees: F64) -> F64 {
@@ -144,10 +159,50 @@ pub fn panel_field(site: Site, degrees: F64) -> F64 {
   weight * points[at - 1].1 + (1.0 - weight) * points[at].1
 }
 
-// Adds rays, each an amplitude and a delay, by the law of cosines.
+// Adds rays, each an amplitude and a delay.
 fn sum_db(rays: [(F64, F64)], mhz: F64) -> F64 {
-  power = rays.sum(a => rays.sum(b => a.0 * b.0 * (2.0 * pi * mhz * 1e6 * (a.1 - b.1)).cos()))
-  10.0 * power.log10()
+  var along = 0.0, across = 0.0
+  for (amplitude, seconds) in rays {
+    radians = 2.0 * pi * mhz * 1e6 * (seconds - rays[0].1)
+    along += amplitude * radians.cos()
+    across += amplitude * radians.sin()
+  }
+
+  10.0 * (along * along + across * across).log10()
+}
+
+// Tunes across the channel, in steps that are a small part of the quickest ripple that these rays
+// can make.
+fn least_db(site: Site, rays: [(F64, F64)]) -> F64 {
+  [low, _, high] = frequencies(site) else panic("there are three")
+  delays = rays.map(ray => ray.1).sorted()
+  ripples = (delays[delays.size - 1] - delays[0]) * (high - low) * 1e6
+  steps = 4 + ((16.0 * ripples).to_int() else panic("finite"))
+  least_between(low, high, steps, mhz => sum_db(rays, mhz))
+}
+
+// Tunes in that many steps, and then to the bottom of each dip.
+pub fn least_between(low: F64, high: F64, steps: Int, level_db: fn(F64) -> F64) -> F64 {
+  step_mhz = (high - low) / F64(steps)
+  levels = List.filled_by(steps + 1, at => level_db(low + F64(at) * step_mhz))
+
+  var lowest = F64.infinity()
+  for at, level in levels {
+    if levels[max(at - 1, 0)] < level or levels[min(at + 1, steps)] < level { continue }
+    var mhz = low + F64(at) * step_mhz, bottom = level, nudge = step_mhz
+    for _ in 0..22 {
+      nudge /= 2.0
+      for next in [mhz - nudge, mhz + nudge] {
+        if next < low or next > high { continue }
+        there = level_db(next)
+        if there < bottom { (mhz, bottom) = (next, there) }
+      }
+    }
+
+    lowest = min(lowest, bottom)
+  }
+
+  lowest
 }
 
 fn from_db(db: F64) -> F64 { F64(10).pow(db / 10.0) }
@@ -155,8 +210,8 @@ fn from_db(db: F64) -> F64 { F64(10).pow(db / 10.0) }
 // The program takes a dipole's field as 136.92 dBu, which is higher than the model's by this much.
 pub fn dipole_rounding_db() -> F64 { 136.92 - 120.0 - 10.0 * F64(30.0 * 1.64).log10() }
 
-// A place on a stretch, and its field at each frequency.
-pub data Reading { place: Place, dbu: List<F64> }
+// A place, with its field at each of the three frequencies, and its least in the whole channel.
+pub data Reading { place: Place, dbu: List<F64>, worst_dbu: F64 }
 
 // Walks a stretch with a meter, and gives the readings in order. It takes at least `steps` along
 // each line, and shorter ones near the antenna. It also stops wherever a panel sees it at a corner
@@ -195,23 +250,35 @@ pub fn apart_m(a: Place, b: Place) -> F64 {
   (a.distance_m - b.distance_m).hypot(a.height_m - b.height_m)
 }
 
-// Searches the steps on both sides of each reading that's lower than those beside it.
+// The bottom of each dip, at each of the three frequencies and in the whole channel.
 fn bottoms(site: Site, feeds: [Feed], readings: [Reading]) -> List<Reading> {
-  var found = List<Reading>()
+  var places =
+    bottoms_of(readings, one => one.worst_dbu, place => least_db(site, rays_to(site, feeds, place)))
   for i, mhz in frequencies(site) {
-    for at, reading in readings {
-      beside = [readings[max(at - 1, 0)], readings[min(at + 1, readings.size - 1)]]
-      if beside.any(other => other.dbu[i] < reading.dbu[i]) { continue }
-      for other in beside.filter(other => other.dbu[i] > reading.dbu[i]) {
-        var near = reading.place, far = other.place
-        for _ in 0..40 {
-          (a, b) = (between(near, far, 0.4), between(near, far, 0.6))
-          is_nearer = field_dbu(site, feeds, a, mhz) < field_dbu(site, feeds, b, mhz)
-          if is_nearer { far = b } else { near = a }
-        }
+    places += bottoms_of(readings, one => one.dbu[i], place => field_dbu(site, feeds, place, mhz))
+  }
 
-        found.push(read_meter(site, feeds, near))
+  places.map(place => read_meter(site, feeds, place))
+}
+
+// Searches the steps on both sides of each reading that's lower than those beside it.
+fn bottoms_of(
+  readings: [Reading],
+  level: fn(Reading) -> F64,
+  measure: fn(Place) -> F64,
+) -> List<Place> {
+  var found = List<Place>()
+  for at, reading in readings {
+    beside = [readings[max(at - 1, 0)], readings[min(at + 1, readings.size - 1)]]
+    if beside.any(other => level(other) < level(reading)) { continue }
+    for other in beside.filter(other => level(other) > level(reading)) {
+      var near = reading.place, far = other.place
+      for _ in 0..40 {
+        (a, b) = (between(near, far, 0.4), between(near, far, 0.6))
+        if measure(a) < measure(b) { far = b } else { near = a }
       }
+
+      found.push(near)
     }
   }
 
@@ -219,14 +286,19 @@ fn bottoms(site: Site, feeds: [Feed], readings: [Reading]) -> List<Reading> {
 }
 
 pub fn read_meter(site: Site, feeds: [Feed], place: Place) -> Reading {
-  Reading { place, dbu: frequencies(site).map(mhz => field_dbu(site, feeds, place, mhz)) }
+  rays = rays_to(site, feeds, place)
+  Reading {
+    place,
+    dbu: frequencies(site).map(mhz => sum_db(rays, mhz)),
+    worst_dbu: least_db(site, rays),
+  }
 }
 
 pub fn least(readings: [Reading], level: fn(Reading) -> F64) -> F64 {
   readings.map(level).min() else panic("a walk has readings")
 }
 
-pub fn Reading.worst_dbu(self) -> F64 { min(min(@dbu[0], @dbu[1]), @dbu[2]) }
+pub fn Reading.least_of_three(self) -> F64 { min(min(@dbu[0], @dbu[1]), @dbu[2]) }
 
 fn corners(site: Site, from: Place, to: Place) -> List<Place> {
   var found = List<Place>()
@@ -261,7 +333,7 @@ pub fn percent_under(readings: [Reading], dbu: F64) -> (F64, F64) {
   var total_m = 0.0, surely_m = 0.0, maybe_m = 0.0
   for at in 1..readings.size {
     step_m = apart_m(readings[at - 1].place, readings[at].place)
-    ends_under = readings[at - 1..at + 1].count(reading => reading.worst_dbu() < dbu)
+    ends_under = readings[at - 1..at + 1].count(reading => reading.worst_dbu < dbu)
     total_m += step_m
     if ends_under == 2 { surely_m += step_m }
     if ends_under >= 1 { maybe_m += step_m }

@@ -2,6 +2,7 @@ import ./audit
 import ./model { number, table_rows }
 import ./samples {
   neighborhood_at, random_harness, random_site, random_site_with_stretches, ridge, ridge_wiring,
+  with_kept_cables,
 }
 import ./search
 
@@ -19,6 +20,14 @@ test "what's printed can be built, and measures as it says" (seed: u16) {
 // The search would never choose most of these, so their three frequencies differ far more.
 test "so does any other design" (seed: u16) {
   site = random_site(seed)
+  audit.check_report(site, report_on(site, random_harness(site, seed)))
+}
+
+// Cables that differ by up to 30 m make dips between the three frequencies far more common.
+test "so does one whose cables are far apart in length" (seed: u16) {
+  set_time_limit(120s)
+  plain = if seed % 4 == 0 { random_site_with_stretches(seed) } else { random_site(seed) }
+  site = with_kept_cables(plain, seed)
   audit.check_report(site, report_on(site, random_harness(site, seed)))
 }
 

@@ -106,7 +106,7 @@ test "the part that's short is what a walk finds" (seed: u8) {
   readings = model.walk(site, feeds, places, 2000)
 
   // The target is one that the field crosses.
-  target_dbu = readings[rng.below(readings.size)].worst_dbu()
+  target_dbu = readings[rng.below(readings.size)].worst_dbu
   stretch = Neighborhood { name: "stretch", places, target_dbu }
   part = short_part(site, stretch, drives) else {
     expect places.all(place => place == places[0])
