@@ -2,7 +2,7 @@
 import ./probe { Probe }
 import ./site { Neighborhood, Place, Site }
 import ./survey
-import ./wave { Wave }
+import ./wave { Ray }
 
 // Each array is for the channel's lower edge, center and upper edge.
 pub data Coverage {
@@ -13,7 +13,7 @@ pub data Coverage {
 
 pub data Weakness { weakest: Place, short_percent: Int }
 
-pub fn Coverage.of(site: Site, drives: [Wave]) -> Coverage {
+pub fn Coverage.of(site: Site, drives: [Ray]) -> Coverage {
   // No neighborhood is left out, or given another's margins.
   claim result.margins_db.size == site.neighborhoods.size
   claim every at, neighborhood in site.neighborhoods {
@@ -46,7 +46,7 @@ pub fn Coverage.of(site: Site, drives: [Wave]) -> Coverage {
   Coverage { margins_db, horizon_loss_db: [-low, -center, -high], weaknesses }
 }
 
-pub fn margins_of(site: Site, neighborhood: Neighborhood, drives: [Wave]) -> [F64; 3] {
+pub fn margins_of(site: Site, neighborhood: Neighborhood, drives: [Ray]) -> [F64; 3] {
   claim if neighborhood.places.size == 1 {
     identical(
       result,
@@ -72,7 +72,7 @@ pub fn margins_of(site: Site, neighborhood: Neighborhood, drives: [Wave]) -> [F6
   ]
 }
 
-fn weakness_of(site: Site, stretch: Neighborhood, drives: [Wave], covered: Bool) -> Weakness? {
+fn weakness_of(site: Site, stretch: Neighborhood, drives: [Ray], covered: Bool) -> Weakness? {
   if not stretch.is_stretch() { return none }
   Weakness {
     weakest: survey.weakest(site, stretch, drives, :all_three).place,

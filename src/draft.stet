@@ -5,7 +5,7 @@ import ./harness { Harness, Signal, output_signals }
 import ./lookout { Lookout }
 import ./probe { Probe, horizon_degrees, lag_ns }
 import ./site { Site, kept_cables_fit }
-import ./wave { Wave }
+import ./wave { Ray, Wave }
 import ./wiring { Wiring }
 
 // How far a new cable may go past the longest reach or kept cable, once it has made up for the
@@ -67,7 +67,7 @@ pub type Draft {
   pub readonly spare_steps: List<Size>,
   outputs: List<Signal>,
   slowest_ns: F64,  // the longest delay among the outputs
-  pub readonly drives: List<Wave>,
+  pub readonly drives: List<Ray>,
   received: List<Wave>,                // by each of the problem's probes
   pub stretch_powers: List<F64> = [],  // The search gets these from a Lookout after each change.
 }
@@ -85,7 +85,7 @@ pub fn Draft.new(problem: Problem, wiring: Wiring) -> Draft {
     spare_steps: List.filled(outputs.size, 0),
     outputs,
     slowest_ns: longest_delay_ns(outputs),
-    drives: List.filled(outputs.size, Wave.zero()),
+    drives: List.filled(outputs.size, Ray.zero()),
     received: List.filled(problem.probes.size, Wave.zero()),
   }
 
@@ -114,9 +114,9 @@ fn at_panel(site: Site, output: Signal, panel: Int, spare_steps: Size) -> Signal
 // Every change of length comes through here, and a kept cable ignores it.
 pub fn Draft.recut(edit self, problem: Problem, panel: Int, wanted_spare_steps: Size) {
   spare_steps = problem.kept_spare_steps[panel] else wanted_spare_steps
-  drive = at_panel(problem.site, @outputs[panel], panel, spare_steps).wave(problem.site.channel)
-  change = drive.minus(@drives[panel])
-  for at, target in problem.probes { @received[at].add_through(change, target.paths[panel]) }
+  drive = at_panel(problem.site, @outputs[panel], panel, spare_steps).ray(problem.site.channel)
+  change = drive.wave.minus(@drives[panel].wave)
+  for at, target in problem.probes { @received[at].add_through(change, target.paths[panel].wave) }
   @drives[panel] = drive
   @spare_steps[panel] = spare_steps
 }

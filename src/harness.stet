@@ -1,7 +1,7 @@
 // A design that can be built: the dividers, and a cable to each panel.
 import ./cable
 import ./site { Channel, Meters, Site, kept_cables_fit }
-import ./wave { Wave, power_ratio }
+import ./wave { Ray, power_ratio }
 import ./wiring { Output, Wiring }
 
 pub type Harness {
@@ -75,16 +75,14 @@ pub fn Harness.signals(self, site: Site) -> List<Signal> {
   List.filled_by(outputs.size, panel => outputs[panel].through_cable(site, @lengths[panel]))
 }
 
-pub fn Harness.drives(self, site: Site) -> List<Wave> {
-  @signals(site).map(signal => signal.wave(site.channel))
+pub fn Harness.drives(self, site: Site) -> List<Ray> {
+  @signals(site).map(signal => signal.ray(site.channel))
 }
 
 // What's left of the transmitter's signal somewhere in the harness. It starts with a power of 1.
 pub data Signal { power: F64, delay_ns: F64 }
 
-pub fn Signal.wave(self, channel: Channel) -> Wave {
-  Wave.delayed(channel, @power.sqrt(), @delay_ns)
-}
+pub fn Signal.ray(self, channel: Channel) -> Ray { Ray.new(channel, @power.sqrt(), @delay_ns) }
 
 pub fn Signal.through_cable(self, site: Site, length: Meters) -> Signal {
   Signal {

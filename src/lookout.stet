@@ -5,7 +5,7 @@
 import ./probe { Probe, degrees_down_to, degrees_spanned }
 import ./site { Neighborhood, Place, Site }
 import ./survey { caution_db }
-import ./wave { Wave, power_ratio }
+import ./wave { Ray, Wave, power_ratio }
 
 // A scan's time goes by the number of posts, so long stretches get fewer in each lobe.
 const fewest_posts_per_lobe = 6.0
@@ -20,7 +20,7 @@ const glances_per_piece = 2
 // Each result is a list of the stretches' weakest powers, in order, where a target is 1.
 pub type Lookout {
   watches: List<Watch>,
-  drives: List<Wave>,  // that the watches' running sums are for
+  drives: List<Ray>,  // that the watches' running sums are for
   glances_to_wait: Int = 0,
 }
 
@@ -32,7 +32,7 @@ type Watch {
 }
 
 pub fn Lookout.new(site: Site) -> Lookout {
-  drives = List.filled(site.panel_count(), Wave.zero())
+  drives = List.filled(site.panel_count(), Ray.zero())
   stretches = site.neighborhoods.filter(neighborhood => neighborhood.is_stretch())
   steps_per_sine = post_density(site, stretches)
   var watches = List<Watch>()
@@ -49,7 +49,7 @@ pub fn Lookout.is_idle(self) -> Bool { @watches.is_empty() }
 pub fn Lookout.can_afford_survey(self) -> Bool { not @is_idle() and @glances_to_wait <= 0 }
 
 // Looks at just the suspects, which is enough to rule out most bad drafts.
-pub fn Lookout.glance(edit self, drives: [Wave]) -> List<F64> {
+pub fn Lookout.glance(edit self, drives: [Ray]) -> List<F64> {
   @glances_to_wait -= 1
   changes = changes_between(@drives, drives)
   @watches.map(watch => {
@@ -65,7 +65,7 @@ pub fn Lookout.glance(edit self, drives: [Wave]) -> List<F64> {
 }
 
 // Looks at every post.
-pub fn Lookout.scan(edit self, drives: [Wave]) -> List<F64> {
+pub fn Lookout.scan(edit self, drives: [Ray]) -> List<F64> {
   changes = changes_between(@drives, drives)
   @drives = copy drives
   var powers = List<F64>()
@@ -85,7 +85,7 @@ pub fn Lookout.scan(edit self, drives: [Wave]) -> List<F64> {
 }
 
 // Looks at every place, as the report will.
-pub fn Lookout.survey(edit self, site: Site, drives: [Wave]) -> List<F64> {
+pub fn Lookout.survey(edit self, site: Site, drives: [Ray]) -> List<F64> {
   var powers = @scan(drives)
   @glances_to_wait = 0
   for at in 0..@watches.size {
@@ -99,24 +99,24 @@ pub fn Lookout.survey(edit self, site: Site, drives: [Wave]) -> List<F64> {
   powers
 }
 
-fn changes_between(before: [Wave], after: [Wave]) -> List<(Int, Wave)> {
+fn changes_between(before: [Ray], after: [Ray]) -> List<(Int, Wave)> {
   var changes = List<(Int, Wave)>()
   for panel, drive in after {
-    if drive != before[panel] { changes.push((panel, drive.minus(before[panel]))) }
+    if drive != before[panel] { changes.push((panel, drive.wave.minus(before[panel].wave))) }
   }
 
   changes
 }
 
-fn Watch.add_post(edit self, site: Site, drives: [Wave], place: Place) {
+fn Watch.add_post(edit self, site: Site, drives: [Ray], place: Place) {
   // A post errs as low as a survey, so that the two agree on whether it's covered.
   cautious = Wave.delayed(site.channel, power_ratio(-caution_db).sqrt(), 0.0)
   var received = Wave.zero()
   for panel, true_path in Probe.at(site, @stretch, place).paths {
     var path = Wave.zero()
-    path.add_through(cautious, true_path)
+    path.add_through(cautious, true_path.wave)
     @paths[panel].push(path)
-    received.add_through(drives[panel], path)
+    received.add_through(drives[panel].wave, path)
   }
 
   @received.push(received)

@@ -2,13 +2,13 @@
 import unicode { format_table }
 import ./probe { Probe, degrees_spanned, horizon_degrees, unfilled_drives }
 import ./site { Site }
-import ./wave { Wave, frequency_labels, light_m_per_ns }
+import ./wave { Ray, frequency_labels, light_m_per_ns }
 
 const bar_range_db = 40     // A bar has one character for each 2 dB above this floor.
 const border_degrees = 3.0  // This much is shown beyond the outermost landmarks.
 const min_rows_per_lobe = 6.0
 
-pub fn render(site: Site, drives: [Wave], shows_every_angle: Bool) -> Text {
+pub fn render(site: Site, drives: [Ray], shows_every_angle: Bool) -> Text {
   step = step_degrees(site)
   marks = landmarks(site)
   border = if shows_every_angle { 180.0 } else { border_degrees }

@@ -6,7 +6,7 @@ import math { tau }
 import ./curve { Curve, polar, wave_sag }
 import ./probe { drop_along, offset_m, panel_field_along }
 import ./site { Place, Site }
-import ./wave { Least, Wave, frequencies_mhz, light_m_per_ns }
+import ./wave { Least, Ray, Wave, frequencies_mhz, light_m_per_ns }
 
 // Slack that's this small a part of all the panels' fields is lost in the rounding of their sum.
 const finest_slack = 1e-13
@@ -21,7 +21,7 @@ pub type Piece {
   is_exact: Bool,
 }
 
-pub fn Piece.new(site: Site, drives: [Wave], from: Place, to: Place) -> Piece {
+pub fn Piece.new(site: Site, drives: [Ray], from: Place, to: Place) -> Piece {
   claim identical(result.from, from) and identical(result.to, to)
 
   least = [Least { amplitude: 0.0, part: 0.0 }; 3]
@@ -30,7 +30,7 @@ pub fn Piece.new(site: Site, drives: [Wave], from: Place, to: Place) -> Piece {
 }
 
 // Returns none if the piece is too long for how near it comes to a panel.
-fn Piece.bounded(site: Site, drives: [Wave], from: Place, to: Place) -> Piece? {
+fn Piece.bounded(site: Site, drives: [Ray], from: Place, to: Place) -> Piece? {
   distance = Curve { from: from.distance_m, to: to.distance_m, sag: 0.0 }
   drop = drop_along(site, from, to)
   (middle_range, _) = try polar(distance, drop)
@@ -47,11 +47,10 @@ fn Piece.bounded(site: Site, drives: [Wave], from: Place, to: Place) -> Piece? {
     further_m = try drop.scaled(2.0).shifted(offset).scaled(offset).over(range.plus(middle_range))
     lag_ns = further_m.scaled(1.0 / light_m_per_ns)
 
-    first.add_through(drive, Wave.delayed(site.channel, amplitude.from, lag_ns.from))
-    last.add_through(drive, Wave.delayed(site.channel, amplitude.to, lag_ns.to))
-    strength = drive.amplitudes().max() else panic("there are three frequencies")
-    slack += strength * wave_sag(amplitude, lag_ns.scaled(radians_per_ns))
-    in_phase += strength * amplitude.high()
+    first.add_through(drive.wave, Wave.delayed(site.channel, amplitude.from, lag_ns.from))
+    last.add_through(drive.wave, Wave.delayed(site.channel, amplitude.to, lag_ns.to))
+    slack += drive.amplitude * wave_sag(amplitude, lag_ns.scaled(radians_per_ns))
+    in_phase += drive.amplitude * amplitude.high()
   }
 
   var most = first.amplitudes()
@@ -68,7 +67,7 @@ fn Piece.bounded(site: Site, drives: [Wave], from: Place, to: Place) -> Piece? {
 }
 
 // Returns none if the halves' bounds would be no better, as far as floats can tell.
-pub fn Piece.halves(self, site: Site, drives: [Wave]) -> (Piece, Piece)? {
+pub fn Piece.halves(self, site: Site, drives: [Ray]) -> (Piece, Piece)? {
   // The halves leave no gap, and each is bounded afresh.
   claim if result is some((first, second)) {
     identical(first, Piece.new(site, drives, @from, first.to))

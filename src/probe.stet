@@ -1,7 +1,7 @@
 // How the panels' waves travel to a place or in a direction, and add up there.
 import ./curve { Curve }
 import ./site { Antenna, Neighborhood, Place, Site }
-import ./wave { Wave, light_m_per_ns, power_ratio }
+import ./wave { Ray, Wave, light_m_per_ns, power_ratio }
 
 // The air bends radio waves as if the earth were a third larger than it is.
 const earth_radius_m = 6_371_000.0 * 4.0 / 3.0
@@ -10,14 +10,14 @@ const earth_radius_m = 6_371_000.0 * 4.0 / 3.0
 const dipole_dbu = 136.92
 
 // A place or a direction, as the path to it from each panel.
-pub data Probe { paths: List<Wave> }
+pub data Probe { paths: List<Ray> }
 
 // `drives` has the wave that goes into each panel, where the transmitter's whole power is 1.
-pub fn Probe.receive(self, drives: [Wave]) -> Wave {
+pub fn Probe.receive(self, drives: [Ray]) -> Wave {
   require drives.size == @paths.size
 
   var total = Wave.zero()
-  for panel, path in @paths { total.add_through(drives[panel], path) }
+  for panel, path in @paths { total.add_through(drives[panel].wave, path.wave) }
   total
 }
 
@@ -29,7 +29,7 @@ pub fn Probe.at(site: Site, neighborhood: Neighborhood, place: Place) -> Probe {
     drop = drop_m(site, place) + offset_m(site, panel)
     range = drop.hypot(place.distance_m)
     field = panel_field(site.antenna, drop.atan2(place.distance_m).to_degrees())
-    Wave.delayed(site.channel, strength * field / range, range / light_m_per_ns)
+    Ray.new(site.channel, strength * field / range, range / light_m_per_ns)
   })
 
   Probe { paths }
@@ -53,7 +53,7 @@ pub fn Probe.horizon(site: Site) -> Probe { far_away(site, horizon_degrees(site)
 fn far_away(site: Site, degrees_below: F64, field: F64) -> Probe {
   amplitude = field / F64(site.panel_count()).sqrt()
   paths = List.filled_by(site.panel_count(), panel => {
-    Wave.delayed(site.channel, amplitude, lag_ns(site, panel, degrees_below))
+    Ray.new(site.channel, amplitude, lag_ns(site, panel, degrees_below))
   })
 
   Probe { paths }
@@ -61,10 +61,10 @@ fn far_away(site: Site, degrees_below: F64, field: F64) -> Probe {
 
 // The feed that sends the most to the horizon, and fills no null: even, lossless and in phase
 // there.
-pub fn unfilled_drives(site: Site) -> List<Wave> {
+pub fn unfilled_drives(site: Site) -> List<Ray> {
   amplitude = 1.0 / F64(site.panel_count()).sqrt()
   List.filled_by(site.panel_count(), panel => {
-    Wave.delayed(site.channel, amplitude, -lag_ns(site, panel, horizon_degrees(site)))
+    Ray.new(site.channel, amplitude, -lag_ns(site, panel, horizon_degrees(site)))
   })
 }
 

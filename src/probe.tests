@@ -20,7 +20,7 @@ test "an evenly fed stack has the textbook pattern, sin(Nx) / (N sin x), at each
 
 test "delaying the lower panels tilts the beam down" {
   site = level_site()
-  drives = List.filled_by(8, panel => Wave.delayed(site.channel, 1.0, 0.1 * F64(panel)))
+  drives = List.filled_by(8, panel => Ray.new(site.channel, 1.0, 0.1 * F64(panel)))
   below = Probe.toward(site, 1.5).receive(drives).levels_db()[1]
   above = Probe.toward(site, -1.5).receive(drives).levels_db()[1]
   expect below > above + 10.0

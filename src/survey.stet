@@ -3,7 +3,7 @@
 import ./piece { Piece }
 import ./probe { field_at_1_m }
 import ./site { Neighborhood, Place, Site }
-import ./wave { Least, Wave }
+import ./wave { Least, Ray }
 
 // A stretch's margins err low by this much, which covers the rounding of the sums, and of the
 // dipole's field to 136.92 dBu.
@@ -43,7 +43,7 @@ pub table Precision | nearly_all: F64 {
 pub fn weakest(
   site: Site,
   stretch: Neighborhood,
-  drives: [Wave],
+  drives: [Ray],
   band: Band,
   precision: Precision = :fine,
 ) -> Dip {
@@ -84,7 +84,7 @@ pub fn weakest(
 }
 
 // The lines from each of a stretch's places to the next.
-fn legs(site: Site, stretch: Neighborhood, drives: [Wave]) -> List<Piece> {
+fn legs(site: Site, stretch: Neighborhood, drives: [Ray]) -> List<Piece> {
   places = stretch.places
   List.filled_by(places.size - 1, at => Piece.new(site, drives, places[at], places[at + 1]))
 }
@@ -92,7 +92,7 @@ fn legs(site: Site, stretch: Neighborhood, drives: [Wave]) -> List<Piece> {
 // `field` is just under the least floor so far, among the pieces that can't be halved.
 data Lowest { precision: Precision, place: Place, field: F64, pieces_tried: Int }
 
-fn Lowest.look_in(edit self, site: Site, drives: [Wave], band: Band, piece: Piece) {
+fn Lowest.look_in(edit self, site: Site, drives: [Ray], band: Band, piece: Piece) {
   proved require @field >= 0.0
 
   claim 0.0 <= @field <= old @field
@@ -122,7 +122,7 @@ fn Lowest.look_in(edit self, site: Site, drives: [Wave], band: Band, piece: Piec
 // as `depth` more halvings.
 spec fn stays_above(
   site: Site,
-  drives: [Wave],
+  drives: [Ray],
   band: Band,
   piece: Piece,
   field: F64,
@@ -137,7 +137,7 @@ spec fn stays_above(
 
 proof fn stays_above_less(
   site: Site,
-  drives: [Wave],
+  drives: [Ray],
   band: Band,
   piece: Piece,
   field: F64,
@@ -156,7 +156,7 @@ proof fn stays_above_less(
 
 // The part of a stretch's length, from 0 to 1, that's short at one frequency or more. It's none if
 // the stretch has no length.
-pub fn short_part(site: Site, stretch: Neighborhood, drives: [Wave]) -> F64? {
+pub fn short_part(site: Site, stretch: Neighborhood, drives: [Ray]) -> F64? {
   target = 1.0 / field_at_1_m(site, stretch)
   var unsettled = legs(site, stretch, drives), short_m = 0.0
   total_m = unsettled.sum(length_m)

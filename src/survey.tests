@@ -7,7 +7,7 @@ import ./samples {
   neighborhood_at, random_harness, random_site, random_stretch, ridge, with_notches,
 }
 
-fn check_dips(site: Site, stretch: Neighborhood, drives: [Wave], feeds: [Feed]) {
+fn check_dips(site: Site, stretch: Neighborhood, drives: [Ray], feeds: [Feed]) {
   readings = model.walk(site, feeds, stretch.places, 300)
   target_dbu = site.target_for(stretch)
   for i, band in [Band.lower_edge, :center, :upper_edge] {
@@ -75,7 +75,7 @@ test "the bottom of a dip that's kilometers wide is found to the meter" {
   var site = ridge()
   site.antenna.reach_m = [2.0, 2.0]
   site.antenna.spacing_m = 20.0
-  drives = [Wave.delayed(site.channel, 0.9, 0.0), Wave.delayed(site.channel, 0.4, 0.0)]
+  drives = [Ray.new(site.channel, 0.9, 0.0), Ray.new(site.channel, 0.4, 0.0)]
   feeds = [Feed { watts: 810.0, seconds: 0.0 }, Feed { watts: 160.0, seconds: 0.0 }]
   road = neighborhood_at("road", [(12_000.0, 0.0), (22_000.0, 0.0)])
   bottom = model.walk(site, feeds, road.places, 10_000).min_by(reading => reading.dbu[1])

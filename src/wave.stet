@@ -50,6 +50,15 @@ pub fn Wave.delayed(channel: Channel, amplitude: F64, delay_ns: F64) -> Wave {
   delayed
 }
 
+// A wave that has come by one route, so that its delay gives its phase at every other frequency.
+pub type Ray { pub readonly amplitude: F64, pub readonly delay_ns: F64, pub readonly wave: Wave }
+
+pub fn Ray.new(channel: Channel, amplitude: F64, delay_ns: F64) -> Ray {
+  Ray { amplitude, delay_ns, wave: Wave.delayed(channel, amplitude, delay_ns) }
+}
+
+pub fn Ray.zero() -> Ray { Ray { amplitude: 0.0, delay_ns: 0.0, wave: Wave.zero() } }
+
 pub fn Wave.minus(self, other: Wave) -> Wave {
   var difference = self
   for i in 0..3 {
