@@ -4,11 +4,36 @@ import ./site { Channel }
 
 pub const light_m_per_ns = 0.299792458
 
-data Phasor { re: F64, im: F64 }
+pub data Phasor { re: F64, im: F64 }
 
-fn Phasor.power(self) -> F64 { @re * @re + @im * @im }
+pub fn Phasor.delayed(mhz: F64, amplitude: F64, delay_ns: F64) -> Phasor {
+  phase = -tau * mhz * delay_ns / 1000.0
+  Phasor { re: amplitude * phase.cos(), im: amplitude * phase.sin() }
+}
+
+pub fn Phasor.plus(self, other: Phasor) -> Phasor { Phasor { re: @re + other.re, im: @im + other.im } }
+pub fn Phasor.power(self) -> F64 { @re * @re + @im * @im }
 fn Phasor.level_db(self) -> F64 { 10.0 * @power().log10() }
-fn Phasor.amplitude(self) -> F64 { @re.hypot(@im) }
+pub fn Phasor.amplitude(self) -> F64 { @power().sqrt() }
+
+// How far it reaches in the direction of another, or 0 if that has no direction.
+pub fn Phasor.along(self, other: Phasor) -> F64 {
+  length = other.amplitude()
+  if length == 0.0 { 0.0 } else { (@re * other.re + @im * other.im) / length }
+}
+
+// The nearest to 0 that a phasor comes as it changes steadily, and what part of the way that is.
+pub data Nearest { phasor: Phasor, part: F64 }
+
+pub fn Phasor.nearest_toward(self, other: Phasor) -> Nearest {
+  change = Phasor { re: other.re - @re, im: other.im - @im }
+  if change.power() == 0.0 { return Nearest { phasor: self, part: 0.0 } }
+  part = ((-@re * change.re - @im * change.im) / change.power()).clamp(0.0, 1.0)
+  Nearest { phasor: Phasor { re: @re + part * change.re, im: @im + part * change.im }, part }
+}
+
+// Every frequency from one to the other. The two may be the same.
+pub data Band { low_mhz: F64, high_mhz: F64 }
 
 // The least amplitude of a wave that changes steadily, and what part of the way along it is.
 pub data Least { amplitude: F64, part: F64 }
@@ -43,8 +68,7 @@ pub fn Wave.zero() -> Wave { Wave { phasors: [Phasor { re: 0.0, im: 0.0 }; 3] } 
 pub fn Wave.delayed(channel: Channel, amplitude: F64, delay_ns: F64) -> Wave {
   var delayed = Wave.zero()
   for i, mhz in frequencies_mhz(channel) {
-    phase = -tau * mhz * delay_ns / 1000.0
-    delayed.phasors[i] = Phasor { re: amplitude * phase.cos(), im: amplitude * phase.sin() }
+    delayed.phasors[i] = Phasor.delayed(mhz, amplitude, delay_ns)
   }
 
   delayed
