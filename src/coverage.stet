@@ -2,7 +2,7 @@
 import ./probe { Probe }
 import ./site { Neighborhood, Place, Site }
 import ./survey
-import ./wave { Ray }
+import ./wave { Band, Ray, frequencies_mhz }
 
 // Each array is for the channel's lower edge, center and upper edge.
 pub data Coverage {
@@ -56,26 +56,27 @@ pub fn margins_of(site: Site, neighborhood: Neighborhood, drives: [Ray]) -> [F64
 
   // A stretch is never judged by just some of its places.
   claim if neighborhood.places.size > 1 {
-    identical(result[0], survey.weakest(site, neighborhood, drives, :lower_edge).margin_db)
-      and identical(result[1], survey.weakest(site, neighborhood, drives, :center).margin_db)
-      and identical(result[2], survey.weakest(site, neighborhood, drives, :upper_edge).margin_db)
+    every at, mhz in frequencies_mhz(site.channel) {
+      identical(result[at], survey.weakest(site, neighborhood, drives, Band.only(mhz)).margin_db)
+    }
   }
 
   if not neighborhood.is_stretch() {
     return Probe.at(site, neighborhood, neighborhood.places[0]).receive(drives).levels_db()
   }
 
+  [low, center, high] = frequencies_mhz(site.channel)
   [
-    survey.weakest(site, neighborhood, drives, :lower_edge).margin_db,
-    survey.weakest(site, neighborhood, drives, :center).margin_db,
-    survey.weakest(site, neighborhood, drives, :upper_edge).margin_db,
+    survey.weakest(site, neighborhood, drives, Band.only(low)).margin_db,
+    survey.weakest(site, neighborhood, drives, Band.only(center)).margin_db,
+    survey.weakest(site, neighborhood, drives, Band.only(high)).margin_db,
   ]
 }
 
 fn weakness_of(site: Site, stretch: Neighborhood, drives: [Ray], covered: Bool) -> Weakness? {
   if not stretch.is_stretch() { return none }
   Weakness {
-    weakest: survey.weakest(site, stretch, drives, :all_three).place,
+    weakest: survey.weakest(site, stretch, drives, Band.whole(site.channel)).place,
     short_percent: if covered { 0 } else { percent_up(survey.short_part(site, stretch, drives)) },
   }
 }

@@ -5,7 +5,7 @@
 import ./probe { Probe, degrees_down_to, degrees_spanned }
 import ./site { Neighborhood, Place, Site }
 import ./survey { caution_db }
-import ./wave { Ray, Wave, power_ratio }
+import ./wave { Band, Ray, Wave, power_ratio }
 
 // A scan's time goes by the number of posts, so long stretches get fewer in each lobe.
 const fewest_posts_per_lobe = 6.0
@@ -89,7 +89,7 @@ pub fn Lookout.survey(edit self, site: Site, drives: [Ray]) -> List<F64> {
   var powers = @scan(drives)
   @glances_to_wait = 0
   for at in 0..@watches.size {
-    dip = survey.weakest(site, @watches[at].stretch, drives, :all_three, :rough)
+    dip = survey.weakest(site, @watches[at].stretch, drives, Band.whole(site.channel), :rough)
     @glances_to_wait += glances_per_piece * dip.pieces_tried
     power = power_ratio(dip.margin_db)
     if power < min(powers[at], 1.0) { @watches[at].add_post(site, drives, dip.place) }

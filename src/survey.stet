@@ -3,7 +3,7 @@
 import ./piece { Piece }
 import ./probe { field_at_1_m }
 import ./site { Neighborhood, Place, Site }
-import ./wave { Least, Ray }
+import ./wave { Band, Ray }
 
 // A stretch's margins err low by this much, which covers the rounding of the sums, and of the
 // dipole's field to 136.92 dBu.
@@ -12,25 +12,14 @@ pub const caution_db = 0.0004
 // The part of a stretch that may be left out of how much is short.
 const short_tolerance = 0.0001
 
-pub type Band = lower_edge | center | upper_edge | all_three
-
-fn least_of(piece: Piece, band: Band) -> Least {
-  match band {
-    :lower_edge => piece.least[0]
-    :center => piece.least[1]
-    :upper_edge => piece.least[2]
-    :all_three => piece.least.min_by(least => least.amplitude) else panic("there are three")
-  }
-}
-
-// No place on the piece has a weaker field than this.
-fn floor_of(piece: Piece, band: Band) -> F64 {
-  floor = least_of(piece, band).amplitude - piece.slack
+// No place on the piece has a weaker field than this, at any frequency in its band.
+fn floor_of(piece: Piece) -> F64 {
+  floor = piece.least.amplitude - piece.slack
   if floor > 0.0 { floor } else { 0.0 }
 }
 
-// The weakest place on a stretch.
-pub data Dip { place: Place, field: F64, margin_db: F64, pieces_tried: Int }
+// The weakest place on a stretch, and the frequency at which it's that weak.
+pub data Dip { place: Place, mhz: F64, field: F64, margin_db: F64, pieces_tried: Int }
 
 // A place counts as the weakest if no other's field is under this part of its own. Where the field
 // is level, telling them apart any more finely would take hours. The bottom of a dip that's
@@ -54,7 +43,7 @@ pub fn weakest(
         site,
         drives,
         band,
-        Piece.new(site, drives, stretch.places[at - 1], stretch.places[at]),
+        Piece.new(site, drives, band, stretch.places[at - 1], stretch.places[at]),
         result.field,
         depth,
       )
@@ -64,11 +53,12 @@ pub fn weakest(
   var lowest = Lowest {
     precision,
     place: stretch.places[0],
+    mhz: band.low_mhz,
     field: F64.infinity(),
     pieces_tried: 0,
   }
 
-  likeliest_first = legs(site, stretch, drives).sorted_by(leg => least_of(leg, band).amplitude)
+  likeliest_first = legs(site, stretch, drives, band).sorted_by(leg => leg.least.amplitude)
   for at, leg in likeliest_first {
     spec before = lowest.field
     lowest.look_in(site, drives, band, leg)
@@ -80,17 +70,23 @@ pub fn weakest(
   }
 
   margin_db = 20.0 * (lowest.field * field_at_1_m(site, stretch)).log10() - caution_db
-  Dip { place: lowest.place, field: lowest.field, margin_db, pieces_tried: lowest.pieces_tried }
+  Dip {
+    place: lowest.place,
+    mhz: lowest.mhz,
+    field: lowest.field,
+    margin_db,
+    pieces_tried: lowest.pieces_tried,
+  }
 }
 
 // The lines from each of a stretch's places to the next.
-fn legs(site: Site, stretch: Neighborhood, drives: [Ray]) -> List<Piece> {
+fn legs(site: Site, stretch: Neighborhood, drives: [Ray], band: Band) -> List<Piece> {
   places = stretch.places
-  List.filled_by(places.size - 1, at => Piece.new(site, drives, places[at], places[at + 1]))
+  List.filled_by(places.size - 1, at => Piece.new(site, drives, band, places[at], places[at + 1]))
 }
 
 // `field` is just under the least floor so far, among the pieces that can't be halved.
-data Lowest { precision: Precision, place: Place, field: F64, pieces_tried: Int }
+data Lowest { precision: Precision, place: Place, mhz: F64, field: F64, pieces_tried: Int }
 
 fn Lowest.look_in(edit self, site: Site, drives: [Ray], band: Band, piece: Piece) {
   proved require @field >= 0.0
@@ -99,16 +95,17 @@ fn Lowest.look_in(edit self, site: Site, drives: [Ray], band: Band, piece: Piece
   claim every depth: Size { stays_above(site, drives, band, piece, @field, depth) }
 
   @pieces_tried += 1
-  floor = floor_of(piece, band)
+  floor = floor_of(piece)
   if floor >= @field { return }
-  (first, second) = piece.halves(site, drives) else {
-    @place = piece.from.toward(piece.to, least_of(piece, band).part)
+  (first, second) = piece.halves(site, drives, band) else {
+    @place = piece.from.toward(piece.to, piece.least.part)
+    @mhz = piece.least.mhz
     @field = floor * @precision.nearly_all
     return
   }
 
   // The sooner the lowest is found, the more pieces it rules out.
-  is_in_order = least_of(first, band).amplitude <= least_of(second, band).amplitude
+  is_in_order = first.least.amplitude <= second.least.amplitude
   (sooner, later) = if is_in_order { (first, second) } else { (second, first) }
   @look_in(site, drives, band, sooner)
   spec between = @field
@@ -128,8 +125,8 @@ spec fn stays_above(
   field: F64,
   depth: Int,
 ) -> Bool {
-  if floor_of(piece, band) >= field { return true }
-  (first, second) = piece.halves(site, drives) else return false
+  if floor_of(piece) >= field { return true }
+  (first, second) = piece.halves(site, drives, band) else return false
   depth <= 0
     or (stays_above(site, drives, band, first, field, depth - 1)
       and stays_above(site, drives, band, second, field, depth - 1))
@@ -148,25 +145,26 @@ proof fn stays_above_less(
 
   claim stays_above(site, drives, band, piece, less, depth)
 
-  if floor_of(piece, band) >= field or depth == 0 { return }
-  (first, second) = piece.halves(site, drives) else return
+  if floor_of(piece) >= field or depth == 0 { return }
+  (first, second) = piece.halves(site, drives, band) else return
   stays_above_less(site, drives, band, first, field, less, depth - 1)
   stays_above_less(site, drives, band, second, field, less, depth - 1)
 }
 
-// The part of a stretch's length, from 0 to 1, that's short at one frequency or more. It's none if
+// The part of a stretch's length, from 0 to 1, that's short anywhere in the channel. It's none if
 // the stretch has no length.
 pub fn short_part(site: Site, stretch: Neighborhood, drives: [Ray]) -> F64? {
+  band = Band.whole(site.channel)
   target = 1.0 / field_at_1_m(site, stretch)
-  var unsettled = legs(site, stretch, drives), short_m = 0.0
+  var unsettled = legs(site, stretch, drives, band), short_m = 0.0
   total_m = unsettled.sum(length_m)
   if total_m == 0.0 { return none }
 
   while unsettled.sum(length_m) > short_tolerance * total_m {
     for piece in replace(edit unsettled, []) {
-      if floor_of(piece, :all_three) >= target { continue }
-      is_all_short = piece.most.any(most => most + piece.slack < target)
-      if not is_all_short and piece.halves(site, drives) is some((first, second)) {
+      if floor_of(piece) >= target { continue }
+      is_all_short = piece.most + piece.slack < target
+      if not is_all_short and piece.halves(site, drives, band) is some((first, second)) {
         unsettled += [first, second]
       } else {
         short_m += length_m(piece)

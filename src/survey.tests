@@ -10,16 +10,25 @@ import ./samples {
 fn check_dips(site: Site, stretch: Neighborhood, drives: [Ray], feeds: [Feed]) {
   readings = model.walk(site, feeds, stretch.places, 300)
   target_dbu = site.target_for(stretch)
-  for i, band in [Band.lower_edge, :center, :upper_edge] {
-    dip = weakest(site, stretch, drives, band)
+  worst = weakest(site, stretch, drives, Band.whole(site.channel))
+  for i, mhz in model.frequencies(site) {
+    dip = weakest(site, stretch, drives, Band.only(mhz))
 
     // No place is weaker than the margin, and the place that's named is hardly stronger.
     expect readings.all(reading => reading.dbu[i] - target_dbu >= dip.margin_db)
     there_db = model.read_meter(site, feeds, dip.place).dbu[i] - target_dbu
     expect there_db.is_near(dip.margin_db + 0.0003, 0.0003)
     expect is_on(stretch, dip.place)
-    expect weakest(site, stretch, drives, :all_three).margin_db <= dip.margin_db + 1e-6
+    expect worst.margin_db <= dip.margin_db + 1e-6
   }
+
+  // The same goes for the whole channel, where the waves may cancel altogether.
+  expect readings.all(reading => reading.worst_dbu - target_dbu >= worst.margin_db)
+  worst_db = model.field_dbu(site, feeds, worst.place, worst.mhz) - target_dbu
+  expect worst_db.is_near(worst.margin_db + 0.0003, 0.0003)
+    or max(worst_db, worst.margin_db) < -100.0
+  expect is_on(stretch, worst.place)
+  expect (worst.mhz - site.channel.center_mhz).abs() <= site.channel.width_mhz / 2.0 + 1e-9
 }
 
 fn is_on(stretch: Neighborhood, place: Place) -> Bool {
@@ -65,9 +74,9 @@ test "a notch is found however narrow it is, even if no float falls inside it" {
 
   // Where one of the two panels is silent, the field is about 6 dB down.
   road = neighborhood_at("road", [(6000.0, 10.0), (6100.0, 10.0)])
-  notched = weakest(site, road, unfilled_drives(site), :center)
+  notched = weakest(site, road, unfilled_drives(site), Band.only(569.0))
   site.antenna.panel_pattern = [(0.0, 1.0), (90.0, 1.0)]
-  smooth = weakest(site, road, unfilled_drives(site), :center)
+  smooth = weakest(site, road, unfilled_drives(site), Band.only(569.0))
   expect (smooth.margin_db - notched.margin_db).is_near(5.7, 0.2)
 }
 
@@ -81,7 +90,7 @@ test "the bottom of a dip that's kilometers wide is found to the meter" {
   bottom = model.walk(site, feeds, road.places, 10_000).min_by(reading => reading.dbu[1])
     else panic("there are readings")
   expect 12_000.0 < bottom.place.distance_m < 22_000.0
-  expect apart_m(weakest(site, road, drives, :center).place, bottom.place) <= 0.05
+  expect apart_m(weakest(site, road, drives, Band.only(569.0)).place, bottom.place) <= 0.05
 }
 
 test "a field that's the same all along a stretch doesn't take millions of pieces" {
@@ -92,7 +101,8 @@ test "a field that's the same all along a stretch doesn't take millions of piece
 
   // The earth's curve takes this down the pattern just as fast as distance weakens it.
   level = neighborhood_at("level", [(100.0, 220.0), (1000.0, 220.0)])
-  expect weakest(site, level, unfilled_drives(site), :all_three, :rough).pieces_tried < 20_000
+  expect weakest(site, level, unfilled_drives(site), Band.whole(site.channel), :rough).pieces_tried
+    < 20_000
 }
 
 test "the part that's short is what a walk finds" (seed: u8) {

@@ -35,15 +35,11 @@ pub fn Phasor.nearest_toward(self, other: Phasor) -> Nearest {
 // Every frequency from one to the other. The two may be the same.
 pub data Band { low_mhz: F64, high_mhz: F64 }
 
-// The least amplitude of a wave that changes steadily, and what part of the way along it is.
-pub data Least { amplitude: F64, part: F64 }
+pub fn Band.only(mhz: F64) -> Band { Band { low_mhz: mhz, high_mhz: mhz } }
 
-fn Phasor.least_toward(self, other: Phasor) -> Least {
-  length = (other.re - @re).hypot(other.im - @im)
-  if length == 0.0 { return Least { amplitude: @amplitude(), part: 0.0 } }
-  (re, im) = ((other.re - @re) / length, (other.im - @im) / length)
-  along = (-@re * re - @im * im).clamp(0.0, length)
-  Least { amplitude: (@re + along * re).hypot(@im + along * im), part: along / length }
+pub fn Band.whole(channel: Channel) -> Band {
+  [low_mhz, _, high_mhz] = frequencies_mhz(channel)
+  Band { low_mhz, high_mhz }
 }
 
 // A Wave also stands for what a cable or a path through the air does to a wave of 1.
@@ -105,16 +101,6 @@ pub fn Wave.add_through(edit self, source: Wave, path: Wave) {
 pub fn Wave.weakest_power(self) -> F64 {
   [low, center, high] = @phasors
   min(min(low.power(), center.power()), high.power())
-}
-
-pub fn Wave.amplitudes(self) -> [F64; 3] {
-  [low, center, high] = @phasors
-  [low.amplitude(), center.amplitude(), high.amplitude()]
-}
-
-pub fn Wave.least_toward(self, other: Wave) -> [Least; 3] {
-  (a, b) = (@phasors, other.phasors)
-  [a[0].least_toward(b[0]), a[1].least_toward(b[1]), a[2].least_toward(b[2])]
 }
 
 // Where there's no wave at all, its level is minus infinity.
