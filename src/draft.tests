@@ -108,10 +108,10 @@ test "after any changes, the running sums agree with the finished harness" (chan
   }
 
   coverage = Coverage.of(site, draft.finish(site).drives(site))
-  expect draft.horizon_loss_db().is_near(coverage.horizon_loss_db.sorted()[2], 1e-6)
+  expect draft.horizon_loss_db().is_near(coverage.horizon_loss.db.sorted()[2], 1e-6)
   for at, received in draft.point_waves() {
     for i in 0..3 {
-      expect received.levels_db()[i].is_near(coverage.margins_db[at][i], 1e-6)
+      expect received.levels_db()[i].is_near(coverage.margins[at].db[i], 1e-6)
     }
   }
 }

@@ -1,4 +1,4 @@
-import ./coverage { margins_of }
+import ./coverage { Coverage }
 import ./probe { unfilled_drives }
 import ./samples { neighborhood_at, random_harness, random_site_with_stretches, ridge }
 
@@ -16,7 +16,7 @@ test "a glance is no weaker than a scan, nor a scan than a survey, which the rep
     rescanned = lookout.scan(drives)
     for at, stretch in stretches {
       expect glanced[at] >= scanned[at] * 0.99999 and scanned[at] >= surveyed[at] * 0.99999
-      margin_db = margins_of(site, stretch, drives).sorted()[0]
+      margin_db = Coverage.of(Site { ..site, neighborhoods: [stretch] }, drives).margins[0].worst_db
       expect (10.0 * surveyed[at].log10()).is_near(margin_db, 0.0001)
 
       // The same dip can't fool it twice.

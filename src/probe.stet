@@ -1,7 +1,8 @@
 // How the panels' waves travel to a place or in a direction, and add up there.
 import ./curve { Curve }
 import ./site { Antenna, Neighborhood, Place, Site }
-import ./wave { Ray, Wave, light_m_per_ns, power_ratio }
+import ./sweep { Arrival, Sweep, Swept }
+import ./wave { Band, Ray, Wave, light_m_per_ns, power_ratio }
 
 // The air bends radio waves as if the earth were a third larger than it is.
 const earth_radius_m = 6_371_000.0 * 4.0 / 3.0
@@ -19,6 +20,18 @@ pub fn Probe.receive(self, drives: [Ray]) -> Wave {
   var total = Wave.zero()
   for panel, path in @paths { total.add_through(drives[panel].wave, path.wave) }
   total
+}
+
+// The same at every frequency in the channel, and not just three.
+pub fn Probe.weakest(self, site: Site, drives: [Ray]) -> Swept {
+  require drives.size == @paths.size
+
+  arrivals = List.filled_by(drives.size, panel => arrival(drives[panel], @paths[panel]))
+  Sweep.new(arrivals, arrivals, 0.0).weakest(Band.whole(site.channel))
+}
+
+pub fn arrival(drive: Ray, path: Ray) -> Arrival {
+  Arrival { amplitude: drive.amplitude * path.amplitude, delay_ns: drive.delay_ns + path.delay_ns }
 }
 
 // A place, scaled so that 0 dB is its neighborhood's target. Each panel has its own distance and

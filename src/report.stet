@@ -1,6 +1,6 @@
 // The printed design: what to build, and how well it does.
 import unicode { format_table }
-import ./coverage { Coverage, is_covered, margins_of, worst_margin_db }
+import ./coverage { Coverage, greatest_of_three, has_dip, is_covered, least_of_three, margins_of }
 import ./harness { Harness }
 import ./probe { degrees_spanned, horizon_degrees, unfilled_drives }
 import ./site { Meters, Neighborhood, Site }
@@ -15,6 +15,7 @@ pub fn render(site: Site, harness: Harness, coverage: Coverage) -> Text {
     margin_table(site, coverage),
   ]
 
+  if coverage.margins.any(has_dip) { sections.push(dip_table(site, coverage)) }
   if site.neighborhoods.any(neighborhood => neighborhood.is_stretch()) {
     sections.push(stretch_table(site, coverage))
   }
@@ -26,11 +27,17 @@ pub fn render(site: Site, harness: Harness, coverage: Coverage) -> Text {
 fn summary(site: Site, coverage: Coverage) -> Text {
   verdict = if coverage.is_good(site) { "meets every target" } else { "FALLS SHORT" }
   side = if coverage.keeps_horizon(site) { "within" } else { "OVER" }
-  worst_db = coverage.worst_horizon_loss_db()
+  loss = coverage.horizon_loss
+  worst = if coverage.has_horizon_dip(site) {
+    "{loss_text(loss.worst_db)} dB at {loss.worst_mhz.to_fixed(1)} MHz"
+  } else {
+    "{loss_text(greatest_of_three(loss.db))} dB"
+  }
+
   """
     The best design found {verdict}.
     Neighborhoods covered: {coverage.covered_count()} of {site.neighborhoods.size}
-    Loss at the horizon: {loss_text(worst_db)} dB, {side} the limit of {site.horizon.max_loss_db} dB
+    Loss at the horizon: {worst}, {side} the limit of {site.horizon.max_loss_db} dB
 
     """
 }
@@ -107,10 +114,10 @@ fn margin_table(site: Site, coverage: Coverage) -> Text {
       neighborhood.name,
       angle_text(site, neighborhood),
       "{site.target_for(neighborhood)}",
-      margin_cell(neighborhood, worst_margin_db(margins_of(site, neighborhood, unfilled))),
+      margin_cell(neighborhood, least_of_three(margins_of(site, neighborhood, unfilled))),
     ]
-    row += coverage.margins_db[at].map(db => margin_cell(neighborhood, db))
-    row.push(if is_covered(coverage.margins_db[at]) { "yes" } else { "NO" })
+    row += coverage.margins[at].db.map(db => margin_cell(neighborhood, db))
+    row.push(if is_covered(coverage.margins[at]) { "yes" } else { "NO" })
     rows.push(row)
   }
 
@@ -126,6 +133,21 @@ fn angle_text(site: Site, neighborhood: Neighborhood) -> Text {
 
 fn margin_cell(neighborhood: Neighborhood, db: F64) -> Text {
   if neighborhood.is_stretch() and db < -40.0 { "<-40" } else { margin_text(db) }
+}
+
+fn dip_table(site: Site, coverage: Coverage) -> Text {
+  var rows: List<List<Text>> = [["Neighborhood", "MHz", "Margin"]]
+  for at, neighborhood in site.neighborhoods {
+    margins = coverage.margins[at]
+    if not has_dip(margins) { continue }
+    rows.push([
+      neighborhood.name,
+      margins.worst_mhz.to_fixed(1),
+      margin_cell(neighborhood, margins.worst_db),
+    ])
+  }
+
+  "DIPS INSIDE THE CHANNEL\n" + format_table(rows, [:left, :right, :right])
 }
 
 fn stretch_table(site: Site, coverage: Coverage) -> Text {
@@ -148,7 +170,7 @@ fn meters_text(meters: F64) -> Text {
 }
 
 fn horizon_table(site: Site, coverage: Coverage) -> Text {
-  rows = [frequency_labels(site.channel), coverage.horizon_loss_db.map(loss_text)]
+  rows = [frequency_labels(site.channel), coverage.horizon_loss.db.map(loss_text)]
   "LOSS AT THE HORIZON, {horizon_degrees(site).to_fixed(2)}° down, in dB\n"
     + format_table(rows, [:right, :right, :right])
 }

@@ -13,7 +13,7 @@ fn found_coverage(site: Site, starts: Int) -> Coverage {
   Coverage.of(site, harness.drives(site))
 }
 
-fn worst_loss_db(coverage: Coverage) -> F64 { coverage.horizon_loss_db.sorted()[2] }
+fn worst_loss_db(coverage: Coverage) -> F64 { coverage.horizon_loss.worst_db }
 
 test "the example's nulls are filled, for much less loss than is allowed" {
   coverage = found_coverage(ridge(), 4)
@@ -25,7 +25,7 @@ test "a neighborhood that can't be reached doesn't cost the others, or the horiz
   var site = ridge()
   site.neighborhoods[1].target_dbu = 150.0
   coverage = found_coverage(site, 4)
-  expect coverage.margins_db.map(is_covered) == [true, false, true, true, true]
+  expect coverage.margins.map(is_covered) == [true, false, true, true, true]
   expect coverage.keeps_horizon(site)
 }
 
@@ -156,7 +156,7 @@ test "on a small stack, the search does as well as trying every design" {
 
 // Adds up the part of its target field that each neighborhood lacks.
 fn missing_field(coverage: Coverage) -> F64 {
-  coverage.margins_db.sum(margins => max(1.0 - F64(10).pow(margins.sorted()[0] / 20.0), 0.0))
+  coverage.margins.sum(margins => max(1.0 - F64(10).pow(margins.worst_db / 20.0), 0.0))
 }
 
 test "those that can't be covered are brought as close as the horizon's limit allows" {

@@ -16,6 +16,8 @@ pub data Arrival { amplitude: F64, delay_ns: F64 }
 // along.
 pub data Trough { amplitude: F64, mhz: F64, part: F64 }
 
+pub fn Trough.level_db(self) -> F64 { 20.0 * @amplitude.log10() }
+
 // At each frequency, the field changes steadily from the sum of `first` to the sum of `last`, as it
 // nearly does along a piece of a stretch. At a single place, the two are the same.
 pub type Sweep {
