@@ -42,11 +42,20 @@ pub fn Coverage.of(site: Site, drives: [Ray]) -> Coverage {
   claim every at, level in Probe.horizon(site).receive(drives).levels_db() {
     identical(result.horizon_loss.db[at], -level)
   }
-  claim identical(result.horizon_loss.worst_db, -Probe.horizon(site).weakest(site, drives).trough.level_db())
+
+  claim identical(
+    result.horizon_loss.worst_db,
+    -Probe.horizon(site).weakest(site, drives).trough.level_db(),
+  )
 
   [low, center, high] = Probe.horizon(site).receive(drives).levels_db()
   trough = Probe.horizon(site).weakest(site, drives).trough
-  horizon_loss = Figures { db: [-low, -center, -high], worst_db: -trough.level_db(), worst_mhz: trough.mhz }
+  horizon_loss = Figures {
+    db: [-low, -center, -high],
+    worst_db: -trough.level_db(),
+    worst_mhz: trough.mhz,
+  }
+
   margins = site.neighborhoods.map(neighborhood => figures_of(site, neighborhood, drives))
   weaknesses = List.filled_by(margins.size, at => {
     weakness_of(site, site.neighborhoods[at], drives, is_covered(margins[at]))
@@ -60,9 +69,15 @@ fn figures_of(site: Site, neighborhood: Neighborhood, drives: [Ray]) -> Figures 
 
   // The worst margin is never from just some of the channel, or some of a stretch.
   claim if neighborhood.places.size == 1 {
-    identical(result.worst_db, Probe.at(site, neighborhood, neighborhood.places[0]).weakest(site, drives).trough.level_db())
+    identical(
+      result.worst_db,
+      Probe.at(site, neighborhood, neighborhood.places[0]).weakest(site, drives).trough.level_db(),
+    )
   } else {
-    identical(result.worst_db, survey.weakest(site, neighborhood, drives, Band.whole(site.channel)).margin_db)
+    identical(
+      result.worst_db,
+      survey.weakest(site, neighborhood, drives, Band.whole(site.channel)).margin_db,
+    )
   }
 
   db = margins_of(site, neighborhood, drives)
@@ -119,7 +134,11 @@ fn percent_up(short_part: F64?) -> Int {
 
 // The three figures are printed, so each has to pass too, even if it differs only by rounding.
 pub fn is_covered(margins: Figures) -> Bool {
-  claim result == (margins.worst_db >= 0.0 and margins.db[0] >= 0.0 and margins.db[1] >= 0.0 and margins.db[2] >= 0.0)
+  claim result
+    == (margins.worst_db >= 0.0
+      and margins.db[0] >= 0.0
+      and margins.db[1] >= 0.0
+      and margins.db[2] >= 0.0)
 
   margins.worst_db >= 0.0 and margins.db.all(margin => margin >= 0.0)
 }
@@ -147,13 +166,17 @@ pub fn greatest_of_three(losses_db: [F64; 3]) -> F64 {
 }
 
 pub fn Coverage.covered_count(self) -> Int {
-  claim result == @margins.count(one => one.worst_db >= 0.0 and one.db[0] >= 0.0 and one.db[1] >= 0.0 and one.db[2] >= 0.0)
+  claim result == @margins.count(
+    one => one.worst_db >= 0.0 and one.db[0] >= 0.0 and one.db[1] >= 0.0 and one.db[2] >= 0.0
+  )
 
   @margins.count(is_covered)
 }
 
 pub fn Coverage.keeps_horizon(self, site: Site) -> Bool {
-  claim result == (@horizon_loss.worst_db <= site.horizon.max_loss_db and every loss in @horizon_loss.db { loss <= site.horizon.max_loss_db })
+  claim result
+    == (@horizon_loss.worst_db <= site.horizon.max_loss_db
+      and every loss in @horizon_loss.db { loss <= site.horizon.max_loss_db })
 
   limit_db = site.horizon.max_loss_db
   @horizon_loss.worst_db <= limit_db and @horizon_loss.db.all(loss => loss <= limit_db)
@@ -161,7 +184,9 @@ pub fn Coverage.keeps_horizon(self, site: Site) -> Bool {
 
 pub fn Coverage.has_horizon_dip(self, site: Site) -> Bool {
   // If the three losses don't show why the horizon is over its limit, its dip does.
-  claim @keeps_horizon(site) or result or any loss in @horizon_loss.db { not (loss <= site.horizon.max_loss_db) }
+  claim @keeps_horizon(site)
+    or result
+    or any loss in @horizon_loss.db { not (loss <= site.horizon.max_loss_db) }
 
   @horizon_loss.worst_db > greatest_of_three(@horizon_loss.db) + dip_db
     or (@horizon_loss.db.all(loss => loss <= site.horizon.max_loss_db) and not @keeps_horizon(site))
@@ -172,7 +197,9 @@ pub fn Coverage.is_good(self, site: Site) -> Bool {
   claim result
     == ((every margins in @margins {
       margins.worst_db >= 0.0 and every margin in margins.db { margin >= 0.0 }
-    }) and @horizon_loss.worst_db <= site.horizon.max_loss_db and (every loss in @horizon_loss.db { loss <= site.horizon.max_loss_db }))
+    })
+      and @horizon_loss.worst_db <= site.horizon.max_loss_db
+      and (every loss in @horizon_loss.db { loss <= site.horizon.max_loss_db }))
 
   @margins.all(is_covered) and @keeps_horizon(site)
 }

@@ -21,8 +21,8 @@ pub type Problem {
   max_spare_steps: List<Int>,  // for a panel that's on the slowest output
   kept_spare_steps: List<Size?>,
   step_ns: F64,
-  probes: List<Probe>,            // the horizon, and then each neighborhood that's a point
-  pub readonly lookout: Lookout,  // as it is before any start has added to it
+  pub readonly probes: List<Probe>,  // the horizon, and then each neighborhood that's a point
+  pub readonly lookout: Lookout,     // as it is before any start has added to it
 }
 
 pub fn Problem.new(site: Site) -> Problem {
@@ -68,8 +68,11 @@ pub type Draft {
   outputs: List<Signal>,
   slowest_ns: F64,  // the longest delay among the outputs
   pub readonly drives: List<Ray>,
-  received: List<Wave>,                // by each of the problem's probes
-  pub stretch_powers: List<F64> = [],  // The search gets these from a Lookout after each change.
+  received: List<Wave>,  // by each of the problem's probes
+
+  // The weakest power that's known at the horizon, at each point and then on each stretch. The
+  // search gets these from a Lookout after each change.
+  pub powers: List<F64> = [],
 }
 
 // Starts with cables that put all the panels in phase at the horizon.
@@ -160,15 +163,13 @@ pub fn Draft.trim(edit self, problem: Problem) {
   for panel in 0..@spare_steps.size { @recut(problem, panel, @spare_steps[panel] - common) }
 }
 
-// At the worst of the three frequencies.
-pub fn Draft.horizon_loss_db(self) -> F64 { -10.0 * @received[0].weakest_power().log10() }
+// At the horizon and at each point, at the worst of the three frequencies.
+pub fn Draft.probed_powers(self) -> List<F64> { @received.map(wave => wave.weakest_power()) }
 
-pub fn Draft.point_waves(self) -> [Wave] { @received[1..] }
+pub fn Draft.horizon_loss_db(self) -> F64 { -10.0 * @powers[0].log10() }
 
 // Adds up a score for each neighborhood, given its weakest power, where its target is 1.
-pub fn Draft.total(self, score: fn(F64) -> F64) -> F64 {
-  @point_waves().sum(received => score(received.weakest_power())) + @stretch_powers.sum(score)
-}
+pub fn Draft.total(self, score: fn(F64) -> F64) -> F64 { @powers[1..].sum(score) }
 
 pub fn Draft.finish(self, site: Site) -> Harness {
   proved require kept_cables_fit(site)

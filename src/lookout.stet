@@ -1,7 +1,11 @@
-// How the search keeps an eye on the stretches, since it can't afford to survey every draft.
+// How the search keeps an eye on the stretches and the whole channel, since it can't afford to
+// survey every draft.
 //
 // It watches a few places in each lobe, called posts. A stretch is never stronger than its weakest
 // post, but may be weaker between them, so each survey puts a new post on the dip that it finds.
+// It does the same for a dip between the three frequencies, at the horizon or in any neighborhood.
+import ./dips { Dips }
+import ./draft { Draft, Problem }
 import ./probe { Probe, degrees_down_to, degrees_spanned }
 import ./site { Neighborhood, Place, Site }
 import ./survey { caution_db }
@@ -16,11 +20,13 @@ const suspects_per_stretch = 8
 // A costly survey is followed by a long wait, so that surveys take only a part of the search's
 // time.
 const glances_per_piece = 2
+const glances_per_slice = 1
 
-// Each result is a list of the stretches' weakest powers, in order, where a target is 1.
+// Each result is a list of the weakest powers that it sees, as `Draft.powers` has them.
 pub type Lookout {
   watches: List<Watch>,
-  drives: List<Ray>,  // that the watches' running sums are for
+  dips: List<Dips>,   // for each of those powers
+  drives: List<Ray>,  // that the watches' and the dips' running sums are for
   glances_to_wait: Int = 0,
 }
 
@@ -42,35 +48,42 @@ pub fn Lookout.new(site: Site) -> Lookout {
     watches.push(watch)
   }
 
-  Lookout { watches, drives }
+  Lookout { watches, dips: List.filled(1 + site.neighborhoods.size, Dips.new()), drives }
 }
 
-pub fn Lookout.is_idle(self) -> Bool { @watches.is_empty() }
-pub fn Lookout.can_afford_survey(self) -> Bool { not @is_idle() and @glances_to_wait <= 0 }
+// A glance sees all that a scan would.
+pub fn Lookout.is_idle(self) -> Bool { @watches.is_empty() and @dips.all(dips => dips.is_empty()) }
+pub fn Lookout.can_afford_survey(self) -> Bool { @glances_to_wait <= 0 }
 
-// Looks at just the suspects, which is enough to rule out most bad drafts.
-pub fn Lookout.glance(edit self, drives: [Ray]) -> List<F64> {
+// Looks at the three frequencies, and on a stretch at just the suspects, which is enough to rule
+// out most bad drafts.
+pub fn Lookout.glance(edit self, draft: Draft) -> List<F64> {
   @glances_to_wait -= 1
-  changes = changes_between(@drives, drives)
-  @watches.map(watch => {
+  var powers = draft.probed_powers()
+  if @watches.is_empty() { return powers }
+  changes = changed_panels(@drives, draft.drives)
+    .map(panel => (panel, draft.drives[panel].wave.minus(@drives[panel].wave)))
+  for watch in @watches {
     var weakest = F64.infinity()
     for post in watch.suspects {
-      var received = watch.received[post]
+      var received = copy watch.received[post]
       for (panel, change) in changes { received.add_through(change, watch.paths[panel][post]) }
       weakest = min(weakest, received.weakest_power())
     }
 
-    weakest
-  })
+    powers.push(weakest)
+  }
+
+  powers
 }
 
-// Looks at every post.
-pub fn Lookout.scan(edit self, drives: [Ray]) -> List<F64> {
-  changes = changes_between(@drives, drives)
-  @drives = copy drives
-  var powers = List<F64>()
+// Looks at every post, and every dip.
+pub fn Lookout.scan(edit self, draft: Draft) -> List<F64> {
+  changed = changed_panels(@drives, draft.drives)
+  var powers = draft.probed_powers()
   for edit watch in @watches {
-    for (panel, change) in changes {
+    for panel in changed {
+      change = draft.drives[panel].wave.minus(@drives[panel].wave)
       for post, path in watch.paths[panel] { watch.received[post].add_through(change, path) }
     }
 
@@ -81,45 +94,72 @@ pub fn Lookout.scan(edit self, drives: [Ray]) -> List<F64> {
     if watch.suspects.size > suspects_per_stretch { _ = watch.suspects.remove(0) }
   }
 
+  for at in 0..powers.size {
+    powers[at] = min(powers[at], @dips[at].weakest_power(draft.drives, changed))
+  }
+
+  for panel in changed { @drives[panel] = draft.drives[panel] }
   powers
 }
 
-// Looks at every place, as the report will.
-pub fn Lookout.survey(edit self, site: Site, drives: [Ray]) -> List<F64> {
-  var powers = @scan(drives)
+// Looks at every place and every frequency, as the report will.
+pub fn Lookout.survey(edit self, problem: Problem, draft: Draft) -> List<F64> {
+  (site, band) = (problem.site, Band.whole(problem.site.channel))
+  var powers = @scan(draft)
   @glances_to_wait = 0
-  for at in 0..@watches.size {
-    dip = survey.weakest(site, @watches[at].stretch, drives, Band.whole(site.channel), :rough)
-    @glances_to_wait += glances_per_piece * dip.pieces_tried
+  for at, probe in problem.probes {
+    swept = probe.weakest(site, @drives)
+    @glances_to_wait += glances_per_slice * swept.slices_tried
+    power = swept.trough.amplitude.powi(2)
+
+    // The less that the horizon loses the better, but a neighborhood only has to meet its target.
+    is_news = power < powers[at] and (at == 0 or power < 1.0)
+    if is_news and band.has_inside(swept.trough.mhz) {
+      @dips[at].add(probe, swept.trough.mhz, @drives)
+    }
+
+    powers[at] = power
+  }
+
+  for index, edit watch in @watches {
+    at = problem.probes.size + index
+    dip = survey.weakest(site, watch.stretch, @drives, band, :rough)
+    @glances_to_wait += glances_per_piece * dip.pieces_tried + glances_per_slice * dip.slices_tried
     power = power_ratio(dip.margin_db)
-    if power < min(powers[at], 1.0) { @watches[at].add_post(site, drives, dip.place) }
+    if power < min(powers[at], 1.0) {
+      if band.has_inside(dip.mhz) {
+        @dips[at].add(cautious_probe(site, watch.stretch, dip.place), dip.mhz, @drives)
+      } else {
+        watch.add_post(site, @drives, dip.place)
+      }
+    }
+
     powers[at] = power
   }
 
   powers
 }
 
-fn changes_between(before: [Ray], after: [Ray]) -> List<(Int, Wave)> {
-  var changes = List<(Int, Wave)>()
+fn changed_panels(before: [Ray], after: [Ray]) -> List<Int> {
+  var changed = List<Int>()
   for panel, drive in after {
-    if drive != before[panel] { changes.push((panel, drive.wave.minus(before[panel].wave))) }
+    if drive != before[panel] { changed.push(panel) }
   }
 
-  changes
+  changed
+}
+
+// A post errs as low as a survey, so that the two agree on whether it's covered.
+fn cautious_probe(site: Site, stretch: Neighborhood, place: Place) -> Probe {
+  caution = power_ratio(-caution_db).sqrt()
+  paths = Probe.at(site, stretch, place).paths
+  Probe { paths: paths.map(path => Ray.new(site.channel, caution * path.amplitude, path.delay_ns)) }
 }
 
 fn Watch.add_post(edit self, site: Site, drives: [Ray], place: Place) {
-  // A post errs as low as a survey, so that the two agree on whether it's covered.
-  cautious = Wave.delayed(site.channel, power_ratio(-caution_db).sqrt(), 0.0)
-  var received = Wave.zero()
-  for panel, true_path in Probe.at(site, @stretch, place).paths {
-    var path = Wave.zero()
-    path.add_through(cautious, true_path.wave)
-    @paths[panel].push(path)
-    received.add_through(drives[panel].wave, path)
-  }
-
-  @received.push(received)
+  probe = cautious_probe(site, @stretch, place)
+  for panel, path in probe.paths { @paths[panel].push(path.wave) }
+  @received.push(probe.receive(drives))
 }
 
 // Lobes are evenly spaced in the sine of the angle, so posts are too. A short stack still needs

@@ -1,26 +1,42 @@
+import random
 import ./coverage { Coverage }
-import ./probe { unfilled_drives }
-import ./samples { neighborhood_at, random_harness, random_site_with_stretches, ridge }
+import ./samples {
+  neighborhood_at, random_harness, random_site_with_stretches, ridge, ridge_wiring,
+  with_kept_cables,
+}
+
+fn random_draft(problem: Problem, seed: Int) -> Draft {
+  var draft = Draft.new(problem, random_harness(problem.site, seed).wiring), rng = random.new(seed)
+  for panel in 0..problem.site.panel_count() { draft.recut(problem, panel, rng.below(17)) }
+  draft
+}
 
 test "a glance is no weaker than a scan, nor a scan than a survey, which the report agrees with" (
   seed: u16,
 ) {
-  site = random_site_with_stretches(seed)
-  stretches = site.neighborhoods.filter(neighborhood => neighborhood.is_stretch())
+  set_time_limit(120s)
+  var site = random_site_with_stretches(seed)
+  if seed % 2 == 1 { site = with_kept_cables(site, seed) }
+  site.neighborhoods.sort_by(neighborhood => neighborhood.is_stretch())
+  problem = Problem.new(site)
   var lookout = Lookout.new(site)
   for design in 0..4 {
-    drives = random_harness(site, seed + design).drives(site)
-    glanced = lookout.glance(drives)
-    scanned = lookout.scan(drives)
-    surveyed = lookout.survey(site, drives)
-    rescanned = lookout.scan(drives)
-    for at, stretch in stretches {
+    draft = random_draft(problem, seed + design)
+    glanced = lookout.glance(draft)
+    scanned = lookout.scan(draft)
+    surveyed = lookout.survey(problem, draft)
+    rescanned = lookout.scan(draft)
+    coverage = Coverage.of(site, draft.finish(site).drives(site))
+    for at, db in [-coverage.horizon_loss.worst_db] + coverage.margins.map(one => one.worst_db) {
       expect glanced[at] >= scanned[at] * 0.99999 and scanned[at] >= surveyed[at] * 0.99999
-      margin_db = Coverage.of(Site { ..site, neighborhoods: [stretch] }, drives).margins[0].worst_db
-      expect (10.0 * surveyed[at].log10()).is_near(margin_db, 0.0001)
+      expect (10.0 * surveyed[at].log10()).is_near(db, 0.0001) or surveyed[at] == power_ratio(db)
 
-      // The same dip can't fool it twice.
-      if surveyed[at] < 1.0 { expect (rescanned[at] / surveyed[at]).is_near(1.0, 0.001) }
+      // The same dip can't fool it twice. Where the waves cancel, it looks just beside the place.
+      if surveyed[at] == 0.0 {
+        expect rescanned[at] < power_ratio(-60.0)
+      } else if surveyed[at] < 1.0 {
+        expect (rescanned[at] / surveyed[at]).is_near(1.0, 0.001)
+      }
     }
   }
 }
@@ -38,12 +54,15 @@ test "going over the same ground again, or listing more pairs on it, adds few po
 
 test "after a survey, the next has to wait" {
   var site = ridge()
-  expect not Lookout.new(site).can_afford_survey()
+  if each(false, true) {
+    site.neighborhoods = [neighborhood_at("road", [(700.0, 10.0), (7000.0, 10.0)])]
+  }
 
-  site.neighborhoods = [neighborhood_at("road", [(700.0, 10.0), (7000.0, 10.0)])]
+  problem = Problem.new(site)
+  draft = Draft.new(problem, ridge_wiring())
   var lookout = Lookout.new(site)
-  _ = lookout.survey(site, unfilled_drives(site))
+  _ = lookout.survey(problem, draft)
   expect not lookout.can_afford_survey()
-  for _ in 0..10_000 { _ = lookout.glance(unfilled_drives(site)) }
+  for _ in 0..10_000 { _ = lookout.glance(draft) }
   expect lookout.can_afford_survey()
 }

@@ -71,9 +71,11 @@ test "the owner's sites with stretches get the owner's reports" with scenarios {
   })
 }
 
-test "the example, which has no stretches, gets what it got before there were any" with scenarios {
+test "the example gets the same design each time, and it's a good one" with scenarios {
   with_tool(() => {
-    expect design_for(ridge_json).stdout == case_file("ridge.txt")
+    run = design_for(ridge_json)
+    expect run == CommandResult { exit_code: 0, stdout: case_file("ridge.txt") }
+    check_run(ridge(), run)
   })
 }
 

@@ -24,8 +24,15 @@ pub fn Piece.new(site: Site, drives: [Ray], band: Band, from: Place, to: Place) 
   claim identical(result.from, from) and identical(result.to, to)
 
   least = Trough { amplitude: 0.0, mhz: band.low_mhz, part: 0.0 }
-  Piece.bounded(site, drives, band, from, to)
-    else Piece { from, to, least, most: 0.0, slack: F64.infinity(), slices_tried: 0, is_exact: false }
+  Piece.bounded(site, drives, band, from, to) else Piece {
+    from,
+    to,
+    least,
+    most: 0.0,
+    slack: F64.infinity(),
+    slices_tried: 0,
+    is_exact: false,
+  }
 }
 
 // Returns none if the piece is too long for how near it comes to a panel.

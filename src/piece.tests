@@ -14,7 +14,12 @@ fn check_bounds(site: Site, harness: Harness, from: Place, to: Place, seed: Int)
   scale = field_at_1_m(site, site.neighborhoods[0])
   target_dbu = site.target_for(site.neighborhoods[0])
 
-  band = if seed % 2 == 0 { Band.whole(site.channel) } else { Band.only(model.frequencies(site)[seed % 3]) }
+  band = if seed % 2 == 0 {
+    Band.whole(site.channel)
+  } else {
+    Band.only(model.frequencies(site)[seed % 3])
+  }
+
   var piece = Piece.new(site, drives, band, from, to)
   for _ in 0..16 {
     for step in 0..=8 {

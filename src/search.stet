@@ -146,7 +146,7 @@ fn Weighting.cost(self, site: Site, draft: Draft) -> F64 {
 fn search_once(problem: Problem, seed: Int, start: Int) -> Draft? {
   var rng = random.stream(seed, start), lookout = copy problem.lookout
   var drawn = Draft.new(problem, try trees.draw(problem.site, edit rng))
-  drawn.stretch_powers = lookout.survey(problem.site, drawn.drives)
+  drawn.powers = lookout.survey(problem, drawn)
 
   var leader = Leader { draft: drawn, rank: rank(problem.site, drawn), surveyed: drawn }
   anneal(problem, edit leader, edit lookout, edit rng)
@@ -154,7 +154,7 @@ fn search_once(problem: Problem, seed: Int, start: Int) -> Draft? {
 
   var best = take leader.surveyed
   best.trim(problem)
-  best.stretch_powers = lookout.survey(problem.site, best.drives)
+  best.powers = lookout.survey(problem, best)
   best
 }
 
@@ -167,9 +167,10 @@ fn Leader.offer(edit self, site: Site, trial: Draft) {
   if trial_rank < @rank { (@draft, @rank, @is_surveyed) = (trial, trial_rank, false) }
 }
 
-fn Leader.survey(edit self, site: Site, edit lookout: Lookout) {
+fn Leader.survey(edit self, problem: Problem, edit lookout: Lookout) {
   if @is_surveyed { return }
-  @draft.stretch_powers = lookout.survey(site, @draft.drives)
+  site = problem.site
+  @draft.powers = lookout.survey(problem, @draft)
   if rank(site, @surveyed) < rank(site, @draft) { @draft = @surveyed } else { @surveyed = @draft }
   (@rank, @is_surveyed) = (rank(site, @draft), true)
 }
@@ -189,10 +190,10 @@ fn anneal(problem: Problem, edit leader: Leader, edit lookout: Lookout, edit rng
   var current = leader.draft, current_cost = weighting.cost(site, leader.draft)
   for _ in 0..move_count {
     if lookout.can_afford_survey() and not leader.is_surveyed {
-      leader.survey(site, edit lookout)
+      leader.survey(problem, edit lookout)
 
       // The new posts may show that the current draft is worse than it seemed.
-      current.stretch_powers = lookout.scan(current.drives)
+      current.powers = lookout.scan(current)
       current_cost = weighting.cost(site, current)
     }
 
@@ -209,28 +210,28 @@ fn anneal(problem: Problem, edit leader: Leader, edit lookout: Lookout, edit rng
     (current, current_cost) = (trial, trial_cost)
   }
 
-  leader.survey(site, edit lookout)
+  leader.survey(problem, edit lookout)
 }
 
 // Keeps only the changes that improve the rank itself.
 fn polish(problem: Problem, edit leader: Leader, edit lookout: Lookout, edit rng: Rng) {
   site = problem.site
   for _ in 0..moves_per_panel / 8 * site.panel_count() {
-    if lookout.can_afford_survey() { leader.survey(site, edit lookout) }
+    if lookout.can_afford_survey() { leader.survey(problem, edit lookout) }
     var trial = moves.neighbor(problem, leader.draft, edit rng)
     if passes(edit trial, edit lookout, draft => rank(site, draft) < leader.rank) {
       leader.offer(site, trial)
     }
   }
 
-  leader.survey(site, edit lookout)
+  leader.survey(problem, edit lookout)
 }
 
 // Only a trial that passes the test at a glance is worth a scan.
 fn passes(edit trial: Draft, edit lookout: Lookout, is_good: fn(Draft) -> Bool) -> Bool {
-  if lookout.is_idle() { return is_good(trial) }
-  trial.stretch_powers = lookout.glance(trial.drives)
+  trial.powers = lookout.glance(trial)
   if not is_good(trial) { return false }
-  trial.stretch_powers = lookout.scan(trial.drives)
+  if lookout.is_idle() { return true }
+  trial.powers = lookout.scan(trial)
   is_good(trial)
 }

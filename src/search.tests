@@ -5,7 +5,7 @@ import ./probe { horizon_degrees, lag_ns }
 import ./samples {
   neighborhood_at, random_harness, random_site, random_site_with_stretches, ridge, with_kept_cables,
 }
-import ./site { Divider, Length }
+import ./site { Divider, Length, Meters }
 import ./wiring { Wiring }
 
 fn found_coverage(site: Site, starts: Int) -> Coverage {
@@ -232,9 +232,10 @@ test "around kept cables, the search does as well as trying every design" {
     ([none, none, 3.5], 30),
     ([9, none, 8.1], 140),
     ([20, 12, none], 360),
+    ([45, 2, none], 860),
     ([2.2, 2, 2.65], 13),
   ]
-  (keep_m, longest_spare_steps) = cases[each(0..5)]
+  (keep_m, longest_spare_steps) = cases[each(0..6)]
   site = chained_site(each(98.0, 105.0, 115.0), keep_m)
   best = every_chained_design(site, longest_spare_steps).min_by(one => {
     over_db = max(worst_loss_db(one) - site.horizon.max_loss_db, 0.0)
@@ -263,6 +264,21 @@ test "keeping a tall design's cables gets a design that's about as good" {
 
   again = found_coverage(site, 16)
   expect again.is_good(site) and worst_loss_db(again) < first_db + 0.05
+}
+
+// The two cables' waves can agree at all three frequencies, and cancel between them.
+test "a new cable isn't cut short where that's good at just the three frequencies" (seed: u8) {
+  set_time_limit(120s)
+  var site = small_site(90.0)
+  site.antenna.reach_m = [2.0, 2.0]
+  site.antenna.keep_m = [
+    Length.of(Meters.units(2_000_000 + 88_000_000 * (1 + Int(seed) % 4))),
+    none,
+  ]
+  site.cable.loss_db_per_100m = 0.2
+  site.dividers = [Divider { name: "even", shares: [1.0, 1.0] }]
+  harness = best_harness(site, 1, seed) else panic("the stock is enough")
+  expect (harness.lengths[0].units - harness.lengths[1].units).abs() < 2_000_000
 }
 
 test "a cable makes up for the delay of a divider that its panel isn't behind" {
@@ -354,13 +370,13 @@ test "the best of all the starts is kept, however they're batched" {
   site = ridge()
   problem = Problem.new(site)
   ranks = List.filled_by(5, start => {
-    rank(site, search_once(problem, 1, start) else panic("the stock is enough"))
+    rank(site, search_once(problem, 2, start) else panic("the stock is enough"))
   })
 
   // Each start differs, and the last isn't the best, so it would show if any were forgotten.
   expect ranks.all(one => ranks.count(other => other == one) == 1) and ranks.min() != ranks[4]
   for (starts, batch_size) in [(5, 1), (5, 2), (5, 5), (3, 2), (1, 256)] {
-    best = best_draft(problem, starts, 1, batch_size) else panic("the stock is enough")
+    best = best_draft(problem, starts, 2, batch_size) else panic("the stock is enough")
     expect rank(site, best) == ranks[..starts].min()
   }
 }

@@ -19,7 +19,14 @@ fn floor_of(piece: Piece) -> F64 {
 }
 
 // The weakest place on a stretch, and the frequency at which it's that weak.
-pub data Dip { place: Place, mhz: F64, field: F64, margin_db: F64, pieces_tried: Int }
+pub data Dip {
+  place: Place,
+  mhz: F64,
+  field: F64,
+  margin_db: F64,
+  pieces_tried: Int,
+  slices_tried: Int,
+}
 
 // A place counts as the weakest if no other's field is under this part of its own. Where the field
 // is level, telling them apart any more finely would take hours. The bottom of a dip that's
@@ -56,6 +63,7 @@ pub fn weakest(
     mhz: band.low_mhz,
     field: F64.infinity(),
     pieces_tried: 0,
+    slices_tried: 0,
   }
 
   likeliest_first = legs(site, stretch, drives, band).sorted_by(leg => leg.least.amplitude)
@@ -76,6 +84,7 @@ pub fn weakest(
     field: lowest.field,
     margin_db,
     pieces_tried: lowest.pieces_tried,
+    slices_tried: lowest.slices_tried,
   }
 }
 
@@ -86,7 +95,14 @@ fn legs(site: Site, stretch: Neighborhood, drives: [Ray], band: Band) -> List<Pi
 }
 
 // `field` is just under the least floor so far, among the pieces that can't be halved.
-data Lowest { precision: Precision, place: Place, mhz: F64, field: F64, pieces_tried: Int }
+data Lowest {
+  precision: Precision,
+  place: Place,
+  mhz: F64,
+  field: F64,
+  pieces_tried: Int,
+  slices_tried: Int,
+}
 
 fn Lowest.look_in(edit self, site: Site, drives: [Ray], band: Band, piece: Piece) {
   proved require @field >= 0.0
@@ -95,6 +111,7 @@ fn Lowest.look_in(edit self, site: Site, drives: [Ray], band: Band, piece: Piece
   claim every depth: Size { stays_above(site, drives, band, piece, @field, depth) }
 
   @pieces_tried += 1
+  @slices_tried += piece.slices_tried
   floor = floor_of(piece)
   if floor >= @field { return }
   (first, second) = piece.halves(site, drives, band) else {

@@ -11,7 +11,16 @@ pub fn Phasor.delayed(mhz: F64, amplitude: F64, delay_ns: F64) -> Phasor {
   Phasor { re: amplitude * phase.cos(), im: amplitude * phase.sin() }
 }
 
-pub fn Phasor.plus(self, other: Phasor) -> Phasor { Phasor { re: @re + other.re, im: @im + other.im } }
+pub fn Phasor.plus(self, other: Phasor) -> Phasor {
+  Phasor { re: @re + other.re, im: @im + other.im }
+}
+
+pub fn Phasor.sum(phasors: [Phasor]) -> Phasor {
+  var total = Phasor { re: 0.0, im: 0.0 }
+  for phasor in phasors { total = total.plus(phasor) }
+  total
+}
+
 pub fn Phasor.power(self) -> F64 { @re * @re + @im * @im }
 fn Phasor.level_db(self) -> F64 { 10.0 * @power().log10() }
 pub fn Phasor.amplitude(self) -> F64 { @power().sqrt() }
@@ -41,6 +50,8 @@ pub fn Band.whole(channel: Channel) -> Band {
   [low_mhz, _, high_mhz] = frequencies_mhz(channel)
   Band { low_mhz, high_mhz }
 }
+
+pub fn Band.has_inside(self, mhz: F64) -> Bool { @low_mhz < mhz < @high_mhz }
 
 // A Wave also stands for what a cable or a path through the air does to a wave of 1.
 pub type Wave { phasors: [Phasor; 3] }
