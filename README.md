@@ -43,7 +43,7 @@ A stretch is two or more pairs of a distance and a height, and is every place on
     { "name": "Old Town", "stretch": [[1200, 10], [2000, 10]] },
     { "name": "Tower Flats", "stretch": [[1500, 0], [1500, 70]], "target_dbu": 95 }
 
-It counts as one neighborhood, and is covered only if all of it is. Its row has the least margin anywhere along it, found to within 0.001 dB and erring low, or `<-40` for anything under that. A second table says where it's weakest, and how much of its length is short at one frequency or more, rounded up:
+It counts as one neighborhood, and is covered only if all of it is. Its row has the least margin anywhere along it at each frequency, found to within 0.001 dB and erring low, or `<-40` for anything under that. A second table says where it's weakest, and how much of its length is short anywhere in the channel, rounded up:
 
     Neighborhood      Down °  Target dBu  Unfilled  566 MHz  569 MHz  572 MHz  Covered
     Old Town      6.00..9.93          98      <-40    -9.53    -9.91   -10.32  NO
@@ -52,6 +52,24 @@ It counts as one neighborhood, and is covered only if all of it is. Its row has 
     Old Town            1629        10       69
 
 A stretch is refused as too costly to check if the stack is over 10,000 wavelengths tall, from the top panel's center to the bottom one's at the channel's center. Real stacks are under a hundred or so.
+
+## The whole channel
+
+The horizon limit and every target have to hold at every frequency from edge to edge. The search, "Covered", the summary and the exit code all go by the worst figure in the channel, which is found to within 0.001 dB, erring safe. The columns show the center and the edges.
+
+A *dip* is a worst figure that's over 0.01 dB worse than at all three of those, or that fails where they all pass. The summary gives the frequency of a dip at the horizon, and each neighborhood that has one gets a row after the margins, whether or not it's covered:
+
+    Loss at the horizon: 5.62 dB at 570.4 MHz, OVER the limit of 1.5 dB
+
+    DIPS INSIDE THE CHANNEL
+    Neighborhood   MHz  Margin
+    Tower Road    54.9   -1.33
+
+A site is refused as too costly to check if its delays span over 1,000 cycles of the channel's width, which is 167 microseconds at 6 MHz. The delays that are added up for this are:
+- the longest reach or kept cable, and 16 cutting steps more
+- for each panel but one, the slowest divider in stock, and the time that light takes to cross `spacing_m`.
+
+A real station comes to a few cycles at most, and 10 km of cable to about 230.
 
 ## Keeping cables
 

@@ -4,15 +4,14 @@ import ./cable
 import ./harness { Harness, Signal, output_signals }
 import ./lookout { Lookout }
 import ./probe { Probe, horizon_degrees, lag_ns }
-import ./site { Site, kept_cables_fit }
+import ./site { Site, kept_cables_fit, min_length_choices }
 import ./wave { Ray, Wave }
 import ./wiring { Wiring }
 
 // How far a new cable may go past the longest reach or kept cable, once it has made up for the
 // dividers' delays. Two wavelengths give every phase, with room to tilt the beam, but a coarse
-// cutting step needs more than that to offer a choice of phases.
+// cutting step needs `min_length_choices` to offer a choice of phases.
 const spare_wavelengths = 2.0
-const min_length_choices = 16
 
 // What's worked out once for a site.
 pub type Problem {

@@ -239,8 +239,15 @@ test "so does one with kept cables" (seed: u16) with scenarios {
   check_extreme(with_kept_cables(extreme_site(seed), seed))
 }
 
-fn check_extreme(site: Site) {
+// A site that's refused as too costly gets a narrower channel. test/ripples.sh tries the limit.
+fn check_extreme(drawn: Site) {
+  var site = copy drawn
+  if drawn.ripples() > 1000.0 { site.channel.width_mhz *= 10.0 / drawn.ripples() }
   with_tool(() => {
+    if drawn.ripples() > 1000.0 {
+      expect run_command("-", json.encode(drawn)).stderr.contains("too costly to check")
+    }
+
     run = run_command("- --starts 1", json.encode(site))
     expect run.exit_code == if run.stdout.contains("meets every target") { 0 } else { 1 }
     expect run.stderr == "" and not run.stdout.contains("NaN")

@@ -3,6 +3,7 @@
 // The ranges are far wider than any real station needs. They keep every later sum finite.
 import json { Json }
 import unicode
+import ./cable
 import ./wave { light_m_per_ns }
 
 // Cable lengths are exact, so that no rounding can leave a cable short.
@@ -147,6 +148,13 @@ Site is Json
 // about a hundredth of this at most.
 const max_wavelengths_tall = 10_000.0
 
+// The work of checking the whole channel grows with the number of times that the panels' waves can
+// go in and out of step across it. A real station's do that a few times at most.
+const max_ripples = 1000.0
+
+// The search tries new cables at least this many steps past the longest reach or kept cable.
+pub const min_length_choices = 16
+
 pub fn Site.parse(source: [u8]) -> Site {
   claim if succeeds { kept_cables_fit(result) }
 
@@ -161,6 +169,13 @@ pub fn Site.parse(source: [u8]) -> Site {
   }
 
   check_kept_cables(site)
+  if site.ripples() > max_ripples {
+    fail error_at(
+      "channel.width_mhz",
+      "is too costly to check with these cables, dividers and spacing, whose delays span over {max_ripples} cycles of it",
+    )
+  }
+
   site
 }
 
@@ -228,6 +243,18 @@ fn clarified(error: json.Error, source: [u8]) -> json.Error {
 // From the top panel's center to the bottom one's, at the channel's center.
 pub fn Site.wavelengths_tall(self) -> F64 {
   @antenna.spacing_m * F64(@panel_count() - 1) * @channel.center_mhz / (1000.0 * light_m_per_ns)
+}
+
+// The channel's width times the most that one panel's wave might lag another's.
+pub fn Site.ripples(self) -> F64 {
+  kept = (@antenna.keep_m else []).filter_map(entry => entry)
+  longest = (kept + @antenna.reach_m).max() else panic("a site has panels")
+  cable_ns = cable.delay_ns(@cable, longest)
+    + F64(min_length_choices) * cable.delay_ns(@cable, @cable.step_m)
+  in_stock = @dividers.filter(divider => divider.count > 0)
+  divider_ns = in_stock.map(divider => divider.assumed_delay_ns()).max() else 0.0
+  stack_ns = F64(@panel_count() - 1) * (divider_ns + @antenna.spacing_m / light_m_per_ns)
+  @channel.width_mhz * (cable_ns + stack_ns) / 1000.0
 }
 
 pub fn Site.panel_count(self) -> Size { @antenna.reach_m.size }
