@@ -121,7 +121,12 @@ fn Lowest.look_in(edit self, site: Site, drives: [Ray], band: Band, piece: Piece
     return
   }
 
-  // The sooner the lowest is found, the more pieces it rules out.
+  // The sooner the lowest is found, the more pieces it rules out. If the bounds are too loose to
+  // say which half it's in, a look at the middle saves walking down a long slope a step at a time.
+  if (first.least.amplitude - second.least.amplitude).abs() <= piece.slack {
+    @look_in(site, drives, band, Piece.new(site, drives, band, first.to, first.to))
+  }
+
   is_in_order = first.least.amplitude <= second.least.amplitude
   (sooner, later) = if is_in_order { (first, second) } else { (second, first) }
   @look_in(site, drives, band, sooner)

@@ -105,6 +105,16 @@ test "a field that's the same all along a stretch doesn't take millions of piece
     < 20_000
 }
 
+test "nor does a long one where two waves all but cancel, at one frequency or another" {
+  var site = ridge()
+  site.antenna.reach_m = [2.0, 2.0]
+  site.antenna.panel_pattern = [(0.0, 1.0), (90.0, 1.0)]
+  drives = [345.0, 0.0].map(delay_ns => Ray.new(site.channel, 0.7, delay_ns))
+  road = neighborhood_at("road", [(20_000.0, 0.0), (100_000.0, 0.0)])
+  dip = weakest(site, road, drives, Band.whole(site.channel))
+  expect dip.place.distance_m.is_near(100_000.0, 1.0) and dip.pieces_tried < 100_000
+}
+
 test "the part that's short is what a walk finds" (seed: u8) {
   set_time_limit(120s)
   var rng = random.stream(seed, 2)
