@@ -116,6 +116,15 @@ test "beside four long cables that are kept, the example's new ones are as long"
   })
 }
 
+test "with five cables kept, the best of the 720 wirings is found" with scenarios {
+  set_time_limit(120s)
+  options = each("", "--starts 1 --seed 2")
+  with_tool(() => {
+    expect run_command("- {options}", input: case_file("five_kept.json"))
+      == CommandResult { exit_code: 0, stdout: case_file("five_kept.txt") }
+  })
+}
+
 test "a delay that's left out is mentioned, and one of 0 isn't" with scenarios {
   name = each("no_delay", "zero_delay")
   with_tool(() => {
