@@ -119,6 +119,28 @@ pub fn with_kept_cables(take site: Site, seed: Int) -> Site {
   site
 }
 
+// Keeps every cable, with few enough dividers that every wiring can be tried in a test.
+pub fn random_kept_site(seed: Int) -> Site {
+  var rng = random.stream(seed, 6), site = random_site(seed)
+  panels = rng.between(2, 5)
+  if panels <= 3 and rng.chance(0.5) { site = random_site_with_stretches(seed) }
+  site.cable.step_m = 0.01
+  site.antenna.reach_m = List.filled(panels, 2)
+  spread = [200, 3000][rng.below(2)]
+  site.antenna.keep_m =
+    List.filled_by(panels, _ => Length.of(Meters.units(10_000 * rng.between(200, 200 + spread))))
+  site.horizon.max_loss_db = 6.0 * rng.float()
+  site.dividers = [
+    Divider {
+      ..random_divider("small", 2, edit rng),
+      count: if panels == 5 { 1 } else { rng.between(1, 2) },
+    },
+    Divider { ..random_divider("large", max(panels - 1, 2), edit rng), count: 1 },
+  ]
+
+  site
+}
+
 fn random_divider(name: Str, ways: Size, edit rng: Rng) -> Divider {
   Divider {
     name,

@@ -1,9 +1,10 @@
 import ./cable
 import ./coverage { Coverage, is_covered }
-import ./harness { output_signals }
+import ./harness { is_in_stock, output_signals }
 import ./probe { horizon_degrees, lag_ns }
 import ./samples {
-  neighborhood_at, random_harness, random_site, random_site_with_stretches, ridge, with_kept_cables,
+  neighborhood_at, random_harness, random_kept_site, random_site, random_site_with_stretches, ridge,
+  with_kept_cables,
 }
 import ./site { Divider, Length, Meters }
 import ./wiring { Wiring }
@@ -246,6 +247,66 @@ test "around kept cables, the search does as well as trying every design" {
   expect found.covered_count() == best.covered_count()
   expect missing_field(found).is_near(missing_field(best), 1e-9)
   expect worst_loss_db(found).is_near(worst_loss_db(best), 1e-9)
+}
+
+// Fits every kind on every free output, in every order, so most trees come up several times.
+fn every_tree_from(site: Site, wiring: Wiring) -> List<Wiring> {
+  if wiring.panels.size > site.panel_count() or not is_in_stock(site, wiring) { return [] }
+  if wiring.panels.size == site.panel_count() { return [wiring] }
+  var found = List<Wiring>()
+  for kind, divider in site.dividers {
+    for panel in 0..wiring.panels.size {
+      var grown = wiring
+      grown.split(panel, kind, divider.shares.size)
+      found += every_tree_from(site, grown)
+    }
+  }
+
+  found
+}
+
+fn every_kept_design(site: Site) -> List<Coverage> {
+  var wirings = List<Wiring>()
+  for kind, divider in site.dividers {
+    wirings += every_tree_from(site, Wiring.new(kind, divider.shares.size))
+  }
+
+  for panel in 1..site.panel_count() {
+    wirings = wirings.flat_map(wiring => List.filled_by(panel + 1, other => {
+      var swapped = wiring
+      swapped.swap_panels(panel, other)
+      swapped
+    }))
+  }
+
+  spare_steps = List.filled(site.panel_count(), Size(0))
+  wirings.map(wiring => Coverage.of(site, Harness.new(site, wiring, spare_steps).drives(site)))
+}
+
+test "with every cable kept, no wiring is better than the one that's chosen, for any seed" (
+  seed: u16,
+) {
+  set_time_limit(120s)
+  site = random_kept_site(seed)
+  harness = best_harness(site, 1, seed) else panic("the stock is enough")
+  found = Coverage.of(site, harness.drives(site))
+  for other in every_kept_design(site) {
+    // The harm: being told to climb the tower, when these cables would have done.
+    expect found.is_good(site) or not other.is_good(site)
+
+    if not found.keeps_horizon(site) { expect worst_loss_db(found) <= worst_loss_db(other) + 1e-6 }
+    if not other.keeps_horizon(site) { continue }
+    expect found.keeps_horizon(site) and found.covered_count() >= other.covered_count()
+    if found.covered_count() > other.covered_count() { continue }
+
+    // The search's rough survey may put each of three stretches a millionth lower.
+    expect missing_field(found) <= missing_field(other) + 3.01e-6
+    if missing_field(found) == missing_field(other) {
+      expect worst_loss_db(found) <= worst_loss_db(other) + 1e-6
+    }
+  }
+
+  expect best_harness(site, 2, seed + 1) == harness
 }
 
 // Its panels are behind different numbers of dividers, so each cable suits only some outputs.
