@@ -4,7 +4,7 @@ import random { Rng }
 import ./draft { Draft, Problem }
 import ./harness { Signal, output_signals }
 import ./site { Site }
-import ./trees
+import ./trees { swapped }
 import ./wiring { Wiring }
 
 pub fn neighbor(problem: Problem, take draft: Draft, edit rng: Rng) -> Draft {
@@ -60,11 +60,6 @@ fn around_kept_cable(
   }
 
   draft
-}
-
-fn swapped(take wiring: Wiring, panel: Int, other: Int) -> Wiring {
-  wiring.swap_panels(panel, other)
-  wiring
 }
 
 fn varied(site: Site, wiring: Wiring, edit rng: Rng) -> Wiring {

@@ -31,6 +31,57 @@ pub fn vary(site: Site, wiring: Wiring, edit rng: Rng) -> Wiring {
   regrown
 }
 
+// Every tree with every order of its panels, counting each output as different. Returns none if
+// there are more than `most`.
+pub fn every_wiring(site: Site, most: Int) -> List<Wiring>? {
+  var most_trees = most
+  for panels in 2..=site.panel_count() { most_trees /= panels }
+  if most_trees == 0 { return none }
+
+  var wirings = List<Wiring>()
+  for kind, divider in site.dividers {
+    if divider.count == 0 { continue }
+    complete(site, Wiring.new(kind, output_count(site, kind)), 0, most_trees, edit wirings)
+  }
+
+  if wirings.size > most_trees { return none }
+  for panel in 1..site.panel_count() {
+    wirings = wirings.flat_map(
+      wiring => List.filled_by(panel + 1, other => swapped(wiring, panel, panel - other))
+    )
+  }
+
+  wirings
+}
+
+// Adds each tree that can be made by fitting more dividers, until there are over `most`. The
+// outputs are decided in order, so that no tree comes up twice: the first `settled` feed panels.
+fn complete(site: Site, wiring: Wiring, settled: Int, most: Int, edit trees: List<Wiring>) {
+  missing = site.panel_count() - wiring.panels.size
+  if missing == 0 { trees.push(wiring) }
+  if missing <= 0 { return }
+
+  // With many kinds in stock, there would be too many dead ends to try.
+  stock = spare_stock(site, wiring)
+  var any_order = random.new(0)
+  if choose_kinds(site, stock, missing, edit any_order) is none { return }
+
+  for panel in settled..wiring.panels.size {
+    for kind, count in stock {
+      if trees.size > most { return }
+      if count == 0 { continue }
+      var grown = wiring
+      grown.split(panel, kind, output_count(site, kind))
+      complete(site, grown, panel, most, edit trees)
+    }
+  }
+}
+
+pub fn swapped(take wiring: Wiring, panel: Int, other: Int) -> Wiring {
+  wiring.swap_panels(panel, other)
+  wiring
+}
+
 fn output_count(site: Site, kind: Int) -> Size { site.dividers[kind].shares.size }
 
 fn spare_stock(site: Site, wiring: Wiring) -> List<Size> {
