@@ -13,6 +13,7 @@ None.
 7. A stretch is called covered only if every place on it meets its target at every frequency in the channel, however narrow a dip is.
 8. If I build what's printed, no place on a stretch is weaker than its printed margins, at their frequencies.
 9. In any design that's printed, a cable that I keep is on its own panel, at exactly the length that I gave.
+10. With every cable kept and at most 100,000 wirings, exit 1 means that none clears all of my targets and my limit by over 0.001 dB.
 
 ## Other rules
 - Dividers may feed dividers. They're joined directly to each other, in one place, and no output is left open or given a dummy load.
@@ -32,6 +33,7 @@ None.
 - With no dip at the horizon, the summary gives the worst of the three frequencies' losses.
 - New cables are tried up to two wavelengths past the longest reach or kept cable, or 16 cutting steps if that's more. A cable may be longer again by the time that its divider output leads the slowest one. Unless a cable is kept, at least one is as short as it can be.
 - A kept cable may be plugged into any divider output, and has the velocity factor and loss of a new one. It's kept even if that leaves a neighborhood short or the horizon over its limit.
+- In counting wirings, every output is different, even of an even divider, but two dividers of one kind are alike.
 - If any cable is kept, the CABLES table ends with a column "Cable" that says `keep` or `cut`. A `keep_m` that's null, or has a null for each panel, is the same as none.
 - A `keep_m` is refused unless it has an entry for each panel, and each is null or a length that obeys rule 2. One that's between steps, or under its reach, is never rounded. The message has "keep_m", and says what's wrong. Like a reach, a length may be in quotes.
 - The summary names each kind of divider that has no `delay_ns` and is fed by another divider in the design, once, in my order. A `delay_ns` of 0 counts as given, and one of null is refused.

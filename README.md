@@ -83,6 +83,8 @@ A kept cable stays on its panel, but may be plugged into any divider output. It'
         1  D1 output 2      3.70     74     18.8      0.0  keep
         2  D1 output 1      3.25     65     75.9    -10.6  cut
 
+If you keep every cable, and your dividers can be wired to the panels in at most 100,000 ways, counting each output as different, the best of them all is printed, whatever `--seed` and `--starts` are. Exit code 1 then means that no wiring clears all of your targets and your limit by over 0.001 dB. Nine or more panels always have too many wirings.
+
 Like any cable, a kept one has to be a whole number of `step_m`, and at least its panel's `reach_m`. One that isn't is refused, and never rounded. To keep a cable that falls between steps, give a finer `step_m`, which the new cables will use too.
 
 ## Before you cut cable

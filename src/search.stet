@@ -1,16 +1,21 @@
-// Searches splits and cable lengths by simulated annealing, from many starts.
+// Searches splits and cable lengths by simulated annealing, from many starts. If every cable is
+// kept and there are few enough wirings, it tries them all.
 import parallel
 import random { Rng }
 import ./draft { Draft, Problem }
-import ./harness { Harness, can_be_built, keeps_cables }
+import ./harness { Harness, can_be_built, keeps_cables, output_signals }
 import ./lookout { Lookout }
 import ./moves { log_uniform }
 import ./site { Site, kept_cables_fit }
 import ./trees
+import ./wiring { Wiring }
 
 const starts_per_batch = 256  // Only one batch's drafts are held in memory.
 const moves_per_panel = 6000
 const final_temperature_db = 0.002
+
+const max_wirings = 100_000
+const wirings_per_batch = 2000  // Each batch has a core and a lookout to itself.
 
 // The running sums round a little differently from the final ones, so we aim just inside each
 // limit.
@@ -25,19 +30,71 @@ pub fn best_harness(site: Site, starts: Int, seed: Int) -> Harness? {
   claim if result is some(harness) { can_be_built(site, harness) }
   claim if result is some(harness) { keeps_cables(site, harness) }
 
-  // It's the best draft for this site, of all the starts that were asked for.
-  claim any best_draft(problem, starts_made, seed_used, _) returned best {
-    identical(problem, Problem.new(site))
-      and starts_made == starts
-      and seed_used == seed
-      and if best is some(draft) {
-        result is some(harness) and identical(harness, draft.finish(site))
-      } else {
-        result is none
-      }
+  // It's the best of all the wirings if they can be listed, or else of all the starts that were
+  // asked for.
+  claim if wirings_to_try(site) is some(wirings) {
+    is_made_from(site, result, best_wired(Problem.new(site), wirings, wirings_per_batch))
+  } else {
+    is_made_from(site, result, best_draft(Problem.new(site), starts, seed, starts_per_batch))
   }
 
-  (try best_draft(Problem.new(site), starts, seed, starts_per_batch)).finish(site)
+  problem = Problem.new(site)
+  best = match wirings_to_try(site) {
+    some(wirings) => best_wired(problem, wirings, wirings_per_batch)
+    none => best_draft(problem, starts, seed, starts_per_batch)
+  }
+
+  (try best).finish(site)
+}
+
+spec fn is_made_from(site: Site, made: Harness?, best: Draft?) -> Bool {
+  draft = best else return made is none
+  made is some(harness) and identical(harness, draft.finish(site))
+}
+
+// Returns none if a cable has to be chosen, or there are too many wirings to try them all.
+fn wirings_to_try(site: Site) -> List<Wiring>? {
+  if not site.keeps_every_cable() { return none }
+  var wirings = try trees.every_wiring(site, max_wirings), seen = Set<List<(u64, u64)>>()
+
+  // Of those that give each panel the same signal, one is enough.
+  wirings.retain(wiring => {
+    seen.add(output_signals(site, wiring).map(one => (one.power.bits(), one.delay_ns.bits())))
+  })
+
+  // Each batch needs a good wiring early on, to rule out the rest. The order is always the same.
+  var rng = random.new(0)
+  rng.shuffle(edit wirings)
+  wirings
+}
+
+fn best_wired(problem: Problem, wirings: [Wiring], batch_size: Int) -> Draft? {
+  require batch_size >= 1
+
+  drafts = parallel.filled_by(wirings.size.ceil_div(batch_size), batch => {
+    best_in_batch(problem, wirings[batch * batch_size..].first_items(batch_size))
+  })
+
+  best_of(problem.site, drafts)
+}
+
+// A survey never finds a draft stronger than a glance or a scan does, so a wiring that's no better
+// than the best at one of those needs no survey.
+fn best_in_batch(problem: Problem, wirings: [Wiring]) -> Draft? {
+  site = problem.site
+  var best: Draft? = none, lookout = copy problem.lookout
+  for wiring in wirings {
+    var trial = Draft.new(problem, wiring)
+    if best is some(leader) {
+      to_beat = rank(site, leader)
+      if not passes(edit trial, edit lookout, draft => rank(site, draft) < to_beat) { continue }
+    }
+
+    trial.powers = lookout.survey(problem, trial)
+    best = best_of(site, [best, trial])
+  }
+
+  best
 }
 
 fn best_draft(problem: Problem, starts: Int, seed: Int, batch_size: Int) -> Draft? {

@@ -309,6 +309,33 @@ test "with every cable kept, no wiring is better than the one that's chosen, for
   expect best_harness(site, 2, seed + 1) == harness
 }
 
+test "the best of all the wirings is kept, however they're batched" (seed: u8) {
+  set_time_limit(120s)
+  site = random_kept_site(seed)
+  problem = Problem.new(site)
+  wirings = wirings_to_try(site) else panic("there are few")
+  [alone, some_left_over, together] = [1, 7, wirings_per_batch].map(size => {
+    rank(site, best_wired(problem, wirings, size) else panic("the stock is enough"))
+  }) else panic("there are three")
+
+  expect some_left_over == alone and together == alone
+}
+
+test "wirings are all tried just when every cable is kept, and there are at most 100,000" {
+  var site = ridge()
+  site.antenna.reach_m = List.filled(7, 2)
+  site.antenna.keep_m = List.filled(7, 3)
+
+  // Each kind can be wired in 5,040 ways, which all give the same signals.
+  site.dividers = List.filled_by(20, kind => Divider { name: "{kind}", shares: [1.0; 7] })
+  expect wirings_to_try(site) is none
+  site.dividers.truncate(19)
+  expect wirings_to_try(site)?.size == 1
+
+  site.antenna.keep_m = [3, 3, 3, none, 3, 3, 3]
+  expect wirings_to_try(site) is none
+}
+
 // Its panels are behind different numbers of dividers, so each cable suits only some outputs.
 test "keeping a tall design's cables gets a design that's about as good" {
   set_time_limit(120s)

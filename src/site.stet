@@ -265,6 +265,10 @@ pub fn Site.keeps_a_cable(self) -> Bool {
   @antenna.keep_m is some(entries) and entries.any(entry => entry is not none)
 }
 
+pub fn Site.keeps_every_cable(self) -> Bool {
+  @antenna.keep_m is some(entries) and entries.all(entry => entry is not none)
+}
+
 pub fn Site.target_for(self, neighborhood: Neighborhood) -> F64 {
   neighborhood.target_dbu else @target_dbu
 }

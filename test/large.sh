@@ -56,3 +56,16 @@ stretches=$(
 sed "s/\"neighborhoods\": .*/\"neighborhoods\": [$stretches]/" site.json > stretches.json
 "$PROGRAM" stretches.json --starts 8 > out
 grep -q 'Neighborhoods covered: 10 of 10' out
+
+# Seven kept cables and 19 unlike 7-way dividers make 95,760 wirings, which are all tried.
+kinds=$(
+  for kind in $(seq 1 19); do
+    echo "{ \"name\": \"$kind\", \"shares\": [$(seq -s , "$kind" $((kind + 6)))] }"
+  done | paste -sd , -
+)
+
+sed -e '/"name": "70.30"/d; /"name": "4-way"/d' -e "s/{ \"name\": \"2-way\".*/$kinds/" \
+  -e 's/"reach_m": .*/"reach_m": [2, 2, 2, 2, 2, 2, 2], "keep_m": [3, 3, 3, 3, 3, 3, 3]/' \
+  -e 's/"target_dbu": 102/"target_dbu": 100/' stretches.json > wirings.json
+"$PROGRAM" wirings.json --starts 1 > out
+"$PROGRAM" wirings.json --starts 9 --seed 2 | diff out -
