@@ -46,6 +46,9 @@ fn bend_of(arrivals: [Arrival], middle_ns: F64) -> F64 {
 pub data Swept { trough: Trough, slices_tried: Int }
 
 pub fn Sweep.weakest(self, band: Band) -> Swept {
+  // No part of the band is passed over unless its bound shows that it's at least this strong.
+  claim every depth: Size { @stays_above(@whole(band), result.trough.amplitude, depth) }
+
   var swept = Swept {
     trough: Trough { amplitude: F64.infinity(), mhz: band.low_mhz, part: 0.0 },
     slices_tried: 0,
@@ -56,6 +59,11 @@ pub fn Sweep.weakest(self, band: Band) -> Swept {
 }
 
 fn Swept.look_in(edit self, sweep: Sweep, slice: Slice) {
+  proved require @trough.amplitude >= 0.0, slice.trough.amplitude >= 0.0
+
+  claim 0.0 <= @trough.amplitude <= old @trough.amplitude
+  claim every depth: Size { sweep.stays_above(slice, @trough.amplitude, depth) }
+
   @slices_tried += 1
   if slice.trough.amplitude >= @trough.amplitude { return }
   (lower, upper) = sweep.halves(slice) else {
@@ -66,7 +74,30 @@ fn Swept.look_in(edit self, sweep: Sweep, slice: Slice) {
   // The sooner the lowest is found, the more slices it rules out.
   (sooner, later) = if lower.nearest <= upper.nearest { (lower, upper) } else { (upper, lower) }
   @look_in(sweep, sooner)
+  spec between = @trough.amplitude
   @look_in(sweep, later)
+  prove every depth: Size { sweep.stays_above(sooner, @trough.amplitude, depth) } by {
+    stays_above_less(sweep, sooner, between, @trough.amplitude, depth)
+  }
+}
+
+// The slice's bound is at least `field`, or else it has halves that both stay above it, as far down
+// as `depth` more halvings.
+spec fn Sweep.stays_above(self, slice: Slice, field: F64, depth: Int) -> Bool {
+  if slice.trough.amplitude >= field { return true }
+  (lower, upper) = @halves(slice) else return false
+  depth <= 0 or (@stays_above(lower, field, depth - 1) and @stays_above(upper, field, depth - 1))
+}
+
+proof fn stays_above_less(sweep: Sweep, slice: Slice, field: F64, less: F64, depth: Size) {
+  require less <= field, sweep.stays_above(slice, field, depth)
+
+  claim sweep.stays_above(slice, less, depth)
+
+  if slice.trough.amplitude >= field or depth == 0 { return }
+  (lower, upper) = sweep.halves(slice) else return
+  stays_above_less(sweep, lower, field, less, depth - 1)
+  stays_above_less(sweep, upper, field, less, depth - 1)
 }
 
 // The stronger of the two ends' fields at one frequency.
@@ -96,12 +127,22 @@ fn Sweep.sum_at(self, arrivals: [Arrival], mhz: F64) -> Phasor {
 data Slice { low: Reading, high: Reading, sag: F64, nearest: F64, trough: Trough }
 
 fn Sweep.whole(self, band: Band) -> Slice {
+  claim result.low.mhz == band.low_mhz or band.low_mhz.is_nan()
+  claim result.high.mhz == band.high_mhz or band.high_mhz.is_nan()
+
   low = @read(band.low_mhz)
   @slice(low, if band.high_mhz == band.low_mhz { low } else { @read(band.high_mhz) })
 }
 
 // Returns none if the slice is thin enough.
 fn Sweep.halves(self, slice: Slice) -> (Slice, Slice)? {
+  // The halves leave no gap, and each is bounded afresh.
+  claim if result is some((lower, upper)) {
+    identical(lower, @slice(slice.low, lower.high))
+      and identical(upper, @slice(lower.high, slice.high))
+      and identical(lower.high, @read(lower.high.mhz))
+  }
+
   mhz = (slice.low.mhz + slice.high.mhz) / 2.0
   if slice.sag <= @tolerance or not (slice.low.mhz < mhz < slice.high.mhz) { return none }
   middle = @read(mhz)
@@ -109,6 +150,9 @@ fn Sweep.halves(self, slice: Slice) -> (Slice, Slice)? {
 }
 
 fn Sweep.slice(self, low: Reading, high: Reading) -> Slice {
+  claim identical(result.low, low) and identical(result.high, high)
+  claim result.trough.amplitude >= 0.0
+
   (at_low, at_high) = (low.first.nearest_toward(low.last), high.first.nearest_toward(high.last))
   (at_first, at_last) = (low.first.nearest_toward(high.first), low.last.nearest_toward(high.last))
   edges = [

@@ -47,6 +47,9 @@ pub data Band { low_mhz: F64, high_mhz: F64 }
 pub fn Band.only(mhz: F64) -> Band { Band { low_mhz: mhz, high_mhz: mhz } }
 
 pub fn Band.whole(channel: Channel) -> Band {
+  claim result.low_mhz == frequencies_mhz(channel)[0]
+  claim result.high_mhz == frequencies_mhz(channel)[2]
+
   [low_mhz, _, high_mhz] = frequencies_mhz(channel)
   Band { low_mhz, high_mhz }
 }
