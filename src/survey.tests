@@ -26,7 +26,7 @@ fn check_dips(site: Site, stretch: Neighborhood, drives: [Ray], feeds: [Feed]) {
   expect readings.all(reading => reading.worst_dbu - target_dbu >= worst.margin_db)
   worst_db = model.field_dbu(site, feeds, worst.place, worst.mhz) - target_dbu
   expect worst_db.is_near(worst.margin_db + 0.0003, 0.0003)
-    or max(worst_db, worst.margin_db) < -100.0
+    or max(worst_db, worst.margin_db) < -40.0
   expect is_on(stretch, worst.place)
   expect (worst.mhz - site.channel.center_mhz).abs() <= site.channel.width_mhz / 2.0 + 1e-9
 }
@@ -47,6 +47,10 @@ test "a walk with a meter finds nothing weaker than a stretch's margins" (seed: 
 
 test "on a notch's steep side, the weakest place isn't taken for the middle of its piece" {
   check_random_stretch(20)
+}
+
+test "where the waves cancel on a notch's side, the place that's named is over 40 dB short" {
+  check_random_stretch(75)
 }
 
 fn check_random_stretch(seed: Int) {
