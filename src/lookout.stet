@@ -20,7 +20,6 @@ const suspects_per_stretch = 8
 // A costly survey is followed by a long wait, so that surveys take only a part of the search's
 // time.
 const glances_per_piece = 2
-const glances_per_slice = 1
 
 // Each result is a list of the weakest powers that it sees, as `Draft.powers` has them.
 pub type Lookout {
@@ -106,10 +105,10 @@ pub fn Lookout.scan(edit self, draft: Draft) -> List<F64> {
 pub fn Lookout.survey(edit self, problem: Problem, draft: Draft) -> List<F64> {
   (site, band) = (problem.site, Band.whole(problem.site.channel))
   var powers = @scan(draft)
-  @glances_to_wait = 0
+  var pieces = 0, slices = 0
   for at, probe in problem.probes {
     swept = probe.weakest(site, @drives)
-    @glances_to_wait += glances_per_slice * swept.slices_tried
+    slices += swept.slices_tried
     power = swept.trough.amplitude.powi(2)
 
     // The less that the horizon loses the better, but a neighborhood only has to meet its target.
@@ -124,7 +123,8 @@ pub fn Lookout.survey(edit self, problem: Problem, draft: Draft) -> List<F64> {
   for index, edit watch in @watches {
     at = problem.probes.size + index
     dip = survey.weakest(site, watch.stretch, @drives, band, :rough)
-    @glances_to_wait += glances_per_piece * dip.pieces_tried + glances_per_slice * dip.slices_tried
+    pieces += dip.pieces_tried
+    slices += dip.slices_tried
     power = power_ratio(dip.margin_db)
     if power < min(powers[at], 1.0) {
       if band.has_inside(dip.mhz) {
@@ -137,6 +137,9 @@ pub fn Lookout.survey(edit self, problem: Problem, draft: Draft) -> List<F64> {
     powers[at] = power
   }
 
+  // A slice's time goes by the number of panels, and a glance's by the number of points as well.
+  panels = site.panel_count()
+  @glances_to_wait = glances_per_piece * pieces + slices * panels / (panels + problem.probes.size)
   powers
 }
 

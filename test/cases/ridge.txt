@@ -5,20 +5,20 @@ Loss at the horizon: 0.53 dB, within the limit of 1.5 dB
 DIVIDERS
 Divider  Kind        Fed by       Outputs' shares
 D1       even 4-way  transmitter  1:1:1:1
-D2       even 2-way  D1 output 1  1:1
-D3       70/30       D1 output 2  70:30
-D4       70/30       D1 output 3  70:30
+D2       70/30       D1 output 3  70:30
+D3       even 2-way  D1 output 1  1:1
+D4       70/30       D1 output 2  70:30
 D5       even 2-way  D1 output 4  1:1
 
 CABLES, from the top panel down
 Panel  Fed by       Length m  Steps  Power %  Phase °
-    1  D4 output 2      5.63    563      7.0      0.0
-    2  D2 output 2      5.15    515     11.7     12.7
-    3  D3 output 2      5.17    517      7.0     -2.8
-    4  D5 output 2      4.22    422     11.8     14.8
-    5  D4 output 1      3.79    379     16.6    -11.3
-    6  D3 output 1      4.28    428     16.5    -31.8
-    7  D2 output 1      4.28    428     11.8    -31.8
+    1  D2 output 2      5.63    563      7.0      0.0
+    2  D5 output 2      5.15    515     11.7     12.7
+    3  D4 output 2      5.17    517      7.0     -2.8
+    4  D3 output 2      4.22    422     11.8     14.8
+    5  D2 output 1      3.79    379     16.6    -11.3
+    6  D4 output 1      4.28    428     16.5    -31.8
+    7  D3 output 1      4.28    428     11.8    -31.8
     8  D5 output 1      5.20    520     11.7    -26.1
 
 MARGINS, in dB above the target
