@@ -1,6 +1,6 @@
 # nullfill
 
-Chooses power dividers and feed cable lengths for a stacked television antenna, so that nearby neighborhoods don't fall in its nulls. It prints what to build, each neighborhood's margin at the channel's center and both edges, the loss at the horizon, and the vertical pattern.
+Chooses power dividers and feed cable lengths for a stacked television antenna, so that nearby neighborhoods don't fall in its nulls. It prints what to build, each neighborhood's margin at the channel's center and both edges and at any dip between them, the loss at the horizon, and the vertical pattern.
 
     stet build
     tmp/main examples/ridge.json
@@ -10,10 +10,10 @@ Chooses power dividers and feed cable lengths for a stacked television antenna, 
 Part of what the first run prints:
 
     Neighborhood   Down °  Target dBu  Unfilled  566 MHz  569 MHz  572 MHz  Covered
-    Mill Quarter     4.01          98    -26.71    +1.09    +0.14    +0.06  yes
-    Old Town         7.65          98    -26.44    +1.35    +0.97    +0.64  yes
+    Mill Quarter     4.01          98    -26.71    +0.24    +0.04    +0.06  yes
+    Old Town         7.65          98    -26.44    +0.63    +0.74    +0.94  yes
 
-"Unfilled" is the same stack with a perfect feed: even, lossless and aimed at the horizon. The loss at the horizon is measured from that, so it includes what the dividers and cables lose.
+"Unfilled" is the least of the three margins for the same stack with a perfect feed: even, lossless and aimed at the horizon. The loss at the horizon is measured from that feed, so it includes what the dividers and cables lose.
 
 The exit code is 0 if the design meets every target, 1 if the best one found falls short (it's still printed), 2 for bad input or dividers that can't feed the stack, and 3 if the output couldn't be written. If the reader of a pipe stops early, as `head` can, it's 141, with no message.
 
@@ -83,7 +83,7 @@ A kept cable stays on its panel, but may be plugged into any divider output. It'
         1  D1 output 2      3.70     74     18.8      0.0  keep
         2  D1 output 1      3.25     65     75.9    -10.6  cut
 
-If you keep every cable, and your dividers can be wired to the panels in at most 100,000 ways, counting each output as different, the best of them all is printed, whatever `--seed` and `--starts` are. Exit code 1 then means that no wiring clears all of your targets and your limit by over 0.001 dB. Nine or more panels always have too many wirings.
+If you keep every cable, and your dividers can be wired to the panels in at most 100,000 ways, counting each output as different, the best of them all is printed, whatever `--seed` and `--starts` are. Exit code 1 then means that no wiring clears all of your targets and your limit by over 0.001 dB. Nine or more panels always have too many wirings. Trying them all usually takes about a second, but can take 20 seconds for each stretch that none of them fills.
 
 Like any cable, a kept one has to be a whole number of `step_m`, and at least its panel's `reach_m`. One that isn't is refused, and never rounded. To keep a cable that falls between steps, give a finer `step_m`, which the new cables will use too.
 
@@ -93,7 +93,7 @@ Like any cable, a kept one has to be a whole number of `step_m`, and at least it
 - **Put your safety margin in the target.** Fields are for free space and a clear line of sight, and the search fills only as much as the targets need.
 - **"Covered" doesn't mean that the tower is in sight.** The target is a free-space field even beyond the radio horizon, so a place 200 km from a 220 m tower can get a "yes" that no receiver there would agree with.
 - **Give a wide neighborhood as a stretch,** such as `"stretch": [[1200, 10], [2000, 10]]`. Only what's listed is protected, and filling one null can move it to a place that isn't listed.
-- **The search may miss the best design.** More `--starts` search longer. On four cores each example takes about a second, 32 panels with ten stretches take from 15 seconds to a minute and a half, and 64 panels with 500 points take two or three minutes.
+- **The search may miss the best design.** More `--starts` search longer. On four cores each example takes about a second, 32 panels with ten stretches take from 15 seconds to a minute and a half, and 64 panels with 500 points take one to three minutes.
 - **Many kept cables make a tall stack harder to search.** With all of a design's 32 or 64 cables kept, the search has taken up to ten times as long, and lost 0.2 to 0.9 dB more than that design did. It doesn't know how your dividers are connected now, so it can even fall short where that design didn't. If it does, try more `--starts`.
 
 ## What's proved, and what isn't
@@ -104,18 +104,21 @@ Proved:
 - **Kept cables.** In the design that's reported, each cable that you keep is on its own panel, at exactly its length. Once it's been read, a `keep_m` is accepted exactly when it has an entry for each panel, and each length is whole steps and reaches.
 - **One design.** The margins and losses are worked out for your site and the design that's reported, and the pattern is given the same site and design.
 - **The three frequencies** are the channel's center and its two edges, to within 0.01 Hz, for any width. That the waves are added up at those frequencies is only tested.
-- **The verdict.** A neighborhood is covered exactly when none of its three margins is negative. A design is good exactly when all are covered, and the horizon loss is within the limit at all three frequencies. The count of covered neighborhoods, the worst margin and the worst loss agree with those figures.
-- **No part of a stretch is skipped.** Each of its lines is cut into pieces that join end to end, and its margins come from a field that's no higher than any piece's lower bound. That the pieces lie on the line, that each bound is true and is for the right frequency, and that the margins are worked out from that field to within 0.001 dB, are only tested.
+- **The verdict.** A neighborhood is covered exactly when neither its worst margin nor any of its three is negative. A design is good exactly when all are covered, and the horizon's worst loss and its three are within the limit. The count of covered neighborhoods agrees with those figures, and one that fails where its three pass counts as a dip.
+- **No part of the channel is skipped.** For the horizon and for each point, the channel is cut into slices that join from edge to edge, and the worst figure comes from a field that's no higher than any slice's lower bound. A stretch's worst margin comes from a survey that's given the whole channel. That each bound is true, that the right waves are added, and that the figure is within 0.001 dB and has the right frequency, are only tested.
+- **No part of a stretch is skipped.** Each of its lines is cut into pieces that join end to end, and its margins come from a field that's no higher than any piece's lower bound. That the pieces lie on the line, that each bound is true and is for the right frequencies, and that the margins are worked out from that field to within 0.001 dB, are only tested.
 - **"Short %"** is from 0 to 100, and is 0 exactly when the stretch is covered. Its value otherwise, and the weakest place, are only tested.
 - **The exit code.** Apart from `--help`, the command exits with 0 or 1 only after printing the whole report and pattern, and then with 0 exactly when the design is good.
-- **No start is forgotten.** However many `--starts` you ask for, the design is made from the best of their results, as the search ranks them. The ranking itself, and that the design has that result's dividers and lengths, are only tested.
+- **No start is forgotten.** Unless every wiring is tried, however many `--starts` you ask for, the design is made from the best of their results, as the search ranks them. The ranking itself, and that the design has that result's dividers and lengths, are only tested.
 
-These proofs stop short of reading your file, working out the figures from the waves, and writing the report and the pattern, which are only tested. Nor do they say that a good design is found whenever there is one, or that the program never crashes. So exit code 1 doesn't prove that your targets can't be met, even on a small stack.
+These proofs stop short of reading your file, working out the figures from the waves, and writing the report and the pattern, which are only tested. Nor do they say that a good design is found whenever there is one, or that the program never crashes. So exit code 1 doesn't prove that your targets can't be met, even on a small stack. Where every wiring is tried it does mean that, but this too is only tested.
 
 Checked on every run: the design has as many outputs for panels as the stack has panels, and uses only dividers that are in stock. It's proved that no report is printed without this check, and that the check counts the stock correctly.
 
 Only tested:
-- Working out the margins, losses and pattern, and printing them and the design. On random sites, a separate model builds what the command printed, measures it, and compares the powers, phases, margins, losses, pattern and summary. The sums are also compared with textbook formulas.
+- Working out the margins, losses and pattern, and printing them and the design. On random sites, a separate model builds what the command printed, measures it, and compares the powers, phases, margins, losses, dips, pattern and summary. It tunes across the channel, stopping at the bottom of each dip. The sums are also compared with textbook formulas.
 - The bounds on a stretch. They come from how fast each panel's wave can change along a piece, and from every corner of its pattern, so they don't depend on a sample landing in a dip. The model walks random stretches, stopping at each corner and at the bottom of each dip, and compares the margins, the weakest place and "Short %". Its patterns have notches down to a billionth of a degree wide. One that's too narrow for floats to tell its sides apart is still found, but its margin may err lower than 0.001 dB.
 - The search. It finds a tree of dividers whenever the stock can make one. On a three-panel stack, and on a two-panel one with stretches, it's compared with trying every design, also where the targets or the horizon's limit can't be met, and with one, two or all three cables kept. On 13 panels, keeping a design's cables has to give one within 0.05 dB of it. On random sites with slow dividers, it has to keep a horizon limit that a harness of equal delays keeps by 0.1 dB.
-- Reading the site's file. Sites whose numbers are at the ends of their ranges still get a design that can be built, but its figures aren't compared with the model's.
+- Trying every wiring. The list of wirings is compared with a separate count, and on random sites of two to five panels, the design is compared with every other.
+- The line about missing delays, on random sites, and exit code 3, on a full disk.
+- Reading the site's file. Sites whose numbers are at the ends of their ranges, unless they're refused as too costly, still get a design that can be built, but its figures aren't compared with the model's.
