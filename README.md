@@ -104,7 +104,7 @@ Proved:
 - **Kept cables.** In the design that's reported, each cable that you keep is on its own panel, at exactly its length. Once it's been read, a `keep_m` is accepted exactly when it has an entry for each panel, and each length is whole steps and reaches.
 - **One design.** The margins and losses are worked out for your site and the design that's reported, and the pattern is given the same site and design.
 - **The three frequencies** are the channel's center and its two edges, to within 0.01 Hz, for any width. That the waves are added up at those frequencies is only tested.
-- **The verdict.** A neighborhood is covered exactly when neither its worst margin nor any of its three is negative. A design is good exactly when all are covered, and the horizon's worst loss and its three are within the limit. The count of covered neighborhoods agrees with those figures, and one that fails where its three pass counts as a dip.
+- **The verdict.** A neighborhood is covered exactly when neither its worst margin nor any of its three is negative. A design is good exactly when all are covered, and the horizon's worst loss and its three are within the limit. The count of covered neighborhoods agrees with those figures, and a worst figure that fails where its three pass always counts as a dip.
 - **No part of the channel is skipped.** For the horizon and for each point, the channel is cut into slices that join from edge to edge, and the worst figure comes from a field that's no higher than any slice's lower bound. A stretch's worst margin comes from a survey that's given the whole channel. That each bound is true, that the right waves are added, and that the figure is within 0.001 dB and has the right frequency, are only tested.
 - **No part of a stretch is skipped.** Each of its lines is cut into pieces that join end to end, and its margins come from a field that's no higher than any piece's lower bound. That the pieces lie on the line, that each bound is true and is for the right frequencies, and that the margins are worked out from that field to within 0.001 dB, are only tested.
 - **"Short %"** is from 0 to 100, and is 0 exactly when the stretch is covered. Its value otherwise, and the weakest place, are only tested.

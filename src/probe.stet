@@ -26,6 +26,10 @@ pub fn Probe.receive(self, drives: [Ray]) -> Wave {
 pub fn Probe.weakest(self, site: Site, drives: [Ray]) -> Swept {
   require drives.size == @paths.size
 
+  claim any Sweep.weakest(_, band) returned swept {
+    identical(band, Band.whole(site.channel)) and identical(result, swept)
+  }
+
   arrivals = List.filled_by(drives.size, panel => arrival(drives[panel], @paths[panel]))
   Sweep.new(arrivals, arrivals, 0.0).weakest(Band.whole(site.channel))
 }
