@@ -1,9 +1,10 @@
 import random { Rng }
+import ./samples { one_of }
 
 // Its ends may be close or far apart, and it may have no sag, so that each term of a rule matters.
 fn random_curve(middle: F64, edit rng: Rng) -> Curve {
-  change = [0.0, 0.1, 2.0][rng.below(3)] * (rng.float() - 0.5)
-  sag = [0.0, 0.0, 0.1][rng.below(3)] * rng.float()
+  change = one_of([0.0, 0.1, 2.0], edit rng) * (rng.float() - 0.5)
+  sag = one_of([0.0, 0.0, 0.1], edit rng) * rng.float()
   Curve { from: middle - change, to: middle + change, sag }
 }
 

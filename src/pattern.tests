@@ -1,7 +1,6 @@
-import ./coverage { Coverage }
 import ./harness { Harness }
 import ./model { number, table_rows }
-import ./report
+import ./printed { feeds_as_printed }
 import ./samples { neighborhood_at, ridge, ridge_wiring }
 
 fn unfilled_rows(site: Site, shows_every_angle: Bool) -> List<List<Text>> {
@@ -12,7 +11,7 @@ test "the pattern is that of the printed dividers and cables" (spare_steps: [u8;
   site = ridge()
   harness = Harness.new(site, ridge_wiring(), spare_steps.map(steps => Size(steps)))
   drives = harness.drives(site)
-  feeds = model.build(site, report.render(site, harness, Coverage.of(site, drives)))
+  feeds = feeds_as_printed(site, harness)
   for row in table_rows(render(site, drives, false), "VERTICAL") {
     degrees = number(row[0])
     panel_db = 20.0 * model.panel_field(site, degrees).log10()

@@ -1,16 +1,15 @@
 import random
-import ./coverage { Coverage }
 import ./harness { Harness }
 import ./model
 import ./probe { field_at_1_m, unfilled_drives }
-import ./report
+import ./printed { feeds_as_printed }
 import ./samples { random_harness, random_place, random_site, ridge, with_notches }
 
 // Follows one chain of halves down from the whole line, and measures along each.
 fn check_bounds(site: Site, harness: Harness, from: Place, to: Place, seed: Int) {
   var rng = random.new(seed)
   drives = harness.drives(site)
-  feeds = model.build(site, report.render(site, harness, Coverage.of(site, drives)))
+  feeds = feeds_as_printed(site, harness)
   scale = field_at_1_m(site, site.neighborhoods[0])
   target_dbu = site.target_for(site.neighborhoods[0])
 

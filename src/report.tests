@@ -1,14 +1,11 @@
 import ./audit
 import ./model { number, table_rows }
+import ./printed { report_on }
 import ./samples {
   neighborhood_at, random_harness, random_site, random_site_with_stretches, ridge, ridge_wiring,
   with_kept_cables,
 }
 import ./search
-
-fn report_on(site: Site, harness: Harness) -> Text {
-  render(site, harness, Coverage.of(site, harness.drives(site)))
-}
 
 test "what's printed can be built, and measures as it says" (seed: u16) {
   set_time_limit(120s)

@@ -39,7 +39,7 @@ pub fn ridge_wiring() -> Wiring {
 pub fn random_site(seed: Int) -> Site {
   var rng = random.new(seed), site = ridge()
   site.channel.center_mhz = F64(rng.between(57, 700))
-  site.channel.width_mhz = [6.0, 7.0, 8.0, F64(rng.between(1, 200)) / 4.0][rng.below(4)]
+  site.channel.width_mhz = one_of([6.0, 7.0, 8.0, F64(rng.between(1, 200)) / 4.0], edit rng)
   site.power_kw = 0.1 + 4.0 * rng.float()
 
   site.antenna.height_m = F64(rng.between(40, 600))
@@ -54,7 +54,7 @@ pub fn random_site(seed: Int) -> Site {
   site.dividers += [random_divider("3-way", 3, edit rng), random_divider("odd 2-way", 2, edit rng)]
   site.cable.velocity_factor = 0.6 + 0.4 * rng.float()
   site.cable.loss_db_per_100m = 5.0 * rng.float()
-  site.cable.step_m = Meters.units([1, 6350, 10_000, 250_000, 10_000_000][rng.below(5)])
+  site.cable.step_m = Meters.units(one_of([1, 6350, 10_000, 250_000, 10_000_000], edit rng))
 
   if rng.chance(0.7) { site.horizon.degrees_below = 1.5 * rng.float() - 0.5 }
   site.horizon.max_loss_db = 3.0 * rng.float()
@@ -107,10 +107,10 @@ pub fn random_site_with_stretches(seed: Int) -> Site {
 // Keeps from one cable to all of them, each from as short as it can be to about 30 m more.
 pub fn with_kept_cables(take site: Site, seed: Int) -> Site {
   var rng = random.stream(seed, 4), entries = List<Length?>()
-  (surely_kept, share) = (rng.below(site.panel_count()), one_of(0.0, 0.5, 1.0, edit rng))
+  (surely_kept, share) = (rng.below(site.panel_count()), one_of([0.0, 0.5, 1.0], edit rng))
   step = site.cable.step_m.units
   for panel, reach in site.antenna.reach_m {
-    spare = rng.between(0, [0, 1_000_000, 30_000_000][rng.below(3)])
+    spare = rng.between(0, one_of([0, 1_000_000, 30_000_000], edit rng))
     length = Length.of(Meters.units((reach.units + spare).round_up(step)))
     entries.push(if panel == surely_kept or rng.chance(share) { length } else { none })
   }
@@ -126,7 +126,7 @@ pub fn random_kept_site(seed: Int) -> Site {
   if panels <= 3 and rng.chance(0.5) { site = random_site_with_stretches(seed) }
   site.cable.step_m = 0.01
   site.antenna.reach_m = List.filled(panels, 2)
-  spread = [200, 3000][rng.below(2)]
+  spread = one_of([200, 3000], edit rng)
   site.antenna.keep_m =
     List.filled_by(panels, _ => Length.of(Meters.units(10_000 * rng.between(200, 200 + spread))))
   site.horizon.max_loss_db = 6.0 * rng.float()
@@ -158,40 +158,38 @@ pub fn random_harness(site: Site, seed: Int) -> Harness {
   Harness.new(site, wiring, List.filled_by(site.panel_count(), _ => Size(rng.below(17))))
 }
 
-fn one_of(low: F64, usual: F64, high: F64, edit rng: Rng) -> F64 {
-  [low, usual, high][rng.below(3)]
-}
+pub fn one_of<T: Copy>(choices: [T], edit rng: Rng) -> T { choices[rng.below(choices.size)] }
 
 // Each number is at one end of its range, or else ordinary.
 pub fn extreme_site(seed: Int) -> Site {
   var rng = random.new(seed), site = ridge()
-  center_mhz = one_of(0.000002, 569.0, 1e6, edit rng)
+  center_mhz = one_of([0.000002, 569.0, 1e6], edit rng)
   site.channel = Channel { center_mhz, width_mhz: max(center_mhz * 0.999 * rng.float(), 0.000001) }
-  site.power_kw = one_of(0.000001, 1.0, 1e6, edit rng)
-  site.target_dbu = one_of(-300.0, 98.0, 300.0, edit rng)
+  site.power_kw = one_of([0.000001, 1.0, 1e6], edit rng)
+  site.target_dbu = one_of([-300.0, 98.0, 300.0], edit rng)
 
   lengths: List<Length> = [0.000001, 2.05, 10_000]
-  height_m = one_of(0.000002, 220.0, 1e6, edit rng)
+  height_m = one_of([0.000002, 220.0, 1e6], edit rng)
   site.antenna = Antenna {
     height_m,
-    spacing_m: max(height_m * one_of(0.0, 0.005, 0.999, edit rng), 0.000001),
-    panel_gain_dbd: one_of(-300.0, 8.0, 300.0, edit rng),
+    spacing_m: max(height_m * one_of([0.0, 0.005, 0.999], edit rng), 0.000001),
+    panel_gain_dbd: one_of([-300.0, 8.0, 300.0], edit rng),
     panel_pattern: [(0.0, F64(rng.below(2))), (90.0, F64(rng.below(2)))],
-    reach_m: List.filled_by(rng.between(2, 3), _ => lengths[rng.below(3)]),
+    reach_m: List.filled_by(rng.between(2, 3), _ => one_of(lengths, edit rng)),
   }
 
   for edit divider in site.dividers {
-    divider.shares[0] = one_of(0.000001, 1.0, 1e6, edit rng)
-    divider.loss_db = one_of(0.0, 0.05, 300.0, edit rng)
-    divider.delay_ns = one_of(0.0, 0.9, 1e6, edit rng)
+    divider.shares[0] = one_of([0.000001, 1.0, 1e6], edit rng)
+    divider.loss_db = one_of([0.0, 0.05, 300.0], edit rng)
+    divider.delay_ns = one_of([0.0, 0.9, 1e6], edit rng)
   }
 
-  site.cable.velocity_factor = one_of(0.01, 0.88, 1.0, edit rng)
-  site.cable.loss_db_per_100m = one_of(0.0, 2.9, 300.0, edit rng)
-  site.cable.step_m = lengths[rng.below(3)]
-  site.horizon.max_loss_db = one_of(0.0, 1.5, 300.0, edit rng)
+  site.cable.velocity_factor = one_of([0.01, 0.88, 1.0], edit rng)
+  site.cable.loss_db_per_100m = one_of([0.0, 2.9, 300.0], edit rng)
+  site.cable.step_m = one_of(lengths, edit rng)
+  site.horizon.max_loss_db = one_of([0.0, 1.5, 300.0], edit rng)
   if rng.chance(0.7) {
-    site.horizon.degrees_below = one_of(-90.0, 0.0, 90.0, edit rng)
+    site.horizon.degrees_below = one_of([-90.0, 0.0, 90.0], edit rng)
   }
 
   for edit neighborhood in site.neighborhoods { neighborhood.places = [extreme_place(edit rng)] }
@@ -216,7 +214,7 @@ pub fn extreme_site_with_stretches(seed: Int) -> Site {
 
 fn extreme_place(edit rng: Rng) -> Place {
   Place {
-    distance_m: one_of(0.000001, 1000.0, 1e6, edit rng),
-    height_m: one_of(-100_000.0, 0.0, 100_000.0, edit rng),
+    distance_m: one_of([0.000001, 1000.0, 1e6], edit rng),
+    height_m: one_of([-100_000.0, 0.0, 100_000.0], edit rng),
   }
 }

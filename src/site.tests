@@ -1,5 +1,5 @@
 import random { Rng }
-import ./samples { ridge, ridge_json, ridge_json_keeping, ridge_keeping }
+import ./samples { one_of, ridge, ridge_json, ridge_json_keeping, ridge_keeping }
 
 // Returns the complaint about the example, once a piece of it has been replaced.
 fn complaint(piece: Str, replacement: Str) -> Text {
@@ -83,8 +83,6 @@ const unseen: List<Text> = [
   "\u{feff}",
   "\u{e0041}",
 ]
-
-fn one_of(texts: [Text], edit rng: Rng) -> Text { texts[rng.below(texts.size)] }
 
 fn typed_somehow(words: Words, edit rng: Rng) -> Text {
   var name = one_of(spaces + unseen, edit rng)

@@ -1,8 +1,7 @@
 import random
-import ./coverage { Coverage }
 import ./model { Feed, apart_m }
 import ./probe { unfilled_drives }
-import ./report
+import ./printed { feeds_as_printed }
 import ./samples {
   neighborhood_at, random_harness, random_site, random_stretch, ridge, with_notches,
 }
@@ -59,9 +58,7 @@ fn check_random_stretch(seed: Int) {
   stretch = Neighborhood { name: "stretch", places: random_stretch(edit rng) }
 
   harness = random_harness(site, seed)
-  drives = harness.drives(site)
-  feeds = model.build(site, report.render(site, harness, Coverage.of(site, drives)))
-  check_dips(site, stretch, drives, feeds)
+  check_dips(site, stretch, harness.drives(site), feeds_as_printed(site, harness))
 }
 
 test "a notch is found however narrow it is, even if no float falls inside it" {
@@ -126,7 +123,7 @@ test "the part that's short is what a walk finds" (seed: u8) {
   places = random_stretch(edit rng)
   harness = random_harness(site, seed)
   drives = harness.drives(site)
-  feeds = model.build(site, report.render(site, harness, Coverage.of(site, drives)))
+  feeds = feeds_as_printed(site, harness)
   readings = model.walk(site, feeds, places, 2000)
 
   // The target is one that the field crosses.

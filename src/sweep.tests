@@ -1,4 +1,5 @@
-import random { Rng }
+import random
+import ./samples { one_of }
 
 const channel = Band { low_mhz: 566.0, high_mhz: 572.0 }
 
@@ -38,8 +39,6 @@ fn field(first: [Arrival], last: [Arrival], part: F64, mhz: F64) -> F64 {
 
   re.hypot(im)
 }
-
-fn one_of(choices: [F64], edit rng: Rng) -> F64 { choices[rng.below(choices.size)] }
 
 test "no frequency is weaker than the trough, which is as weak as it says" (seed: u16) {
   var rng = random.new(seed)
