@@ -1,14 +1,16 @@
 // Compares every figure that's printed with what the model measures, once it has built the design.
 import ./model { Feed, number, table_heading, table_rows }
-import ./site { Neighborhood, Site }
+import ./site { Neighborhood, Place, Site }
 
 pub fn check_report(site: Site, report: Str) {
   feeds = model.build(site, report)
   check_headings(site, report)
   check_dividers(site, report)
   check_cables(site, feeds, report)
-  check_margins(site, feeds, report)
+  check_margin_table(site, report)
   check_dip_table(site, report)
+  check_stretch_table(site, report)
+  check_neighborhoods(site, feeds, report)
   check_horizon(site, feeds, report)
   check_summary(site, feeds, report)
 }
@@ -53,59 +55,14 @@ fn check_cables(site: Site, feeds: [Feed], report: Str) {
   }
 }
 
-fn check_margins(site: Site, feeds: [Feed], report: Str) {
+// Each neighborhood has a row with its target, and "Covered" agrees with its printed margins.
+fn check_margin_table(site: Site, report: Str) {
   rows = table_rows(report, "MARGINS")
   expect rows.map(row => row[0]) == site.neighborhoods.map(place => "{place.name}")
-  for at, neighborhood in site.neighborhoods {
-    (row, place) = (rows[at], neighborhood.places[0])
-    target_dbu = neighborhood.target_dbu else site.target_dbu
-    expect number(row[2]) == target_dbu
+  for at, row in rows {
+    expect number(row[2]) == (site.neighborhoods[at].target_dbu else site.target_dbu)
     margins = row[4..7] + dip_rows(report).filter(dip => dip[0] == row[0]).map(dip => dip[2])
     expect row[7] == if margins.all(cell => cell.starts_with("+")) { "yes" } else { "NO" }
-    if neighborhood.places.size > 1 {
-      check_stretch(site, feeds, neighborhood, row, report)
-      continue
-    }
-
-    expect number(row[1]).is_near(model.degrees_down(site, place), 0.00501)
-
-    unfilled = model.frequencies(site)
-      .map(mhz => { model.field_dbu(site, model.perfect_feeds(site), place, mhz) })
-    check_margin(row[3], unfilled.sorted()[0] - target_dbu)
-
-    for i, mhz in model.frequencies(site) {
-      check_margin(row[4 + i], model.field_dbu(site, feeds, place, mhz) - target_dbu)
-    }
-
-    // A point's margins are from the program's own figure for a dipole.
-    shifted_dbu = target_dbu - model.dipole_rounding_db()
-    reading = model.read_meter(site, feeds, place)
-    dip = check_dip(
-      report,
-      row,
-      reading.worst_dbu - shifted_dbu,
-      reading.least_of_three() - shifted_dbu,
-    ) else continue
-    if reading.worst_dbu - target_dbu > -40.0 {
-      check_margin(dip[2], reading.worst_dbu - target_dbu)
-    } else {
-      expect number(dip[2]) < -39.99
-    }
-
-    expect is_near_worst(
-      site,
-      dip[1],
-      max(reading.worst_dbu, target_dbu - 40.0),
-      mhz => model.field_dbu(site, feeds, place, mhz),
-    )
-  }
-
-  stretches = site.neighborhoods.filter(neighborhood => neighborhood.places.size > 1)
-  expect report.contains("STRETCHES") == (stretches.size > 0)
-  if stretches.size > 0 {
-    title = "STRETCHES, at their weakest"
-    expect table_heading(report, title).join("|") == "Neighborhood|Distance m|Height m|Short %"
-    expect table_rows(report, title).map(row => row[0]) == stretches.map(one => "{one.name}")
   }
 }
 
@@ -124,6 +81,29 @@ fn check_dip_table(site: Site, report: Str) {
   names = dip_rows(report).map(row => row[0])
   expect not names.is_empty()
   expect names == site.neighborhoods.map(one => "{one.name}").filter(name => names.has(name))
+}
+
+// Just the stretches have a row, in the site's order. With none, there's no table.
+fn check_stretch_table(site: Site, report: Str) {
+  stretches = site.neighborhoods.filter(neighborhood => neighborhood.places.size > 1)
+  expect report.contains("STRETCHES") == (stretches.size > 0)
+  if stretches.size > 0 {
+    title = "STRETCHES, at their weakest"
+    expect table_heading(report, title).join("|") == "Neighborhood|Distance m|Height m|Short %"
+    expect table_rows(report, title).map(row => row[0]) == stretches.map(one => "{one.name}")
+  }
+}
+
+// Measures each neighborhood, and compares its figures in all three of those tables.
+fn check_neighborhoods(site: Site, feeds: [Feed], report: Str) {
+  rows = table_rows(report, "MARGINS")
+  for at, neighborhood in site.neighborhoods {
+    if neighborhood.places.size > 1 {
+      check_stretch(site, feeds, neighborhood, rows[at], report)
+    } else {
+      check_point(site, feeds, neighborhood, rows[at], report)
+    }
+  }
 }
 
 // Checks "Covered", and whether there's a dip, given the least margins that were measured in the
@@ -149,6 +129,53 @@ fn is_near_worst(site: Site, cell: Str, worst_db: F64, level_db: fn(F64) -> F64)
   (low, high) = (max(number(cell) - 0.05, edges[0]), min(number(cell) + 0.05, edges[2]))
   cell == number(cell).to_fixed(1)
     and model.least_between(low, high, 4, level_db) <= worst_db + 0.001
+}
+
+fn check_point(site: Site, feeds: [Feed], point: Neighborhood, row: [Text], report: Str) {
+  place = point.places[0]
+  expect number(row[1]).is_near(model.degrees_down(site, place), 0.00501)
+
+  target_dbu = point.target_dbu else site.target_dbu
+  unfilled = model.frequencies(site)
+    .map(mhz => { model.field_dbu(site, model.perfect_feeds(site), place, mhz) })
+  check_margin(row[3], unfilled.sorted()[0] - target_dbu)
+
+  for i, mhz in model.frequencies(site) {
+    check_margin(row[4 + i], model.field_dbu(site, feeds, place, mhz) - target_dbu)
+  }
+
+  check_point_dip(site, feeds, place, target_dbu, row, report)
+}
+
+fn check_point_dip(
+  site: Site,
+  feeds: [Feed],
+  place: Place,
+  target_dbu: F64,
+  row: [Text],
+  report: Str,
+) {
+  // A point's margins are from the program's own figure for a dipole.
+  shifted_dbu = target_dbu - model.dipole_rounding_db()
+  reading = model.read_meter(site, feeds, place)
+  dip = check_dip(
+    report,
+    row,
+    reading.worst_dbu - shifted_dbu,
+    reading.least_of_three() - shifted_dbu,
+  ) else return
+  if reading.worst_dbu - target_dbu > -40.0 {
+    check_margin(dip[2], reading.worst_dbu - target_dbu)
+  } else {
+    expect number(dip[2]) < -39.99
+  }
+
+  expect is_near_worst(
+    site,
+    dip[1],
+    max(reading.worst_dbu, target_dbu - 40.0),
+    mhz => model.field_dbu(site, feeds, place, mhz),
+  )
 }
 
 fn check_stretch(site: Site, feeds: [Feed], stretch: Neighborhood, row: [Text], report: Str) {
