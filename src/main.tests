@@ -132,20 +132,20 @@ test "all that the command prints is true of the design that it prints" (seed: u
   with_tool(() => check_run(site, run_command("- --starts 1 --seed {seed}", json.encode(site))))
 }
 
-test "so is what it prints about stretches" (seed: u16) with scenarios {
+test "all that the command prints about stretches is true" (seed: u16) with scenarios {
   set_time_limit(120s)
   site = random_site_with_stretches(seed)
   with_tool(() => check_run(site, run_command("- --starts 1 --seed {seed}", json.encode(site))))
 }
 
-test "so is what it prints when cables are kept" (seed: u16) with scenarios {
+test "all that the command prints is true when cables are kept" (seed: u16) with scenarios {
   set_time_limit(120s)
   plain = if seed % 4 == 0 { random_site_with_stretches(seed) } else { random_site(seed) }
   site = with_kept_cables(plain, seed)
   with_tool(() => check_run(site, run_command("- --starts 1 --seed {seed}", json.encode(site))))
 }
 
-test "so is the example's full pattern" with scenarios {
+test "the example's full pattern is true at every angle" with scenarios {
   with_tool(() => {
     run = run_command("ridge.json --starts 1 --full-pattern")
     check_run(ridge(), run)
@@ -161,16 +161,15 @@ test "the summary names just the missing delays that the design depends on" (see
   site.antenna.reach_m = List.filled(rng.between(2, 7), 3)
   for edit divider in site.dividers {
     if rng.chance(0.7) {
-      divider.delay_ns = if rng.chance(0.3) { 0.0 } else { 999.0 }
+      divider.delay_ns = if rng.chance(0.3) { 0.0 } else { none }
     }
   }
 
-  input = json.encode(site).replace(`,"delay_ns":999`, "")
   with_tool(() => {
-    report = run_command("- --starts 1 --seed {seed}", input).stdout
+    report = run_command("- --starts 1 --seed {seed}", json.encode(site)).stdout
     inner = table_rows(report, "DIVIDERS").filter(row => row[2] != "transmitter").map(row => row[1])
     names = site.dividers
-      .filter(kind => kind.delay_ns == 999.0 and inner.has(kind.name))
+      .filter(kind => kind.delay_ns is none and inner.has(kind.name))
       .map(kind => "{kind.name}")
     note = if names.is_empty() {
       ""
@@ -182,17 +181,17 @@ test "the summary names just the missing delays that the design depends on" (see
   })
 }
 
-test "any site that's accepted gets a design that can be built" (seed: u16) with scenarios {
+test "an extreme site gets a design that can be built" (seed: u16) with scenarios {
   set_time_limit(120s)
   check_extreme(extreme_site(seed))
 }
 
-test "so does one with stretches" (seed: u16) with scenarios {
+test "an extreme site with stretches gets a design that can be built" (seed: u16) with scenarios {
   set_time_limit(120s)
   check_extreme(extreme_site_with_stretches(seed))
 }
 
-test "so does one with kept cables" (seed: u16) with scenarios {
+test "an extreme site with kept cables gets a design that can be built" (seed: u16) with scenarios {
   set_time_limit(120s)
   check_extreme(with_kept_cables(extreme_site(seed), seed))
 }

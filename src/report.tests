@@ -7,7 +7,7 @@ import ./samples {
 }
 import ./search
 
-test "what's printed can be built, and measures as it says" (seed: u16) {
+test "a design that the search finds can be built, and measures as its report says" (seed: u16) {
   set_time_limit(120s)
   site = random_site(seed)
   harness = search.best_harness(site, 1, seed) else panic("the stock is enough")
@@ -15,26 +15,26 @@ test "what's printed can be built, and measures as it says" (seed: u16) {
 }
 
 // The search would never choose most of these, so their three frequencies differ far more.
-test "so does any other design" (seed: u16) {
+test "a random design measures as its report says" (seed: u16) {
   site = random_site(seed)
   audit.check_report(site, report_on(site, random_harness(site, seed)))
 }
 
 // Cables that differ by up to 30 m make dips between the three frequencies far more common.
-test "so does one whose cables are far apart in length" (seed: u16) {
+test "a design whose cables are far apart in length measures as its report says" (seed: u16) {
   set_time_limit(120s)
   plain = if seed % 4 == 0 { random_site_with_stretches(seed) } else { random_site(seed) }
   site = with_kept_cables(plain, seed)
   audit.check_report(site, report_on(site, random_harness(site, seed)))
 }
 
-test "so does a design for a site with stretches" (seed: u16) {
+test "a design for a site with stretches measures as its report says" (seed: u16) {
   set_time_limit(120s)
   site = random_site_with_stretches(seed)
   audit.check_report(site, report_on(site, random_harness(site, seed)))
 }
 
-test "so does one with two dips a few meters apart, in a notch" {
+test "a stretch with two weak spots a few meters apart, in a notch, measures as its report says" {
   site = random_site_with_stretches(255)
   audit.check_report(site, report_on(site, random_harness(site, 255)))
 }

@@ -78,7 +78,7 @@ fn two_panel_site(target_dbu: F64) -> Site {
   site
 }
 
-test "with stretches too, the search does as well as trying every design" {
+test "on a site with stretches, the search does as well as trying every design" {
   set_time_limit(120s)
   site = two_panel_site(each(80.0, 96.0, 100.0, 102.0, 110.0))
   var allowed = List<Coverage>()
@@ -119,7 +119,7 @@ test "each start is ranked by the weakest places that the report will show" (see
   expect -1e-8 < lacking - missing_field(coverage) < 3.01e-6
 }
 
-test "with kept cables too, each start is ranked by the design that it makes" (seed: u16) {
+test "with kept cables, each start is ranked by the design that it makes" (seed: u16) {
   set_time_limit(120s)
   site = with_kept_cables(random_site(seed), seed)
   draft = search_once(Problem.new(site), seed, 0) else panic("the stock is enough")
@@ -160,7 +160,7 @@ fn missing_field(coverage: Coverage) -> F64 {
   coverage.margins.sum(margins => max(1.0 - F64(10).pow(margins.worst_db / 20.0), 0.0))
 }
 
-test "those that can't be covered are brought as close as the horizon's limit allows" {
+test "neighborhoods that can't be covered are brought as close as the horizon's limit allows" {
   site = small_site(each(108.0, 115.0))
   allowed = every_design(site).filter(design => design.keeps_horizon(site))
   best = allowed.min_by(design => (-design.covered_count(), missing_field(design)))
@@ -430,7 +430,7 @@ test "one cable is as short as it can be, and none is longer than those that are
   check_longest(site, harness)
 }
 
-test "nor is one longer than those that are tried past a kept cable" (seed: u16) {
+test "no cable is longer than those that are tried past a kept one" (seed: u16) {
   set_time_limit(120s)
   site = with_kept_cables(random_site(seed), seed)
   check_longest(site, best_harness(site, 1, seed) else panic("the stock is enough"))

@@ -44,7 +44,7 @@ test "two dividers can't have names that print the same" {
   expect complaint("70/30", second) == "accepted"
 }
 
-test "nor names that differ in a zero-width space, a kind of space or how a letter is encoded" {
+test "dividers' names can't differ only in their spaces, or in how a letter is encoded" {
   (first, second) =
     each((`split`, `split\u200b`), (`main split`, `main\u00a0split`), (`50 \u2126`, `50 \u03a9`))
   renamed = ridge_json.replace("even 2-way", first).replace("70/30", second)
@@ -161,7 +161,7 @@ test "a malformed stretch is refused, by its position and its name" {
   expect message.ends_with(`(in the stretch "Old Town")`)
 }
 
-test "so is a stretch that's given with either of a point's fields" {
+test "a stretch that's given with either of a point's fields is refused" {
   field =
     each(`"distance_m": 1550`, `"height_m": 12`, old_town, `"height_m": null`, `"distance_m": 0`)
   message = complaint(old_town, field + `, "stretch": ` + each("[[1200, 10], [2000, 10]]", "null"))
@@ -226,7 +226,7 @@ test "a kept cable's length is a number in the range of a reach" {
   expect second_kept_complaint(entry).starts_with("antenna.keep_m[1]: ")
 }
 
-test "like a reach, it's read exactly even in quotes" {
+test "a reach or a kept cable's length is read exactly, even in quotes" {
   expect complaint("[5.2,", `["5.2",`) == "accepted"
   expect ridge_keeping(`["5.27", null, null, null, null, null, null, null]`).kept_length(0) == 5.27
 }
@@ -247,7 +247,7 @@ test "a site is refused if its delays span over 1,000 cycles of the channel's wi
   expect complaint(piece, refused) == too_costly
 }
 
-test "a kept cable and the stack's height count toward that, but a divider that's out of stock doesn't" {
+test "a site's delays count a kept cable and the stack's height, but no divider that's out of stock" {
   wide = ridge_json_keeping("[10000, null, null, null, null, null, null, null]")
   expect complaint(ridge_json, wide.replace(`"width_mhz": 6`, `"width_mhz": 26`)) == "accepted"
   expect complaint(ridge_json, wide.replace(`"width_mhz": 6`, `"width_mhz": 27`)) == too_costly

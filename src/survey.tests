@@ -106,7 +106,7 @@ test "a field that's the same all along a stretch doesn't take millions of piece
     < 20_000
 }
 
-test "nor does a long one where two waves all but cancel, at one frequency or another" {
+test "a long stretch where two waves all but cancel doesn't take millions of pieces" {
   var site = ridge()
   site.antenna.reach_m = [2.0, 2.0]
   site.antenna.panel_pattern = [(0.0, 1.0), (90.0, 1.0)]
