@@ -24,20 +24,6 @@ test "a cable that would be too short gains a wavelength, which is 46.4 steps" {
   expect draft.spare_steps[0] == 43
 }
 
-test "cables may run two wavelengths past the longest reach, or 16 steps if that's more" {
-  var site = ridge()
-  expect Problem.new(site).max_spare_steps[..4] == [93, 198, 303, 408]
-
-  site.cable.step_m = 0.25
-  expect Problem.new(site).max_spare_steps[..4] == [16, 20, 24, 28]
-}
-
-test "cables may run as far past the longest kept cable, if that's longer than every reach" {
-  (length, most) = each(("4.5", [93, 303, 408]), ("9", [473, 683, 788]))
-  problem = Problem.new(ridge_keeping("[null, {length}, null, null, null, null, null, null]"))
-  expect [0, 2, 3].map(panel => problem.max_spare_steps[panel]) == most
-}
-
 test "a draft with a kept cable isn't trimmed" {
   problem = Problem.new(ridge_keeping("[null, 9, null, null, null, null, null, null]"))
   var draft = Draft.new(problem, ridge_wiring())

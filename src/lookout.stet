@@ -5,8 +5,9 @@
 // post, but may be weaker between them, so each survey puts a new post on the dip that it finds.
 // It does the same for a dip between the three frequencies, at the horizon or in any neighborhood.
 import ./dips { Dips }
-import ./draft { Draft, Problem }
+import ./draft { Draft }
 import ./probe { Probe, degrees_down_to, degrees_spanned }
+import ./problem { Problem }
 import ./site { Neighborhood, Place, Site }
 import ./survey { caution_db }
 import ./wave { Band, Ray, Wave, power_ratio }

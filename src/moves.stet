@@ -1,8 +1,9 @@
 // The random changes that the search tries.
 import math { tau }
 import random { Rng }
-import ./draft { Draft, Problem }
+import ./draft { Draft }
 import ./harness { Signal, output_signals }
+import ./problem { Problem }
 import ./site { Site }
 import ./trees { swapped }
 import ./wiring { Wiring }

@@ -2,10 +2,11 @@
 // kept and there are few enough wirings, it tries them all.
 import parallel
 import random { Rng }
-import ./draft { Draft, Problem }
+import ./draft { Draft }
 import ./harness { Harness, can_be_built, keeps_cables, output_signals }
 import ./lookout { Lookout }
 import ./moves { log_uniform }
+import ./problem { Problem }
 import ./site { Site, kept_cables_fit }
 import ./trees
 import ./wiring { Wiring }
@@ -71,8 +72,9 @@ fn wirings_to_try(site: Site) -> List<Wiring>? {
 fn best_wired(problem: Problem, wirings: [Wiring], batch_size: Int) -> Draft? {
   require batch_size >= 1
 
+  lookout = Lookout.new(problem.site)
   drafts = parallel.filled_by(wirings.size.ceil_div(batch_size), batch => {
-    best_in_batch(problem, wirings[batch * batch_size..].first_items(batch_size))
+    best_in_batch(problem, lookout, wirings[batch * batch_size..].first_items(batch_size))
   })
 
   best_of(problem.site, drafts)
@@ -80,9 +82,9 @@ fn best_wired(problem: Problem, wirings: [Wiring], batch_size: Int) -> Draft? {
 
 // A survey never finds a draft stronger than a glance or a scan does, so a wiring that's no better
 // than the best at one of those needs no survey.
-fn best_in_batch(problem: Problem, wirings: [Wiring]) -> Draft? {
+fn best_in_batch(problem: Problem, fresh: Lookout, wirings: [Wiring]) -> Draft? {
   site = problem.site
-  var best: Draft? = none, lookout = copy problem.lookout
+  var best: Draft? = none, lookout = copy fresh
   for wiring in wirings {
     var trial = Draft.new(problem, wiring)
     if best is some(leader) {
@@ -102,16 +104,19 @@ fn best_draft(problem: Problem, starts: Int, seed: Int, batch_size: Int) -> Draf
 
   // No start is forgotten, whichever batch it's in.
   claim every start in 0..starts {
-    is_no_worse(problem.site, result, search_once(problem, seed, start))
+    is_no_worse(problem.site, result, search_once(problem, Lookout.new(problem.site), seed, start))
   }
 
   site = problem.site
+  lookout = Lookout.new(site)
   var best: Draft? = none
   for first in 0..starts by batch_size {
-    invariant every start in 0..first { is_no_worse(site, best, search_once(problem, seed, start)) }
+    invariant every start in 0..first {
+      is_no_worse(site, best, search_once(problem, lookout, seed, start))
+    }
 
     drafts = parallel.filled_by(min(batch_size, starts - first), start => {
-      search_once(problem, seed, first + start)
+      search_once(problem, lookout, seed, first + start)
     })
 
     spec earlier = best
@@ -120,15 +125,15 @@ fn best_draft(problem: Problem, starts: Int, seed: Int, batch_size: Int) -> Draf
     best = best_of(site, candidates)
 
     prove every start in first..first + batch.size {
-      is_no_worse(site, best, search_once(problem, seed, start))
+      is_no_worse(site, best, search_once(problem, lookout, seed, start))
     } by {
-      prove identical(candidates[1 + start - first], search_once(problem, seed, start))
+      prove identical(candidates[1 + start - first], search_once(problem, lookout, seed, start))
     }
 
     prove every start in 0..first {
-      is_no_worse(site, best, search_once(problem, seed, start))
+      is_no_worse(site, best, search_once(problem, lookout, seed, start))
     } by {
-      no_worse_is_transitive(site, best, earlier, search_once(problem, seed, start))
+      no_worse_is_transitive(site, best, earlier, search_once(problem, lookout, seed, start))
     }
   }
 
@@ -200,8 +205,8 @@ fn Weighting.cost(self, site: Site, draft: Draft) -> F64 {
   loss_db + @neighborhood_db * (lacking + excess_weight * excess_db(site, loss_db))
 }
 
-fn search_once(problem: Problem, seed: Int, start: Int) -> Draft? {
-  var rng = random.stream(seed, start), lookout = copy problem.lookout
+fn search_once(problem: Problem, fresh: Lookout, seed: Int, start: Int) -> Draft? {
+  var rng = random.stream(seed, start), lookout = copy fresh
   var drawn = Draft.new(problem, try trees.draw(problem.site, edit rng))
   drawn.powers = lookout.survey(problem, drawn)
 

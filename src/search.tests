@@ -110,7 +110,8 @@ test "on the example's tower, a long stretch is filled for under 0.7 dB" {
 test "each start is ranked by the weakest places that the report will show" (seed: u16) {
   set_time_limit(120s)
   site = random_site_with_stretches(seed)
-  draft = search_once(Problem.new(site), seed, 0) else panic("the stock is enough")
+  draft =
+    search_once(Problem.new(site), Lookout.new(site), seed, 0) else panic("the stock is enough")
   coverage = Coverage.of(site, draft.finish(site).drives(site))
   (_, uncovered, lacking, _) = rank(site, draft)
   expect uncovered == F64(site.neighborhoods.size - coverage.covered_count())
@@ -122,7 +123,8 @@ test "each start is ranked by the weakest places that the report will show" (see
 test "with kept cables, each start is ranked by the design that it makes" (seed: u16) {
   set_time_limit(120s)
   site = with_kept_cables(random_site(seed), seed)
-  draft = search_once(Problem.new(site), seed, 0) else panic("the stock is enough")
+  draft =
+    search_once(Problem.new(site), Lookout.new(site), seed, 0) else panic("the stock is enough")
   expect draft.drives == draft.finish(site).drives(site)
 }
 
@@ -458,7 +460,7 @@ test "the best of all the starts is kept, however they're batched" {
   site = ridge()
   problem = Problem.new(site)
   ranks = List.filled_by(5, start => {
-    rank(site, search_once(problem, 2, start) else panic("the stock is enough"))
+    rank(site, search_once(problem, Lookout.new(site), 2, start) else panic("the stock is enough"))
   })
 
   // Each start differs, and the last isn't the best, so it would show if any were forgotten.
