@@ -14,11 +14,8 @@ pub type Draft {
   outputs: List<Signal>,
   slowest_ns: F64,  // the longest delay among the outputs
   pub readonly drives: List<Ray>,
-  received: List<Wave>,  // by each of the problem's probes
-
-  // The weakest power that's known at the horizon, at each point and then on each stretch. The
-  // search gets these from a Lookout after each change.
-  pub powers: List<F64> = [],
+  pub readonly at_horizon: Wave,
+  pub readonly at_points: List<Wave>,
 }
 
 // Starts with cables that put all the panels in phase at the horizon.
@@ -35,7 +32,8 @@ pub fn Draft.new(problem: Problem, wiring: Wiring) -> Draft {
     outputs,
     slowest_ns: longest_delay_ns(outputs),
     drives: List.filled(outputs.size, Ray.zero()),
-    received: List.filled(problem.probes.size, Wave.zero()),
+    at_horizon: Wave.zero(),
+    at_points: List.filled(problem.points.size, Wave.zero()),
   }
 
   latest_ns = arrivals_ns.max() else panic("a site has panels")
@@ -65,7 +63,8 @@ pub fn Draft.recut(edit self, problem: Problem, panel: Int, wanted_spare_steps: 
   spare_steps = problem.kept_spare_steps[panel] else wanted_spare_steps
   drive = at_panel(problem.site, @outputs[panel], panel, spare_steps).ray(problem.site.channel)
   change = drive.wave.minus(@drives[panel].wave)
-  for at, target in problem.probes { @received[at].add_through(change, target.paths[panel].wave) }
+  @at_horizon.add_through(change, problem.horizon.paths[panel].wave)
+  for at, point in problem.points { @at_points[at].add_through(change, point.paths[panel].wave) }
   @drives[panel] = drive
   @spare_steps[panel] = spare_steps
 }
@@ -108,14 +107,6 @@ pub fn Draft.trim(edit self, problem: Problem) {
   if common == 0 or problem.site.keeps_a_cable() { return }
   for panel in 0..@spare_steps.size { @recut(problem, panel, @spare_steps[panel] - common) }
 }
-
-// At the horizon and at each point, at the worst of the three frequencies.
-pub fn Draft.probed_powers(self) -> List<F64> { @received.map(wave => wave.weakest_power()) }
-
-pub fn Draft.horizon_loss_db(self) -> F64 { -10.0 * @powers[0].log10() }
-
-// Adds up a score for each neighborhood, given its weakest power, where its target is 1.
-pub fn Draft.total(self, score: fn(F64) -> F64) -> F64 { @powers[1..].sum(score) }
 
 pub fn Draft.finish(self, site: Site) -> Harness {
   proved require kept_cables_fit(site)

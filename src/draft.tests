@@ -14,7 +14,7 @@ test "a new draft loses only what its hardware does" {
   expect draft.finish(ridge()).lengths == [5.2, 5.21, 5.21, 5.22, 5.23, 5.23, 5.24, 5.25]
 
   // The dividers lose 0.13 dB, the cables 0.15, and the uneven split 0.18.
-  expect (-10.0 * draft.probed_powers()[0].log10()).is_near(0.47, 0.01)
+  expect (-10.0 * draft.at_horizon.weakest_power().log10()).is_near(0.47, 0.01)
 }
 
 test "a cable that would be too short gains a wavelength, which is 46.4 steps" {
@@ -94,11 +94,11 @@ test "after any changes, the running sums agree with the finished harness" (chan
   }
 
   coverage = Coverage.of(site, draft.finish(site).drives(site))
-  expect (-10.0 * draft.probed_powers()[0].log10()).is_near(
+  expect (-10.0 * draft.at_horizon.weakest_power().log10()).is_near(
     coverage.horizon_loss.db.sorted()[2],
     1e-6,
   )
-  for at, received in draft.received[1..] {
+  for at, received in draft.at_points {
     for i in 0..3 {
       expect received.levels_db()[i].is_near(coverage.margins[at].db[i], 1e-6)
     }

@@ -6,6 +6,7 @@
 // It does the same for a dip between the three frequencies, at the horizon or in any neighborhood.
 import ./dips { Dips }
 import ./draft { Draft }
+import ./powers { Powers }
 import ./probe { Probe, degrees_down_to, degrees_spanned }
 import ./problem { Problem }
 import ./site { Neighborhood, Place, Site }
@@ -22,12 +23,23 @@ const suspects_per_stretch = 8
 // time.
 const glances_per_piece = 2
 
-// Each result is a list of the weakest powers that it sees, as `Draft.powers` has them.
+// A draft, and what a lookout saw of it. Other modules can't change either, so the two always
+// agree.
+pub type Assessed { pub readonly draft: Draft, pub readonly powers: Powers }
+
 pub type Lookout {
-  watches: List<Watch>,
-  dips: List<Dips>,   // for each of those powers
-  drives: List<Ray>,  // that the watches' and the dips' running sums are for
+  horizon: Spot,
+  points: List<Spot>,
+  stretches: List<Watch>,
+  drives: List<Ray>,  // that the spots' and the watches' running sums are for
   glances_to_wait: Int = 0,
+}
+
+// The horizon, or a point. Each draft has its own sums there at the three frequencies.
+type Spot {
+  probe: Probe,
+  enough: F64,  // a power at which being any stronger doesn't matter
+  dips: Dips = Dips.new(),
 }
 
 type Watch {
@@ -35,114 +47,104 @@ type Watch {
   paths: List<List<Wave>>,  // from each panel to each post
   received: List<Wave> = [],
   suspects: List<Int> = [],  // the posts that have lately been the weakest
+  dips: Dips = Dips.new(),
 }
 
-pub fn Lookout.new(site: Site) -> Lookout {
+pub fn Lookout.new(problem: Problem) -> Lookout {
+  site = problem.site
   drives = List.filled(site.panel_count(), Ray.zero())
-  stretches = site.neighborhoods.filter(neighborhood => neighborhood.is_stretch())
-  steps_per_sine = post_density(site, stretches)
-  var watches = List<Watch>()
-  for stretch in stretches {
-    var watch = Watch { stretch, paths: List.filled(drives.size, []) }
-    for place in first_posts(site, stretch, steps_per_sine) { watch.add_post(site, drives, place) }
-    watches.push(watch)
-  }
+  steps_per_sine = post_density(site, site.stretches())
 
-  Lookout { watches, dips: List.filled(1 + site.neighborhoods.size, Dips.new()), drives }
+  // The less that the horizon loses the better, but a neighborhood only has to meet its target.
+  Lookout {
+    horizon: Spot { probe: problem.horizon, enough: F64.infinity() },
+    points: problem.points.map(probe => Spot { probe, enough: 1.0 }),
+    stretches: site.stretches().map(stretch => Watch.new(site, stretch, drives, steps_per_sine)),
+    drives,
+  }
 }
 
-// A glance sees all that a scan would.
-pub fn Lookout.is_idle(self) -> Bool { @watches.is_empty() and @dips.all(dips => dips.is_empty()) }
 pub fn Lookout.can_afford_survey(self) -> Bool { @glances_to_wait <= 0 }
+
+// Returns none unless the draft passes the test. Only one that passes at a glance is worth a scan.
+pub fn Lookout.screen(edit self, take draft: Draft, passes: fn(Powers) -> Bool) -> Assessed? {
+  glanced = @glance(draft)
+  if not passes(glanced) { return none }
+  if @sees_all_at_a_glance() { return Assessed { draft, powers: glanced } }
+  scanned = @scan(draft)
+  if passes(scanned.powers) { scanned } else { none }
+}
+
+// A scan would add nothing to a glance.
+fn Lookout.sees_all_at_a_glance(self) -> Bool {
+  @stretches.is_empty() and @horizon.dips.is_empty() and @points.all(point => point.dips.is_empty())
+}
 
 // Looks at the three frequencies, and on a stretch at just the suspects, which is enough to rule
 // out most bad drafts.
-pub fn Lookout.glance(edit self, draft: Draft) -> List<F64> {
+fn Lookout.glance(edit self, draft: Draft) -> Powers {
   @glances_to_wait -= 1
-  var powers = draft.probed_powers()
-  if @watches.is_empty() { return powers }
-  changes = changed_panels(@drives, draft.drives)
-    .map(panel => (panel, draft.drives[panel].wave.minus(@drives[panel].wave)))
-  for watch in @watches {
-    var weakest = F64.infinity()
-    for post in watch.suspects {
-      var received = copy watch.received[post]
-      for (panel, change) in changes { received.add_through(change, watch.paths[panel][post]) }
-      weakest = min(weakest, received.weakest_power())
-    }
-
-    powers.push(weakest)
+  var stretches = List<F64>()
+  if not @stretches.is_empty() {
+    changes = changed_panels(@drives, draft.drives)
+      .map(panel => (panel, draft.drives[panel].wave.minus(@drives[panel].wave)))
+    stretches = @stretches.map(watch => watch.glance(changes))
   }
 
-  powers
+  Powers {
+    look: :glance,
+    horizon: draft.at_horizon.weakest_power(),
+    points: draft.at_points.map(wave => wave.weakest_power()),
+    stretches,
+  }
 }
 
 // Looks at every post, and every dip.
-pub fn Lookout.scan(edit self, draft: Draft) -> List<F64> {
+pub fn Lookout.scan(edit self, take draft: Draft) -> Assessed {
   changed = changed_panels(@drives, draft.drives)
-  var powers = draft.probed_powers()
-  for edit watch in @watches {
-    for panel in changed {
-      change = draft.drives[panel].wave.minus(@drives[panel].wave)
-      for post, path in watch.paths[panel] { watch.received[post].add_through(change, path) }
-    }
-
-    post = watch.received.find_min_by(wave => wave.weakest_power()) else panic("there are posts")
-    powers.push(watch.received[post].weakest_power())
-    if watch.suspects.has(post) { continue }
-    watch.suspects.push(post)
-    if watch.suspects.size > suspects_per_stretch { _ = watch.suspects.remove(0) }
-  }
-
-  for at in 0..powers.size {
-    powers[at] = min(powers[at], @dips[at].weakest_power(draft.drives, changed))
+  powers = Powers {
+    look: :scan,
+    horizon: @horizon.scan(draft.at_horizon, draft.drives, changed),
+    points: List.filled_by(
+      @points.size,
+      at => @points[at].scan(draft.at_points[at], draft.drives, changed),
+    ),
+    stretches: List.filled_by(
+      @stretches.size,
+      at => @stretches[at].scan(@drives, draft.drives, changed),
+    ),
   }
 
   for panel in changed { @drives[panel] = draft.drives[panel] }
-  powers
+  Assessed { draft, powers }
 }
 
 // Looks at every place and every frequency, as the report will.
-pub fn Lookout.survey(edit self, problem: Problem, draft: Draft) -> List<F64> {
-  (site, band) = (problem.site, Band.whole(problem.site.channel))
-  var powers = @scan(draft)
-  var pieces = 0, slices = 0
-  for at, probe in problem.probes {
-    swept = probe.weakest(site, @drives)
-    slices += swept.slices_tried
-    power = swept.trough.amplitude.powi(2)
-
-    // The less that the horizon loses the better, but a neighborhood only has to meet its target.
-    is_news = power < powers[at] and (at == 0 or power < 1.0)
-    if is_news and band.has_inside(swept.trough.mhz) {
-      @dips[at].add(probe, swept.trough.mhz, @drives)
-    }
-
-    powers[at] = power
+pub fn Lookout.survey(edit self, site: Site, take draft: Draft) -> Assessed {
+  scanned = @scan(draft)
+  seen = scanned.powers
+  var work = Work {}
+  powers = Powers {
+    look: :survey,
+    horizon: @horizon.survey(site, @drives, seen.horizon, edit work),
+    points: List.filled_by(
+      @points.size,
+      at => @points[at].survey(site, @drives, seen.points[at], edit work),
+    ),
+    stretches: List.filled_by(
+      @stretches.size,
+      at => @stretches[at].survey(site, @drives, seen.stretches[at], edit work),
+    ),
   }
 
-  for index, edit watch in @watches {
-    at = problem.probes.size + index
-    dip = survey.weakest(site, watch.stretch, @drives, band, :rough)
-    pieces += dip.pieces_tried
-    slices += dip.slices_tried
-    power = power_ratio(dip.margin_db)
-    if power < min(powers[at], 1.0) {
-      if band.has_inside(dip.mhz) {
-        @dips[at].add(cautious_probe(site, watch.stretch, dip.place), dip.mhz, @drives)
-      } else {
-        watch.add_post(site, @drives, dip.place)
-      }
-    }
-
-    powers[at] = power
-  }
-
-  // A slice's time goes by the number of panels, and a glance's by the number of points as well.
-  panels = site.panel_count()
-  @glances_to_wait = glances_per_piece * pieces + slices * panels / (panels + problem.probes.size)
-  powers
+  // A slice's time goes by the number of panels, and a glance's by the number of spots as well.
+  (panels, spots) = (site.panel_count(), 1 + @points.size)
+  @glances_to_wait = glances_per_piece * work.pieces + work.slices * panels / (panels + spots)
+  Assessed { draft: scanned.draft, powers }
 }
+
+// How many pieces of stretches, and slices of the channel, a survey has tried.
+data Work { pieces: Int = 0, slices: Int = 0 }
 
 fn changed_panels(before: [Ray], after: [Ray]) -> List<Int> {
   var changed = List<Int>()
@@ -151,6 +153,73 @@ fn changed_panels(before: [Ray], after: [Ray]) -> List<Int> {
   }
 
   changed
+}
+
+fn Spot.scan(edit self, received: Wave, drives: [Ray], changed: [Int]) -> F64 {
+  min(received.weakest_power(), @dips.weakest_power(drives, changed))
+}
+
+// Remembers where it's weakest, if that matters and the scan missed it.
+fn Spot.survey(edit self, site: Site, drives: [Ray], scanned: F64, edit work: Work) -> F64 {
+  swept = @probe.weakest(site, drives)
+  work.slices += swept.slices_tried
+  power = swept.trough.amplitude.powi(2)
+  if power < min(scanned, @enough) and Band.whole(site.channel).has_inside(swept.trough.mhz) {
+    @dips.add(@probe, swept.trough.mhz, drives)
+  }
+
+  power
+}
+
+fn Watch.new(site: Site, stretch: Neighborhood, drives: [Ray], steps_per_sine: F64) -> Watch {
+  var watch = Watch { stretch, paths: List.filled(drives.size, []) }
+  for place in first_posts(site, stretch, steps_per_sine) { watch.add_post(site, drives, place) }
+  watch
+}
+
+// Each change is a panel, and how its wave differs from the one in the running sums.
+fn Watch.glance(self, changes: [(Int, Wave)]) -> F64 {
+  var weakest = F64.infinity()
+  for post in @suspects {
+    var received = copy @received[post]
+    for (panel, change) in changes { received.add_through(change, @paths[panel][post]) }
+    weakest = min(weakest, received.weakest_power())
+  }
+
+  weakest
+}
+
+fn Watch.scan(edit self, before: [Ray], after: [Ray], changed: [Int]) -> F64 {
+  for panel in changed {
+    change = after[panel].wave.minus(before[panel].wave)
+    for post, path in @paths[panel] { @received[post].add_through(change, path) }
+  }
+
+  post = @received.find_min_by(wave => wave.weakest_power()) else panic("there are posts")
+  if not @suspects.has(post) {
+    @suspects.push(post)
+    if @suspects.size > suspects_per_stretch { _ = @suspects.remove(0) }
+  }
+
+  min(@received[post].weakest_power(), @dips.weakest_power(after, changed))
+}
+
+// Remembers where it's weakest, if that's under its target and the scan missed it.
+fn Watch.survey(edit self, site: Site, drives: [Ray], scanned: F64, edit work: Work) -> F64 {
+  band = Band.whole(site.channel)
+  dip = survey.weakest(site, @stretch, drives, band, :rough)
+  work.pieces += dip.pieces_tried
+  work.slices += dip.slices_tried
+  power = power_ratio(dip.margin_db)
+  if power < min(scanned, 1.0) {
+    if band.has_inside(dip.mhz) {
+      @dips.add(cautious_probe(site, @stretch, dip.place), dip.mhz, drives)
+    } else {
+      @add_post(site, drives, dip.place)
+    }
+  }
+
+  power
 }
 
 // A post errs as low as a survey, so that the two agree on whether it's covered.

@@ -1,5 +1,6 @@
 import random
 import ./coverage { Coverage }
+import ./powers { Look }
 import ./samples {
   neighborhood_at, random_harness, random_site_with_stretches, ridge, ridge_wiring,
   with_kept_cables,
@@ -11,6 +12,12 @@ fn random_draft(problem: Problem, seed: Int) -> Draft {
   draft
 }
 
+// Checks that the powers are marked as coming from that look, and gives them as one list.
+fn listed(powers: Powers, look: Look) -> List<F64> {
+  expect powers.look == look
+  [powers.horizon] + powers.points + powers.stretches
+}
+
 test "a glance is no weaker than a scan, nor a scan than a survey, which the report agrees with" (
   seed: u16,
 ) {
@@ -19,13 +26,13 @@ test "a glance is no weaker than a scan, nor a scan than a survey, which the rep
   if seed % 2 == 1 { site = with_kept_cables(site, seed) }
   site.neighborhoods.sort_by(neighborhood => neighborhood.is_stretch())
   problem = Problem.new(site)
-  var lookout = Lookout.new(site)
+  var lookout = Lookout.new(problem)
   for design in 0..4 {
     draft = random_draft(problem, seed + design)
-    glanced = lookout.glance(draft)
-    scanned = lookout.scan(draft)
-    surveyed = lookout.survey(problem, draft)
-    rescanned = lookout.scan(draft)
+    glanced = listed(lookout.glance(draft), :glance)
+    scanned = listed(lookout.scan(draft).powers, :scan)
+    surveyed = listed(lookout.survey(site, draft).powers, :survey)
+    rescanned = listed(lookout.scan(draft).powers, :scan)
     coverage = Coverage.of(site, draft.finish(site).drives(site))
     for at, db in [-coverage.horizon_loss.worst_db] + coverage.margins.map(one => one.worst_db) {
       expect glanced[at] >= scanned[at] * 0.99999 and scanned[at] >= surveyed[at] * 0.99999
@@ -60,8 +67,8 @@ test "after a survey, the next has to wait" {
 
   problem = Problem.new(site)
   draft = Draft.new(problem, ridge_wiring())
-  var lookout = Lookout.new(site)
-  _ = lookout.survey(problem, draft)
+  var lookout = Lookout.new(problem)
+  _ = lookout.survey(site, draft)
   expect not lookout.can_afford_survey()
   for _ in 0..10_000 { _ = lookout.glance(draft) }
   expect lookout.can_afford_survey()

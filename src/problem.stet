@@ -15,7 +15,8 @@ pub type Problem {
   pub readonly max_spare_steps: List<Int>,  // for a panel that's on the slowest output
   pub readonly kept_spare_steps: List<Size?>,
   pub readonly step_ns: F64,
-  pub readonly probes: List<Probe>,  // the horizon, and then each neighborhood that's a point
+  pub readonly horizon: Probe,
+  pub readonly points: List<Probe>,
 }
 
 pub fn Problem.new(site: Site) -> Problem {
@@ -30,17 +31,19 @@ pub fn Problem.new(site: Site) -> Problem {
   longest = ((shortest + kept.filter_map(steps => steps)).max() else panic("a site has panels"))
     + max(whole(spare_wavelengths * steps_per_wavelength), min_length_choices)
 
-  var probes: List<Probe> = [Probe.horizon(site)]
-  for neighborhood in site.neighborhoods {
-    if neighborhood.is_stretch() { continue }
-    probes.push(Probe.at(site, neighborhood, neighborhood.places[0]))
-  }
-
   max_spare_steps = shortest.map(steps => longest - steps)
   kept_spare_steps =
     List.filled_by(kept.size, panel => { kept[panel].map(steps => Size(steps - shortest[panel])) })
 
-  Problem { site, steps_per_wavelength, max_spare_steps, kept_spare_steps, step_ns, probes }
+  Problem {
+    site,
+    steps_per_wavelength,
+    max_spare_steps,
+    kept_spare_steps,
+    step_ns,
+    horizon: Probe.horizon(site),
+    points: site.points().map(point => Probe.at(site, point, point.places[0])),
+  }
 }
 
 pub fn whole(steps: F64) -> Int {

@@ -4,8 +4,9 @@ import parallel
 import random { Rng }
 import ./draft { Draft }
 import ./harness { Harness, can_be_built, keeps_cables, output_signals }
-import ./lookout { Lookout }
+import ./lookout { Assessed, Lookout }
 import ./moves { log_uniform }
+import ./powers { Powers }
 import ./problem { Problem }
 import ./site { Site, kept_cables_fit }
 import ./trees
@@ -45,12 +46,12 @@ pub fn best_harness(site: Site, starts: Int, seed: Int) -> Harness? {
     none => best_draft(problem, starts, seed, starts_per_batch)
   }
 
-  (try best).finish(site)
+  (try best).draft.finish(site)
 }
 
-spec fn is_made_from(site: Site, made: Harness?, best: Draft?) -> Bool {
-  draft = best else return made is none
-  made is some(harness) and identical(harness, draft.finish(site))
+spec fn is_made_from(site: Site, made: Harness?, best: Assessed?) -> Bool {
+  found = best else return made is none
+  made is some(harness) and identical(harness, found.draft.finish(site))
 }
 
 // Returns none if a cable has to be chosen, or there are too many wirings to try them all.
@@ -69,10 +70,10 @@ fn wirings_to_try(site: Site) -> List<Wiring>? {
   wirings
 }
 
-fn best_wired(problem: Problem, wirings: [Wiring], batch_size: Int) -> Draft? {
+fn best_wired(problem: Problem, wirings: [Wiring], batch_size: Int) -> Assessed? {
   require batch_size >= 1
 
-  lookout = Lookout.new(problem.site)
+  lookout = Lookout.new(problem)
   drafts = parallel.filled_by(wirings.size.ceil_div(batch_size), batch => {
     best_in_batch(problem, lookout, wirings[batch * batch_size..].first_items(batch_size))
   })
@@ -82,34 +83,34 @@ fn best_wired(problem: Problem, wirings: [Wiring], batch_size: Int) -> Draft? {
 
 // A survey never finds a draft stronger than a glance or a scan does, so a wiring that's no better
 // than the best at one of those needs no survey.
-fn best_in_batch(problem: Problem, fresh: Lookout, wirings: [Wiring]) -> Draft? {
+fn best_in_batch(problem: Problem, fresh: Lookout, wirings: [Wiring]) -> Assessed? {
   site = problem.site
-  var best: Draft? = none, lookout = copy fresh
+  var best: Assessed? = none, lookout = copy fresh
   for wiring in wirings {
     var trial = Draft.new(problem, wiring)
     if best is some(leader) {
-      to_beat = rank(site, leader)
-      if not passes(edit trial, edit lookout, draft => rank(site, draft) < to_beat) { continue }
+      to_beat = rank(site, leader.powers)
+      promising = lookout.screen(trial, powers => rank(site, powers) < to_beat) else continue
+      trial = promising.draft
     }
 
-    trial.powers = lookout.survey(problem, trial)
-    best = best_of(site, [best, trial])
+    best = best_of(site, [best, lookout.survey(site, trial)])
   }
 
   best
 }
 
-fn best_draft(problem: Problem, starts: Int, seed: Int, batch_size: Int) -> Draft? {
+fn best_draft(problem: Problem, starts: Int, seed: Int, batch_size: Int) -> Assessed? {
   require batch_size >= 1
 
   // No start is forgotten, whichever batch it's in.
   claim every start in 0..starts {
-    is_no_worse(problem.site, result, search_once(problem, Lookout.new(problem.site), seed, start))
+    is_no_worse(problem.site, result, search_once(problem, Lookout.new(problem), seed, start))
   }
 
   site = problem.site
-  lookout = Lookout.new(site)
-  var best: Draft? = none
+  lookout = Lookout.new(problem)
+  var best: Assessed? = none
   for first in 0..starts by batch_size {
     invariant every start in 0..first {
       is_no_worse(site, best, search_once(problem, lookout, seed, start))
@@ -141,7 +142,7 @@ fn best_draft(problem: Problem, starts: Int, seed: Int, batch_size: Int) -> Draf
 }
 
 // In a tie, the earliest wins.
-fn best_of(site: Site, drafts: [Draft?]) -> Draft? {
+fn best_of(site: Site, drafts: [Assessed?]) -> Assessed? {
   claim every other in drafts { is_no_worse(site, result, other) }
 
   candidates = drafts.filter_map(found => found)
@@ -151,30 +152,30 @@ fn best_of(site: Site, drafts: [Draft?]) -> Draft? {
     }
   }
 
-  candidates.min_by(found => rank(site, found))
+  candidates.min_by(found => rank(site, found.powers))
 }
 
 // Any draft is better than none. A rank that holds a NaN can't be compared, so it's passed over.
-spec fn is_no_worse(site: Site, kept: Draft?, other: Draft?) -> Bool {
+spec fn is_no_worse(site: Site, kept: Assessed?, other: Assessed?) -> Bool {
   opaque
 
   found = other else return true
   best = kept else return false
-  (best_rank, found_rank) = (rank(site, best), rank(site, found))
+  (best_rank, found_rank) = (rank(site, best.powers), rank(site, found.powers))
   if found_rank == found_rank { best_rank == best_rank and best_rank <= found_rank } else { true }
 }
 
-proof fn no_worse_is_transitive(site: Site, a: Draft?, b: Draft?, c: Draft?) {
+proof fn no_worse_is_transitive(site: Site, a: Assessed?, b: Assessed?, c: Assessed?) {
   require is_no_worse(site, a, b), is_no_worse(site, b, c)
 
   claim is_no_worse(site, a, c)
 }
 
 // What makes one design better than another, most important first. Less is better.
-fn rank(site: Site, draft: Draft) -> (F64, F64, F64, F64) {
-  loss_db = draft.horizon_loss_db()
-  uncovered = draft.total(power => if shortfall(power) > 0.0 { 1.0 } else { 0.0 })
-  (excess_db(site, loss_db), uncovered, draft.total(shortfall), loss_db)
+fn rank(site: Site, powers: Powers) -> (F64, F64, F64, F64) {
+  loss_db = powers.horizon_loss_db()
+  uncovered = powers.total(power => if shortfall(power) > 0.0 { 1.0 } else { 0.0 })
+  (excess_db(site, loss_db), uncovered, powers.total(shortfall), loss_db)
 }
 
 fn excess_db(site: Site, horizon_loss_db: F64) -> F64 {
@@ -193,48 +194,53 @@ data Weighting {
   patience: F64,         // the shortfall at which a neighborhood starts to look like a lost cause
 }
 
-fn Weighting.cost(self, site: Site, draft: Draft) -> F64 {
-  lacking = draft.total(power => {
+fn Weighting.cost(self, site: Site, powers: Powers) -> F64 {
+  lacking = powers.total(power => {
     lack = shortfall(power)
     lack * (1.0 + @patience) / (lack + @patience)
   })
 
   // A decibel over the horizon's limit costs more than losing every neighborhood.
   excess_weight = F64(site.neighborhoods.size + 10)
-  loss_db = draft.horizon_loss_db()
+  loss_db = powers.horizon_loss_db()
   loss_db + @neighborhood_db * (lacking + excess_weight * excess_db(site, loss_db))
 }
 
-fn search_once(problem: Problem, fresh: Lookout, seed: Int, start: Int) -> Draft? {
+fn search_once(problem: Problem, fresh: Lookout, seed: Int, start: Int) -> Assessed? {
+  site = problem.site
   var rng = random.stream(seed, start), lookout = copy fresh
-  var drawn = Draft.new(problem, try trees.draw(problem.site, edit rng))
-  drawn.powers = lookout.survey(problem, drawn)
+  drawn = lookout.survey(site, Draft.new(problem, try trees.draw(site, edit rng)))
 
-  var leader = Leader { draft: drawn, rank: rank(problem.site, drawn), surveyed: drawn }
+  var leader = Leader { best: drawn, rank: rank(site, drawn.powers), surveyed: drawn }
   anneal(problem, edit leader, edit lookout, edit rng)
   polish(problem, edit leader, edit lookout, edit rng)
 
-  var best = take leader.surveyed
+  var best = copy leader.surveyed.draft
   best.trim(problem)
-  best.powers = lookout.survey(problem, best)
-  best
+  lookout.survey(site, best)
 }
 
 // The best draft so far. It may have a dip between the lookout's posts, so the last one that was
 // surveyed is kept to fall back on.
-type Leader { draft: Draft, rank: (F64, F64, F64, F64), surveyed: Draft, is_surveyed: Bool = true }
+type Leader { best: Assessed, rank: (F64, F64, F64, F64), surveyed: Assessed }
 
-fn Leader.offer(edit self, site: Site, trial: Draft) {
-  trial_rank = rank(site, trial)
-  if trial_rank < @rank { (@draft, @rank, @is_surveyed) = (trial, trial_rank, false) }
+fn Leader.is_surveyed(self) -> Bool { @best.powers.look is :survey }
+
+fn Leader.offer(edit self, site: Site, trial: Assessed) {
+  trial_rank = rank(site, trial.powers)
+  if trial_rank < @rank { (@best, @rank) = (trial, trial_rank) }
 }
 
-fn Leader.survey(edit self, problem: Problem, edit lookout: Lookout) {
-  if @is_surveyed { return }
-  site = problem.site
-  @draft.powers = lookout.survey(problem, @draft)
-  if rank(site, @surveyed) < rank(site, @draft) { @draft = @surveyed } else { @surveyed = @draft }
-  (@rank, @is_surveyed) = (rank(site, @draft), true)
+fn Leader.survey(edit self, site: Site, edit lookout: Lookout) {
+  if @is_surveyed() { return }
+  @best = lookout.survey(site, @best.draft)
+  if rank(site, @surveyed.powers) < rank(site, @best.powers) {
+    @best = @surveyed
+  } else {
+    @surveyed = @best
+  }
+
+  @rank = rank(site, @best.powers)
 }
 
 // Starts from the leader, and offers it each draft that it passes through.
@@ -249,51 +255,41 @@ fn anneal(problem: Problem, edit leader: Leader, edit lookout: Lookout, edit rng
   var temperature_db = weighting.neighborhood_db * log_uniform(0.05, 1.0, edit rng)
   cooling = (final_temperature_db / temperature_db).pow(1.0 / F64(move_count))
 
-  var current = leader.draft, current_cost = weighting.cost(site, leader.draft)
+  var current = leader.best, current_cost = weighting.cost(site, leader.best.powers)
   for _ in 0..move_count {
-    if lookout.can_afford_survey() and not leader.is_surveyed {
-      leader.survey(problem, edit lookout)
+    if lookout.can_afford_survey() and not leader.is_surveyed() {
+      leader.survey(site, edit lookout)
 
       // The new posts may show that the current draft is worse than it seemed.
-      current.powers = lookout.scan(current)
-      current_cost = weighting.cost(site, current)
+      current = lookout.scan(current.draft)
+      current_cost = weighting.cost(site, current.powers)
     }
 
     temperature_db *= cooling
-    var trial = moves.neighbor(problem, current, edit rng), trial_cost = 0.0
+    trial = moves.neighbor(problem, current.draft, edit rng)
     luck = rng.float()
-    is_accepted = passes(edit trial, edit lookout, draft => {
-      trial_cost = weighting.cost(site, draft)
+    var trial_cost = 0.0
+    accepted = lookout.screen(trial, powers => {
+      trial_cost = weighting.cost(site, powers)
       luck < ((current_cost - trial_cost) / temperature_db).exp()
-    })
+    }) else continue
 
-    if not is_accepted { continue }
-    leader.offer(site, trial)
-    (current, current_cost) = (trial, trial_cost)
+    leader.offer(site, accepted)
+    (current, current_cost) = (accepted, trial_cost)
   }
 
-  leader.survey(problem, edit lookout)
+  leader.survey(site, edit lookout)
 }
 
 // Keeps only the changes that improve the rank itself.
 fn polish(problem: Problem, edit leader: Leader, edit lookout: Lookout, edit rng: Rng) {
   site = problem.site
   for _ in 0..moves_per_panel / 8 * site.panel_count() {
-    if lookout.can_afford_survey() { leader.survey(problem, edit lookout) }
-    var trial = moves.neighbor(problem, leader.draft, edit rng)
-    if passes(edit trial, edit lookout, draft => rank(site, draft) < leader.rank) {
-      leader.offer(site, trial)
-    }
+    if lookout.can_afford_survey() { leader.survey(site, edit lookout) }
+    trial = moves.neighbor(problem, leader.best.draft, edit rng)
+    better = lookout.screen(trial, powers => rank(site, powers) < leader.rank) else continue
+    leader.offer(site, better)
   }
 
-  leader.survey(problem, edit lookout)
-}
-
-// Only a trial that passes the test at a glance is worth a scan.
-fn passes(edit trial: Draft, edit lookout: Lookout, is_good: fn(Draft) -> Bool) -> Bool {
-  trial.powers = lookout.glance(trial)
-  if not is_good(trial) { return false }
-  if lookout.is_idle() { return true }
-  trial.powers = lookout.scan(trial)
-  is_good(trial)
+  leader.survey(site, edit lookout)
 }

@@ -14,6 +14,11 @@ fn found_coverage(site: Site, starts: Int) -> Coverage {
   Coverage.of(site, harness.drives(site))
 }
 
+fn one_start(site: Site, seed: Int, start: Int) -> Assessed {
+  problem = Problem.new(site)
+  search_once(problem, Lookout.new(problem), seed, start) else panic("the stock is enough")
+}
+
 fn worst_loss_db(coverage: Coverage) -> F64 { coverage.horizon_loss.worst_db }
 
 test "the example's nulls are filled, for much less loss than is allowed" {
@@ -110,10 +115,9 @@ test "on the example's tower, a long stretch is filled for under 0.7 dB" {
 test "each start is ranked by the weakest places that the report will show" (seed: u16) {
   set_time_limit(120s)
   site = random_site_with_stretches(seed)
-  draft =
-    search_once(Problem.new(site), Lookout.new(site), seed, 0) else panic("the stock is enough")
-  coverage = Coverage.of(site, draft.finish(site).drives(site))
-  (_, uncovered, lacking, _) = rank(site, draft)
+  found = one_start(site, seed, 0)
+  coverage = Coverage.of(site, found.draft.finish(site).drives(site))
+  (_, uncovered, lacking, _) = rank(site, found.powers)
   expect uncovered == F64(site.neighborhoods.size - coverage.covered_count())
 
   // The search's rough survey may put each of the three stretches a millionth lower.
@@ -123,9 +127,8 @@ test "each start is ranked by the weakest places that the report will show" (see
 test "with kept cables, each start is ranked by the design that it makes" (seed: u16) {
   set_time_limit(120s)
   site = with_kept_cables(random_site(seed), seed)
-  draft =
-    search_once(Problem.new(site), Lookout.new(site), seed, 0) else panic("the stock is enough")
-  expect draft.drives == draft.finish(site).drives(site)
+  found = one_start(site, seed, 0)
+  expect found.draft.drives == found.draft.finish(site).drives(site)
 }
 
 // Both dividers, each way around, with cables from 2 m to two wavelengths more.
@@ -317,7 +320,8 @@ test "the best of all the wirings is kept, however they're batched" (seed: u8) {
   problem = Problem.new(site)
   wirings = wirings_to_try(site) else panic("there are few")
   [alone, some_left_over, together] = [1, 7, wirings_per_batch].map(size => {
-    rank(site, best_wired(problem, wirings, size) else panic("the stock is enough"))
+    best = best_wired(problem, wirings, size) else panic("the stock is enough")
+    rank(site, best.powers)
   }) else panic("there are three")
 
   expect some_left_over == alone and together == alone
@@ -459,14 +463,12 @@ fn check_longest(site: Site, harness: Harness) {
 test "the best of all the starts is kept, however they're batched" {
   site = ridge()
   problem = Problem.new(site)
-  ranks = List.filled_by(5, start => {
-    rank(site, search_once(problem, Lookout.new(site), 2, start) else panic("the stock is enough"))
-  })
+  ranks = List.filled_by(5, start => rank(site, one_start(site, 2, start).powers))
 
   // Each start differs, and the last isn't the best, so it would show if any were forgotten.
   expect ranks.all(one => ranks.count(other => other == one) == 1) and ranks.min() != ranks[4]
   for (starts, batch_size) in [(5, 1), (5, 2), (5, 5), (3, 2), (1, 256)] {
     best = best_draft(problem, starts, 2, batch_size) else panic("the stock is enough")
-    expect rank(site, best) == ranks[..starts].min()
+    expect rank(site, best.powers) == ranks[..starts].min()
   }
 }

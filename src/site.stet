@@ -269,6 +269,12 @@ pub fn Site.keeps_every_cable(self) -> Bool {
   @antenna.keep_m is some(entries) and entries.all(entry => entry is not none)
 }
 
+pub fn Site.points(self) -> List<Neighborhood> {
+  @neighborhoods.filter(one => not one.is_stretch())
+}
+
+pub fn Site.stretches(self) -> List<Neighborhood> { @neighborhoods.filter(one => one.is_stretch()) }
+
 pub fn Site.target_for(self, neighborhood: Neighborhood) -> F64 {
   neighborhood.target_dbu else @target_dbu
 }
