@@ -8,6 +8,7 @@ import ./lookout { Assessed, Lookout }
 import ./moves { log_uniform }
 import ./powers { Powers }
 import ./problem { Problem }
+import ./rank { Rank, best_of, excess_db, is_no_worse, no_worse_is_transitive, shortfall }
 import ./site { Site, kept_cables_fit }
 import ./trees
 import ./wiring { Wiring }
@@ -18,10 +19,6 @@ const final_temperature_db = 0.002
 
 const max_wirings = 100_000
 const wirings_per_batch = 2000  // Each batch has a core and a lookout to itself.
-
-// The running sums round a little differently from the final ones, so we aim just inside each
-// limit.
-const rounding_allowance = 1e-9
 
 // Returns none if the dividers in stock can't feed this many panels. The same arguments always give
 // the same harness, and more starts never give a worse one.
@@ -89,8 +86,8 @@ fn best_in_batch(problem: Problem, fresh: Lookout, wirings: [Wiring]) -> Assesse
   for wiring in wirings {
     var trial = Draft.new(problem, wiring)
     if best is some(leader) {
-      to_beat = rank(site, leader.powers)
-      promising = lookout.screen(trial, powers => rank(site, powers) < to_beat) else continue
+      to_beat = Rank.of(site, leader.powers)
+      promising = lookout.screen(trial, powers => Rank.of(site, powers) < to_beat) else continue
       trial = promising.draft
     }
 
@@ -141,52 +138,6 @@ fn best_draft(problem: Problem, starts: Int, seed: Int, batch_size: Int) -> Asse
   best
 }
 
-// In a tie, the earliest wins.
-fn best_of(site: Site, drafts: [Assessed?]) -> Assessed? {
-  claim every other in drafts { is_no_worse(site, result, other) }
-
-  candidates = drafts.filter_map(found => found)
-  prove every other in drafts {
-    if other is some(found) {
-      any candidate in candidates { identical(candidate, found) }
-    }
-  }
-
-  candidates.min_by(found => rank(site, found.powers))
-}
-
-// Any draft is better than none. A rank that holds a NaN can't be compared, so it's passed over.
-spec fn is_no_worse(site: Site, kept: Assessed?, other: Assessed?) -> Bool {
-  opaque
-
-  found = other else return true
-  best = kept else return false
-  (best_rank, found_rank) = (rank(site, best.powers), rank(site, found.powers))
-  if found_rank == found_rank { best_rank == best_rank and best_rank <= found_rank } else { true }
-}
-
-proof fn no_worse_is_transitive(site: Site, a: Assessed?, b: Assessed?, c: Assessed?) {
-  require is_no_worse(site, a, b), is_no_worse(site, b, c)
-
-  claim is_no_worse(site, a, c)
-}
-
-// What makes one design better than another, most important first. Less is better.
-fn rank(site: Site, powers: Powers) -> (F64, F64, F64, F64) {
-  loss_db = powers.horizon_loss_db()
-  uncovered = powers.total(power => if shortfall(power) > 0.0 { 1.0 } else { 0.0 })
-  (excess_db(site, loss_db), uncovered, powers.total(shortfall), loss_db)
-}
-
-fn excess_db(site: Site, horizon_loss_db: F64) -> F64 {
-  max(horizon_loss_db + rounding_allowance - site.horizon.max_loss_db, 0.0)
-}
-
-// The part of its target field that a neighborhood lacks at its worst frequency, from 0 to 1.
-fn shortfall(weakest_power: F64) -> F64 {
-  max(1.0 + rounding_allowance - weakest_power.sqrt(), 0.0)
-}
-
 // Annealing needs one smooth cost in place of the rank. No one weighting suits every site, so each
 // start draws its own.
 data Weighting {
@@ -211,7 +162,7 @@ fn search_once(problem: Problem, fresh: Lookout, seed: Int, start: Int) -> Asses
   var rng = random.stream(seed, start), lookout = copy fresh
   drawn = lookout.survey(site, Draft.new(problem, try trees.draw(site, edit rng)))
 
-  var leader = Leader { best: drawn, rank: rank(site, drawn.powers), surveyed: drawn }
+  var leader = Leader { best: drawn, rank: Rank.of(site, drawn.powers), surveyed: drawn }
   anneal(problem, edit leader, edit lookout, edit rng)
   polish(problem, edit leader, edit lookout, edit rng)
 
@@ -222,25 +173,25 @@ fn search_once(problem: Problem, fresh: Lookout, seed: Int, start: Int) -> Asses
 
 // The best draft so far. It may have a dip between the lookout's posts, so the last one that was
 // surveyed is kept to fall back on.
-type Leader { best: Assessed, rank: (F64, F64, F64, F64), surveyed: Assessed }
+type Leader { best: Assessed, rank: Rank, surveyed: Assessed }
 
 fn Leader.is_surveyed(self) -> Bool { @best.powers.look is :survey }
 
 fn Leader.offer(edit self, site: Site, trial: Assessed) {
-  trial_rank = rank(site, trial.powers)
+  trial_rank = Rank.of(site, trial.powers)
   if trial_rank < @rank { (@best, @rank) = (trial, trial_rank) }
 }
 
 fn Leader.survey(edit self, site: Site, edit lookout: Lookout) {
   if @is_surveyed() { return }
   @best = lookout.survey(site, @best.draft)
-  if rank(site, @surveyed.powers) < rank(site, @best.powers) {
+  if Rank.of(site, @surveyed.powers) < Rank.of(site, @best.powers) {
     @best = @surveyed
   } else {
     @surveyed = @best
   }
 
-  @rank = rank(site, @best.powers)
+  @rank = Rank.of(site, @best.powers)
 }
 
 // Starts from the leader, and offers it each draft that it passes through.
@@ -287,7 +238,7 @@ fn polish(problem: Problem, edit leader: Leader, edit lookout: Lookout, edit rng
   for _ in 0..moves_per_panel / 8 * site.panel_count() {
     if lookout.can_afford_survey() { leader.survey(site, edit lookout) }
     trial = moves.neighbor(problem, leader.best.draft, edit rng)
-    better = lookout.screen(trial, powers => rank(site, powers) < leader.rank) else continue
+    better = lookout.screen(trial, powers => Rank.of(site, powers) < leader.rank) else continue
     leader.offer(site, better)
   }
 

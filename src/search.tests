@@ -117,11 +117,11 @@ test "each start is ranked by the weakest places that the report will show" (see
   site = random_site_with_stretches(seed)
   found = one_start(site, seed, 0)
   coverage = Coverage.of(site, found.draft.finish(site).drives(site))
-  (_, uncovered, lacking, _) = rank(site, found.powers)
-  expect uncovered == F64(site.neighborhoods.size - coverage.covered_count())
+  ranked = Rank.of(site, found.powers)
+  expect ranked.uncovered == F64(site.neighborhoods.size - coverage.covered_count())
 
   // The search's rough survey may put each of the three stretches a millionth lower.
-  expect -1e-8 < lacking - missing_field(coverage) < 3.01e-6
+  expect -1e-8 < ranked.shortfall - missing_field(coverage) < 3.01e-6
 }
 
 test "with kept cables, each start is ranked by the design that it makes" (seed: u16) {
@@ -321,7 +321,7 @@ test "the best of all the wirings is kept, however they're batched" (seed: u8) {
   wirings = wirings_to_try(site) else panic("there are few")
   [alone, some_left_over, together] = [1, 7, wirings_per_batch].map(size => {
     best = best_wired(problem, wirings, size) else panic("the stock is enough")
-    rank(site, best.powers)
+    Rank.of(site, best.powers)
   }) else panic("there are three")
 
   expect some_left_over == alone and together == alone
@@ -463,12 +463,12 @@ fn check_longest(site: Site, harness: Harness) {
 test "the best of all the starts is kept, however they're batched" {
   site = ridge()
   problem = Problem.new(site)
-  ranks = List.filled_by(5, start => rank(site, one_start(site, 2, start).powers))
+  ranks = List.filled_by(5, start => Rank.of(site, one_start(site, 2, start).powers))
 
   // Each start differs, and the last isn't the best, so it would show if any were forgotten.
   expect ranks.all(one => ranks.count(other => other == one) == 1) and ranks.min() != ranks[4]
   for (starts, batch_size) in [(5, 1), (5, 2), (5, 5), (3, 2), (1, 256)] {
     best = best_draft(problem, starts, 2, batch_size) else panic("the stock is enough")
-    expect rank(site, best.powers) == ranks[..starts].min()
+    expect Rank.of(site, best.powers) == ranks[..starts].min()
   }
 }
