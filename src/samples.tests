@@ -35,6 +35,23 @@ pub fn ridge_wiring() -> Wiring {
   wiring
 }
 
+// Three panels, with a neighborhood in each of their first two nulls.
+pub fn small_site(target_dbu: F64) -> Site {
+  var site = Site { ..ridge(), target_dbu }
+  site.antenna.reach_m = [2.0, 2.0, 2.0]
+  site.cable.step_m = 0.05
+  site.dividers = [
+    Divider { name: "even", shares: [1.0, 1.0, 1.0] },
+    Divider { name: "uneven", shares: [2.0, 1.0, 1.0] },
+  ]
+  site.neighborhoods = [
+    neighborhood_at("first null", [(1300.0, 0.0)]),
+    neighborhood_at("second null", [(620.0, 0.0)]),
+  ]
+
+  site
+}
+
 // Small enough to search quickly. Some meet their targets, and some can't.
 pub fn random_site(seed: Int) -> Site {
   var rng = random.new(seed), site = ridge()
