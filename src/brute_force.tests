@@ -7,8 +7,24 @@ import ./samples { neighborhood_at, small_site }
 import ./site { Divider, Length, Site }
 import ./wiring { Wiring }
 
+// Checks that the search does as well as the best of the designs, and returns what it found. This
+// spells out the owner's priorities for itself, so that a slip in the search's own would show.
+fn check_search(site: Site, starts: Int, designs: [Coverage]) -> Coverage {
+  best = designs.min_by(one => {
+    over_db = max(worst_loss_db(one) - site.horizon.max_loss_db, 0.0)
+    (over_db, -one.covered_count(), missing_field(one), worst_loss_db(one))
+  }) else panic("there are designs")
+
+  found = found_coverage(site, starts)
+  expect found.keeps_horizon(site) == best.keeps_horizon(site)
+  expect found.covered_count() == best.covered_count()
+  expect missing_field(found).is_near(missing_field(best), 1e-9)
+  expect worst_loss_db(found).is_near(worst_loss_db(best), 1e-9)
+  found
+}
+
 // Both dividers, each way around, with cables from 2 m to two wavelengths more.
-fn every_design(site: Site) -> List<Coverage> {
+fn every_small_design(site: Site) -> List<Coverage> {
   var designs = List<Coverage>()
   for (kind, strong_panel) in [(0, 0), (1, 0), (1, 1), (1, 2)] {
     var wiring = Wiring.new(kind, 3)
@@ -24,35 +40,21 @@ fn every_design(site: Site) -> List<Coverage> {
 
 test "on a small stack, the search does as well as trying every design" {
   site = small_site(each(90.0, 98.0, 102.0, 105.0, 108.0))
-  allowed = every_design(site).filter(design => design.keeps_horizon(site))
-  best = allowed.min_by(design => (-design.covered_count(), worst_loss_db(design)))
-    else panic("an even feed keeps the horizon")
-
-  found = found_coverage(site, 8)
+  found = check_search(site, 8, every_small_design(site))
   expect found.keeps_horizon(site)
-  expect found.covered_count() == best.covered_count()
-  if best.is_good(site) {
-    expect worst_loss_db(found).is_near(worst_loss_db(best), 1e-9)
-  }
 }
 
 test "neighborhoods that can't be covered are brought as close as the horizon's limit allows" {
   site = small_site(each(108.0, 115.0))
-  allowed = every_design(site).filter(design => design.keeps_horizon(site))
-  best = allowed.min_by(design => (-design.covered_count(), missing_field(design)))
-    else panic("an even feed keeps the horizon")
-
-  found = found_coverage(site, 8)
+  found = check_search(site, 8, every_small_design(site))
   expect found.keeps_horizon(site) and not found.is_good(site)
-  expect missing_field(found).is_near(missing_field(best), 1e-9)
 }
 
 test "if no design is within the horizon's limit, the one that loses least is chosen" {
   var site = small_site(102.0)
   site.horizon.max_loss_db = 0.01
-  least_db = every_design(site).map(worst_loss_db).sorted()[0]
-  expect least_db > 0.01
-  expect worst_loss_db(found_coverage(site, 8)).is_near(least_db, 1e-9)
+  found = check_search(site, 8, every_small_design(site))
+  expect worst_loss_db(found) > 0.01
 }
 
 // Two panels, so that every design's stretches can be surveyed. The notch is between the posts.
@@ -75,26 +77,26 @@ fn two_panel_site(target_dbu: F64) -> Site {
   site
 }
 
-test "on a site with stretches, the search does as well as trying every design" {
-  set_time_limit(120s)
-  site = two_panel_site(each(80.0, 96.0, 100.0, 102.0, 110.0))
-  var allowed = List<Coverage>()
+// Both dividers, each way around, with either cable up to two wavelengths longer than the other.
+fn every_two_panel_design(site: Site) -> List<Coverage> {
+  var designs = List<Coverage>()
   for choice in 0..4 {
     var wiring = Wiring.new(choice / 2, 2)
     wiring.swap_panels(0, choice % 2)
     for longer in -19..=19 {
       harness = Harness.new(site, wiring, [max(longer, 0), max(-longer, 0)])
-      design = Coverage.of(site, harness.drives(site))
-      if design.keeps_horizon(site) { allowed.push(design) }
+      designs.push(Coverage.of(site, harness.drives(site)))
     }
   }
 
-  best = allowed.min_by(one => (-one.covered_count(), missing_field(one), worst_loss_db(one)))
-    else panic("an even feed keeps the horizon")
-  found = found_coverage(site, 8)
-  expect found.covered_count() == best.covered_count()
-  expect missing_field(found).is_near(missing_field(best), 1e-9)
-  expect worst_loss_db(found).is_near(worst_loss_db(best), 1e-9)
+  designs
+}
+
+test "on a site with stretches, the search does as well as trying every design" {
+  set_time_limit(120s)
+  site = two_panel_site(each(80.0, 96.0, 100.0, 102.0, 110.0))
+  found = check_search(site, 8, every_two_panel_design(site))
+  expect found.keeps_horizon(site)
 }
 
 // Two unlike 2-ways, so that the three panels' outputs differ in both power and delay.
@@ -156,13 +158,5 @@ test "around kept cables, the search does as well as trying every design" {
   ]
   (keep_m, longest_spare_steps) = cases[each(0..6)]
   site = chained_site(each(98.0, 105.0, 115.0), keep_m)
-  best = every_chained_design(site, longest_spare_steps).min_by(one => {
-    over_db = max(worst_loss_db(one) - site.horizon.max_loss_db, 0.0)
-    (over_db, -one.covered_count(), missing_field(one), worst_loss_db(one))
-  }) else panic("there are designs")
-
-  found = found_coverage(site, 64)
-  expect found.covered_count() == best.covered_count()
-  expect missing_field(found).is_near(missing_field(best), 1e-9)
-  expect worst_loss_db(found).is_near(worst_loss_db(best), 1e-9)
+  _ = check_search(site, 64, every_chained_design(site, longest_spare_steps))
 }
