@@ -10,7 +10,12 @@ import ./rank { Rank, excess_db, shortfall }
 import ./site { Site }
 import ./trees
 
-const moves_per_panel = 6000
+// These figures, and the ranges below, are rules of thumb. Any others would still give a true
+// report, but each seed would give another design.
+const annealing_moves_per_panel = 6000
+const polishing_moves_per_panel = 750  // Polishing only has to finish a draft that's nearly there.
+
+// By the end, a move that costs even the 0.01 dB that the report can show is seldom accepted.
 const final_temperature_db = 0.002
 
 // Returns none if the stock can't make a tree. Each start adds to its own copy of the lookout.
@@ -58,6 +63,24 @@ data Weighting {
   patience: F64,         // the shortfall at which a neighborhood starts to look like a lost cause
 }
 
+fn Weighting.draw(edit rng: Rng) -> Weighting {
+  Weighting {
+    // A low weight finds the fills that cost the horizon little. A high one is more than any usual
+    // limit, so it spends all that's allowed on a hard neighborhood.
+    neighborhood_db: log_uniform(0.5, 8.0, edit rng),
+
+    // With little patience, a neighborhood that's far short is given up to cover the others. With
+    // much, the cost is nearly the shortfall itself, so all of them are brought closer together.
+    patience: log_uniform(0.1, 3.0, edit rng),
+  }
+}
+
+// The coolest start stays near its first draft, which is aimed at the horizon. The hottest will
+// give up a whole neighborhood for a while, to reach a different design.
+fn Weighting.draw_first_temperature_db(self, edit rng: Rng) -> F64 {
+  @neighborhood_db * log_uniform(0.05, 1.0, edit rng)
+}
+
 fn Weighting.cost(self, site: Site, powers: Powers) -> F64 {
   lacking = powers.total(power => {
     lack = shortfall(power)
@@ -73,13 +96,9 @@ fn Weighting.cost(self, site: Site, powers: Powers) -> F64 {
 // Starts from the leader, and offers it each draft that it passes through.
 fn anneal(problem: Problem, edit leader: Leader, edit lookout: Lookout, edit rng: Rng) {
   site = problem.site
-  weighting = Weighting {
-    neighborhood_db: log_uniform(0.5, 8.0, edit rng),
-    patience: log_uniform(0.1, 3.0, edit rng),
-  }
-
-  move_count = moves_per_panel * site.panel_count()
-  var temperature_db = weighting.neighborhood_db * log_uniform(0.05, 1.0, edit rng)
+  weighting = Weighting.draw(edit rng)
+  var temperature_db = weighting.draw_first_temperature_db(edit rng)
+  move_count = annealing_moves_per_panel * site.panel_count()
   cooling = (final_temperature_db / temperature_db).pow(1.0 / F64(move_count))
 
   var current = leader.best, current_cost = weighting.cost(site, leader.best.powers)
@@ -111,7 +130,7 @@ fn anneal(problem: Problem, edit leader: Leader, edit lookout: Lookout, edit rng
 // Keeps only the changes that improve the rank itself.
 fn polish(problem: Problem, edit leader: Leader, edit lookout: Lookout, edit rng: Rng) {
   site = problem.site
-  for _ in 0..moves_per_panel / 8 * site.panel_count() {
+  for _ in 0..polishing_moves_per_panel * site.panel_count() {
     if lookout.can_afford_survey() { leader.survey(site, edit lookout) }
     trial = moves.neighbor(problem, leader.best.draft, edit rng)
     better = lookout.screen(trial, powers => Rank.of(site, powers) < leader.rank) else continue

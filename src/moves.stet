@@ -8,6 +8,47 @@ import ./site { Site }
 import ./trees { swapped }
 import ./wiring { Wiring }
 
+// Each turn picks a panel, and then one of these. The percentages are rules of thumb, which give
+// the most turns to the moves that are small and cheap to try. Changing them, or their order,
+// changes the design that each seed gives.
+table Move        | percent: Int {
+  // Nulls are filled by small changes of phase, and these update only one or two panels' waves.
+  nudge_one       | 35
+  nudge_two       | 25  // One panel's change may only pay if another's makes up for it.
+
+  // These are larger jumps, for getting out of a rut that nudges can't leave.
+  nudge_run       | 6  // Neighboring panels keep their phases with each other.
+  jump_wavelength | 8  // This keeps the phase at the center, and changes it at the channel's edges.
+  recut_anywhere  | 6
+
+  // This saves only a little loss, and each start ends with it anyway.
+  trim            | 1
+
+  // Only these change the split of power, but they work out every output again. A new tree costs
+  // the most, and disturbs the most.
+  swap_outputs    | 12
+  vary_tree       | 7
+}
+
+// A kept cable can't be recut, so its turn goes to one of these.
+table KeptMove     | percent: Int {
+  // Moving all the new cables together does for the kept one what a nudge would.
+  shift_new_cables | 40
+
+  // With few new cables, the wiring is most of what's left to choose, so it gets the larger part.
+  swap_outputs     | 35
+  vary_tree        | 25
+}
+
+// Each move is listed once for each percent.
+const moves: List<Move> = Move.all.flat_map(move => List.filled(move.percent, move))
+const kept_moves: List<KeptMove> = KeptMove.all.flat_map(move => List.filled(move.percent, move))
+
+expect moves.size == 100 and kept_moves.size == 100
+
+// This rounds to one step, so it's the least that changes a cable.
+const least_steps = 0.7
+
 pub fn neighbor(problem: Problem, take draft: Draft, edit rng: Rng) -> Draft {
   panel = rng.below(problem.site.panel_count())
   other = rng.below(problem.site.panel_count())
@@ -15,31 +56,30 @@ pub fn neighbor(problem: Problem, take draft: Draft, edit rng: Rng) -> Draft {
     return around_kept_cable(problem, draft, panel, other, edit rng)
   }
 
-  match rng.below(100) {
-    0..=34 => draft.lengthen(problem, panel, nudge(problem, edit rng))
-    35..=59 => {
+  match moves[rng.below(moves.size)] {
+    :nudge_one => draft.lengthen(problem, panel, nudge(problem, edit rng))
+    :nudge_two => {
       draft.lengthen(problem, panel, nudge(problem, edit rng))
       draft.lengthen(problem, other, nudge(problem, edit rng))
     }
-    60..=65 => {
+    :nudge_run => {
       steps = nudge(problem, edit rng)
       for between in min(panel, other)..=max(panel, other) {
         draft.lengthen(problem, between, steps)
       }
     }
-    // A whole wavelength keeps the phase at the center, and changes it at the channel's edges.
-    66..=73 => draft.lengthen(problem, panel, sign(edit rng) * problem.steps_per_wavelength)
-    74..=79 => draft.recut(problem, panel, rng.between(0, draft.max_spare_steps(problem, panel)))
-    80 => draft.trim(problem)
-    81..=92 => draft.rewire(problem, swapped(draft.wiring, panel, other))
-    else => draft.rewire(problem, varied(problem.site, draft.wiring, edit rng))
+    :jump_wavelength =>
+      draft.lengthen(problem, panel, sign(edit rng) * problem.steps_per_wavelength)
+    :recut_anywhere =>
+      draft.recut(problem, panel, rng.between(0, draft.max_spare_steps(problem, panel)))
+    :trim => draft.trim(problem)
+    :swap_outputs => draft.rewire(problem, swapped(draft.wiring, panel, other))
+    :vary_tree => draft.rewire(problem, varied(problem.site, draft.wiring, edit rng))
   }
 
   draft
 }
 
-// A kept cable can't be recut, so its turn goes to moving all the new cables against it, or to
-// changing what feeds it.
 fn around_kept_cable(
   problem: Problem,
   take draft: Draft,
@@ -48,16 +88,16 @@ fn around_kept_cable(
   edit rng: Rng,
 ) -> Draft {
   site = problem.site
-  match rng.below(100) {
-    0..=39 => {
+  match kept_moves[rng.below(kept_moves.size)] {
+    :shift_new_cables => {
       most = F64(draft.max_spare_steps(problem, other))
-      steps = sign(edit rng) * log_uniform(0.7, most, edit rng)
+      steps = sign(edit rng) * log_uniform(least_steps, most, edit rng)
       for panel in 0..site.panel_count() {
         if site.kept_length(panel) is none { draft.lengthen(problem, panel, steps) }
       }
     }
-    40..=74 => draft.rewire(problem, swapped(draft.wiring, kept, other), following: kept)
-    else => draft.rewire(problem, varied(site, draft.wiring, edit rng), following: kept)
+    :swap_outputs => draft.rewire(problem, swapped(draft.wiring, kept, other), following: kept)
+    :vary_tree => draft.rewire(problem, varied(site, draft.wiring, edit rng), following: kept)
   }
 
   draft
@@ -70,7 +110,7 @@ fn varied(site: Site, wiring: Wiring, edit rng: Rng) -> Wiring {
 
 // From one step to about a quarter of a wavelength, either way.
 fn nudge(problem: Problem, edit rng: Rng) -> F64 {
-  sign(edit rng) * log_uniform(0.7, max(problem.steps_per_wavelength / 4.0, 3.0), edit rng)
+  sign(edit rng) * log_uniform(least_steps, max(problem.steps_per_wavelength / 4.0, 3.0), edit rng)
 }
 
 fn sign(edit rng: Rng) -> F64 {
