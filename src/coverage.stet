@@ -1,8 +1,9 @@
 // Judges a feed against the site's targets.
+import ./band { Band, frequencies_mhz }
 import ./probe { Probe }
 import ./site { Neighborhood, Place, Site }
 import ./survey
-import ./wave { Band, Ray, frequencies_mhz }
+import ./wave { Ray }
 
 // A figure that's this much worse inside the channel than at all three frequencies is a dip.
 const dip_db = 0.01

@@ -1,7 +1,8 @@
 // How the search keeps an eye on the frequencies between the center and the edges, since it can't
 // afford to sweep the channel for every draft.
+import ./phasor { Phasor }
 import ./probe { Probe, arrival }
-import ./wave { Phasor, Ray }
+import ./wave { Ray }
 
 const dips_remembered = 16
 

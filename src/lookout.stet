@@ -4,6 +4,7 @@
 // It watches a few places in each lobe, called posts. A stretch is never stronger than its weakest
 // post, but may be weaker between them, so each survey puts a new post on the dip that it finds.
 // It does the same for a dip between the three frequencies, at the horizon or in any neighborhood.
+import ./band { Band }
 import ./dips { Dips }
 import ./draft { Draft }
 import ./powers { Powers }
@@ -11,7 +12,7 @@ import ./probe { Probe, degrees_down_to, degrees_spanned }
 import ./problem { Problem }
 import ./site { Neighborhood, Place, Site }
 import ./survey { caution_db }
-import ./wave { Band, Ray, Wave, power_ratio }
+import ./wave { Ray, Wave, power_ratio }
 
 // A scan's time goes by the number of posts, so long stretches get fewer in each lobe.
 const fewest_posts_per_lobe = 6.0

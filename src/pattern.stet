@@ -1,8 +1,9 @@
 // The vertical pattern, as a table with a bar for each angle.
 import unicode { format_table }
+import ./band { frequency_labels }
 import ./probe { Probe, degrees_spanned, horizon_degrees, unfilled_drives }
 import ./site { Site }
-import ./wave { Ray, frequency_labels, light_m_per_ns }
+import ./wave { Ray, light_m_per_ns }
 
 const bar_range_db = 40     // A bar has one character for each 2 dB above this floor.
 const border_degrees = 3.0  // This much is shown beyond the outermost landmarks.

@@ -3,11 +3,12 @@
 // Each panel's wave stays near the straight line, in the complex plane, between its values at the
 // piece's ends, so their sum does too. No dip can hide from that, as one can between samples.
 import math { tau }
+import ./band { Band }
 import ./curve { Curve, polar, wave_sag }
 import ./probe { drop_along, offset_m, panel_field_along }
 import ./site { Place, Site }
 import ./sweep { Arrival, Sweep, Trough, finest_slack }
-import ./wave { Band, Ray, light_m_per_ns }
+import ./wave { Ray, light_m_per_ns }
 
 // Fields are relative to `field_at_1_m`, and the bounds are for a whole band.
 pub type Piece {

@@ -1,8 +1,9 @@
 // How the panels' waves travel to a place or in a direction, and add up there.
+import ./band { Band }
 import ./curve { Curve }
 import ./site { Antenna, Neighborhood, Place, Site }
 import ./sweep { Arrival, Sweep, Swept }
-import ./wave { Band, Ray, Wave, light_m_per_ns, power_ratio }
+import ./wave { Ray, Wave, light_m_per_ns, power_ratio }
 
 // The air bends radio waves as if the earth were a third larger than it is.
 const earth_radius_m = 6_371_000.0 * 4.0 / 3.0

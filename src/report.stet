@@ -1,10 +1,10 @@
 // The printed design: what to build, and how well it does.
 import unicode { format_table }
+import ./band { frequency_labels }
 import ./coverage { Coverage, greatest_of_three, has_dip, is_covered, least_of_three, margins_of }
 import ./harness { Harness }
 import ./probe { degrees_spanned, horizon_degrees, unfilled_drives }
 import ./site { Meters, Neighborhood, Site }
-import ./wave { frequency_labels }
 import ./wiring { Output }
 
 pub fn render(site: Site, harness: Harness, coverage: Coverage) -> Text {

@@ -1,9 +1,10 @@
 // Finds where a stretch is weakest, and how much of it is short, by halving its pieces until their
 // bounds settle the question.
+import ./band { Band }
 import ./piece { Piece }
 import ./probe { field_at_1_m }
 import ./site { Neighborhood, Place, Site }
-import ./wave { Band, Ray }
+import ./wave { Ray }
 
 // A stretch's margins err low by this much, which covers the rounding of the sums, and of the
 // dipole's field to 136.92 dBu.

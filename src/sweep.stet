@@ -4,7 +4,8 @@
 // Across a slice, each wave turns along an arc that stays near its chord in the complex plane, so
 // their sum stays near its own. No dip can hide from that, as one can between samples.
 import math { tau }
-import ./wave { Band, Phasor }
+import ./band { Band }
+import ./phasor { Phasor }
 
 // Slack that's this small a part of all the panels' fields is lost in the rounding of their sum.
 pub const finest_slack = 1e-13
