@@ -33,7 +33,7 @@ pub fn search_once(problem: Problem, fresh: Lookout, seed: Int, start: Int) -> A
   lookout.survey(site, best)
 }
 
-// The best draft so far. It may have a dip between the lookout's posts, so the last one that was
+// The best draft so far. It may be weaker between the lookout's posts, so the last one that was
 // surveyed is kept to fall back on.
 type Leader { best: Assessed, rank: Rank, surveyed: Assessed }
 

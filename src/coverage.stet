@@ -77,14 +77,14 @@ fn figures_of(site: Site, neighborhood: Neighborhood, drives: [Ray]) -> Figures 
   } else {
     identical(
       result.worst_db,
-      survey.weakest(site, neighborhood, drives, Band.whole(site.channel)).margin_db,
+      survey.weakest(site, neighborhood, drives, Band.whole(site.channel)).margin_db(),
     )
   }
 
   db = margins_of(site, neighborhood, drives)
   if neighborhood.is_stretch() {
-    dip = survey.weakest(site, neighborhood, drives, Band.whole(site.channel))
-    return Figures { db, worst_db: dip.margin_db, worst_mhz: dip.mhz }
+    weakest = survey.weakest(site, neighborhood, drives, Band.whole(site.channel))
+    return Figures { db, worst_db: weakest.margin_db(), worst_mhz: weakest.mhz }
   }
 
   trough = Probe.at(site, neighborhood, neighborhood.places[0]).weakest(site, drives).trough
@@ -103,7 +103,7 @@ pub fn margins_of(site: Site, neighborhood: Neighborhood, drives: [Ray]) -> [F64
   // A stretch is never judged by just some of its places.
   claim if neighborhood.places.size > 1 {
     every at, mhz in frequencies_mhz(site.channel) {
-      identical(result[at], survey.weakest(site, neighborhood, drives, Band.only(mhz)).margin_db)
+      identical(result[at], survey.weakest(site, neighborhood, drives, Band.only(mhz)).margin_db())
     }
   }
 
@@ -113,9 +113,9 @@ pub fn margins_of(site: Site, neighborhood: Neighborhood, drives: [Ray]) -> [F64
 
   [low, center, high] = frequencies_mhz(site.channel)
   [
-    survey.weakest(site, neighborhood, drives, Band.only(low)).margin_db,
-    survey.weakest(site, neighborhood, drives, Band.only(center)).margin_db,
-    survey.weakest(site, neighborhood, drives, Band.only(high)).margin_db,
+    survey.weakest(site, neighborhood, drives, Band.only(low)).margin_db(),
+    survey.weakest(site, neighborhood, drives, Band.only(center)).margin_db(),
+    survey.weakest(site, neighborhood, drives, Band.only(high)).margin_db(),
   ]
 }
 

@@ -2,16 +2,17 @@
 // survey every draft.
 //
 // It watches a few places in each lobe, called posts. A stretch is never stronger than its weakest
-// post, but may be weaker between them, so each survey puts a new post on the dip that it finds.
-// It does the same for a dip between the three frequencies, at the horizon or in any neighborhood.
+// post, but may be weaker between them, so each survey puts a new post on the weakest place that it
+// finds. It also remembers troughs between the three frequencies, at the horizon or in any
+// neighborhood.
 import ./band { Band }
-import ./dips { Dips }
 import ./draft { Draft }
 import ./powers { Powers }
 import ./probe { Probe, degrees_down_to, degrees_spanned }
 import ./problem { Problem }
 import ./site { Neighborhood, Place, Site }
 import ./survey { caution_db }
+import ./trough_memory { TroughMemory }
 import ./wave { Ray, Wave, power_ratio }
 
 // A scan's time goes by the number of posts, so long stretches get fewer in each lobe.
@@ -40,7 +41,7 @@ pub type Lookout {
 type Spot {
   probe: Probe,
   enough: F64,  // a power at which being any stronger doesn't matter
-  dips: Dips = Dips.new(),
+  troughs: TroughMemory = TroughMemory.new(),
 }
 
 type Watch {
@@ -48,7 +49,7 @@ type Watch {
   paths: List<List<Wave>>,  // from each panel to each post
   received: List<Wave> = [],
   suspects: List<Int> = [],  // the posts that have lately been the weakest
-  dips: Dips = Dips.new(),
+  troughs: TroughMemory = TroughMemory.new(),
 }
 
 pub fn Lookout.new(problem: Problem) -> Lookout {
@@ -78,7 +79,9 @@ pub fn Lookout.screen(edit self, take draft: Draft, passes: fn(Powers) -> Bool) 
 
 // A scan would add nothing to a glance.
 fn Lookout.sees_all_at_a_glance(self) -> Bool {
-  @stretches.is_empty() and @horizon.dips.is_empty() and @points.all(point => point.dips.is_empty())
+  @stretches.is_empty()
+    and @horizon.troughs.is_empty()
+    and @points.all(point => point.troughs.is_empty())
 }
 
 // Looks at the three frequencies, and on a stretch at just the suspects, which is enough to rule
@@ -100,7 +103,7 @@ fn Lookout.glance(edit self, draft: Draft) -> Powers {
   }
 }
 
-// Looks at every post, and every dip.
+// Looks at every post, and every trough that it remembers.
 pub fn Lookout.scan(edit self, take draft: Draft) -> Assessed {
   changed = changed_panels(@drives, draft.drives)
   powers = Powers {
@@ -157,7 +160,7 @@ fn changed_panels(before: [Ray], after: [Ray]) -> List<Int> {
 }
 
 fn Spot.scan(edit self, received: Wave, drives: [Ray], changed: [Int]) -> F64 {
-  min(received.weakest_power(), @dips.weakest_power(drives, changed))
+  min(received.weakest_power(), @troughs.weakest_power(drives, changed))
 }
 
 // Remembers where it's weakest, if that matters and the scan missed it.
@@ -166,7 +169,7 @@ fn Spot.survey(edit self, site: Site, drives: [Ray], scanned: F64, edit work: Wo
   work.slices += swept.slices_tried
   power = swept.trough.amplitude.powi(2)
   if power < min(scanned, @enough) and Band.whole(site.channel).has_inside(swept.trough.mhz) {
-    @dips.add(@probe, swept.trough.mhz, drives)
+    @troughs.add(@probe, swept.trough.mhz, drives)
   }
 
   power
@@ -202,21 +205,21 @@ fn Watch.scan(edit self, before: [Ray], after: [Ray], changed: [Int]) -> F64 {
     if @suspects.size > suspects_per_stretch { _ = @suspects.remove(0) }
   }
 
-  min(@received[post].weakest_power(), @dips.weakest_power(after, changed))
+  min(@received[post].weakest_power(), @troughs.weakest_power(after, changed))
 }
 
 // Remembers where it's weakest, if that's under its target and the scan missed it.
 fn Watch.survey(edit self, site: Site, drives: [Ray], scanned: F64, edit work: Work) -> F64 {
   band = Band.whole(site.channel)
-  dip = survey.weakest(site, @stretch, drives, band, :rough)
-  work.pieces += dip.pieces_tried
-  work.slices += dip.slices_tried
-  power = power_ratio(dip.margin_db)
+  weakest = survey.weakest(site, @stretch, drives, band, :rough)
+  work.pieces += weakest.pieces_tried
+  work.slices += weakest.slices_tried
+  power = power_ratio(weakest.margin_db())
   if power < min(scanned, 1.0) {
-    if band.has_inside(dip.mhz) {
-      @dips.add(cautious_probe(site, @stretch, dip.place), dip.mhz, drives)
+    if band.has_inside(weakest.mhz) {
+      @troughs.add(cautious_probe(site, @stretch, weakest.place), weakest.mhz, drives)
     } else {
-      @add_post(site, drives, dip.place)
+      @add_post(site, drives, weakest.place)
     }
   }
 

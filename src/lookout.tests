@@ -38,7 +38,8 @@ test "a glance is no weaker than a scan, nor a scan than a survey, which the rep
       expect glanced[at] >= scanned[at] * 0.99999 and scanned[at] >= surveyed[at] * 0.99999
       expect (10.0 * surveyed[at].log10()).is_near(db, 0.0001) or surveyed[at] == power_ratio(db)
 
-      // The same dip can't fool it twice. Where the waves cancel, it looks just beside the place.
+      // The same trough can't fool it twice. Where the waves cancel, it looks just beside the
+      // place.
       if surveyed[at] == 0.0 {
         expect rescanned[at] < power_ratio(-60.0)
       } else if surveyed[at] < 1.0 {

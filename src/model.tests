@@ -181,7 +181,7 @@ fn least_db(site: Site, rays: [(F64, F64)]) -> F64 {
   least_between(low, high, steps, mhz => sum_db(rays, mhz))
 }
 
-// Tunes in that many steps, and then to the bottom of each dip.
+// Tunes in that many steps, and then to the bottom of each trough.
 pub fn least_between(low: F64, high: F64, steps: Int, level_db: fn(F64) -> F64) -> F64 {
   step_mhz = (high - low) / F64(steps)
   levels = List.filled_by(steps + 1, at => level_db(low + F64(at) * step_mhz))
@@ -215,7 +215,7 @@ pub data Reading { place: Place, dbu: List<F64>, worst_dbu: F64 }
 
 // Walks a stretch with a meter, and gives the readings in order. It takes at least `steps` along
 // each line, and shorter ones near the antenna. It also stops wherever a panel sees it at a corner
-// of the pattern, since a notch may be far narrower than a step, and at the bottom of each dip.
+// of the pattern, since a notch may be far narrower than a step, and at the bottom of each trough.
 pub fn walk(site: Site, feeds: [Feed], places: [Place], steps: Int) -> List<Reading> {
   var readings = List<Reading>()
   antenna = Place { distance_m: 0.0, height_m: site.antenna.height_m }
@@ -227,7 +227,7 @@ pub fn walk(site: Site, feeds: [Feed], places: [Place], steps: Int) -> List<Read
       next = between(from, to, part)
       turns = corners(site, here, next).sorted_by(corner => apart_m(here, corner))
       for stop in turns + [next] {
-        // The field changes quickly between corners, and may dip again just beside one.
+        // The field changes quickly between corners, and may fall again just beside one.
         if not turns.is_empty() {
           stops += [0.001, 0.1, 0.3, 0.5, 0.7, 0.9, 0.999].map(
             nearby => between(here, stop, nearby)
@@ -250,7 +250,7 @@ pub fn apart_m(a: Place, b: Place) -> F64 {
   (a.distance_m - b.distance_m).hypot(a.height_m - b.height_m)
 }
 
-// The bottom of each dip, at each of the three frequencies and in the whole channel.
+// The bottom of each trough, at each of the three frequencies and in the whole channel.
 fn bottoms(site: Site, feeds: [Feed], readings: [Reading]) -> List<Reading> {
   var places =
     bottoms_of(readings, one => one.worst_dbu, place => least_db(site, rays_to(site, feeds, place)))

@@ -1,7 +1,7 @@
 // A straight piece of a stretch, with bounds on the field at every place along it.
 //
 // Each panel's wave stays near the straight line, in the complex plane, between its values at the
-// piece's ends, so their sum does too. No dip can hide from that, as one can between samples.
+// piece's ends, so their sum does too. No trough can hide from that, as one can between samples.
 import math { tau }
 import ./band { Band }
 import ./curve { Curve, polar, wave_sag }

@@ -20,17 +20,19 @@ fn floor_of(piece: Piece) -> F64 {
 }
 
 // The weakest place on a stretch, and the frequency at which it's that weak.
-pub data Dip {
+pub data Weakest {
   place: Place,
   mhz: F64,
-  field: F64,
-  margin_db: F64,
-  pieces_tried: Int,
-  slices_tried: Int,
+  field: F64,         // just under the least floor among the pieces that can't be halved
+  field_at_1_m: F64,  // which `field` is relative to, where the stretch's target is 1
+  pieces_tried: Int = 0,
+  slices_tried: Int = 0,
 }
 
+pub fn Weakest.margin_db(self) -> F64 { 20.0 * (@field * @field_at_1_m).log10() - caution_db }
+
 // A place counts as the weakest if no other's field is under this part of its own. Where the field
-// is level, telling them apart any more finely would take hours. The bottom of a dip that's
+// is level, telling them apart any more finely would take hours. The bottom of a trough that's
 // kilometers wide is nearly level, so finding it to the meter needs the finer of the two.
 pub table Precision | nearly_all: F64 {
   rough             | 0.999_999
@@ -43,7 +45,7 @@ pub fn weakest(
   drives: [Ray],
   band: Band,
   precision: Precision = :fine,
-) -> Dip {
+) -> Weakest {
   // No part of any line is passed over unless its bound shows that it's at least this strong.
   claim every at in 1..stretch.places.size {
     every depth: Size {
@@ -58,19 +60,17 @@ pub fn weakest(
     }
   }
 
-  var lowest = Lowest {
-    precision,
+  var lowest = Weakest {
     place: stretch.places[0],
     mhz: band.low_mhz,
     field: F64.infinity(),
-    pieces_tried: 0,
-    slices_tried: 0,
+    field_at_1_m: field_at_1_m(site, stretch),
   }
 
   likeliest_first = legs(site, stretch, drives, band).sorted_by(leg => leg.least.amplitude)
   for at, leg in likeliest_first {
     spec before = lowest.field
-    lowest.look_in(site, drives, band, leg)
+    lowest.look_in(site, drives, band, precision, leg)
     prove every done in likeliest_first[..at] {
       every depth: Size { stays_above(site, drives, band, done, lowest.field, depth) }
     } by {
@@ -78,15 +78,7 @@ pub fn weakest(
     }
   }
 
-  margin_db = 20.0 * (lowest.field * field_at_1_m(site, stretch)).log10() - caution_db
-  Dip {
-    place: lowest.place,
-    mhz: lowest.mhz,
-    field: lowest.field,
-    margin_db,
-    pieces_tried: lowest.pieces_tried,
-    slices_tried: lowest.slices_tried,
-  }
+  lowest
 }
 
 // The lines from each of a stretch's places to the next.
@@ -95,17 +87,14 @@ fn legs(site: Site, stretch: Neighborhood, drives: [Ray], band: Band) -> List<Pi
   List.filled_by(places.size - 1, at => Piece.new(site, drives, band, places[at], places[at + 1]))
 }
 
-// `field` is just under the least floor so far, among the pieces that can't be halved.
-data Lowest {
+fn Weakest.look_in(
+  edit self,
+  site: Site,
+  drives: [Ray],
+  band: Band,
   precision: Precision,
-  place: Place,
-  mhz: F64,
-  field: F64,
-  pieces_tried: Int,
-  slices_tried: Int,
-}
-
-fn Lowest.look_in(edit self, site: Site, drives: [Ray], band: Band, piece: Piece) {
+  piece: Piece,
+) {
   proved require @field >= 0.0
 
   claim 0.0 <= @field <= old @field
@@ -118,21 +107,21 @@ fn Lowest.look_in(edit self, site: Site, drives: [Ray], band: Band, piece: Piece
   (first, second) = piece.halves(site, drives, band) else {
     @place = piece.from.toward(piece.to, piece.least.part)
     @mhz = piece.least.mhz
-    @field = floor * @precision.nearly_all
+    @field = floor * precision.nearly_all
     return
   }
 
   // The sooner the lowest is found, the more pieces it rules out. If the bounds are too loose to
   // say which half it's in, a look at the middle saves walking down a long slope a step at a time.
   if (first.least.amplitude - second.least.amplitude).abs() <= piece.slack {
-    @look_in(site, drives, band, Piece.new(site, drives, band, first.to, first.to))
+    @look_in(site, drives, band, precision, Piece.new(site, drives, band, first.to, first.to))
   }
 
   is_in_order = first.least.amplitude <= second.least.amplitude
   (sooner, later) = if is_in_order { (first, second) } else { (second, first) }
-  @look_in(site, drives, band, sooner)
+  @look_in(site, drives, band, precision, sooner)
   spec between = @field
-  @look_in(site, drives, band, later)
+  @look_in(site, drives, band, precision, later)
   prove every depth: Size { stays_above(site, drives, band, sooner, @field, depth) } by {
     stays_above_less(site, drives, band, sooner, between, @field, depth)
   }

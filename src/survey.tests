@@ -6,26 +6,26 @@ import ./samples {
   neighborhood_at, random_harness, random_site, random_stretch, ridge, with_notches,
 }
 
-fn check_dips(site: Site, stretch: Neighborhood, drives: [Ray], feeds: [Feed]) {
+fn check_weakest(site: Site, stretch: Neighborhood, drives: [Ray], feeds: [Feed]) {
   readings = model.walk(site, feeds, stretch.places, 300)
   target_dbu = site.target_for(stretch)
   worst = weakest(site, stretch, drives, Band.whole(site.channel))
   for i, mhz in model.frequencies(site) {
-    dip = weakest(site, stretch, drives, Band.only(mhz))
+    found = weakest(site, stretch, drives, Band.only(mhz))
 
     // No place is weaker than the margin, and the place that's named is hardly stronger.
-    expect readings.all(reading => reading.dbu[i] - target_dbu >= dip.margin_db)
-    there_db = model.read_meter(site, feeds, dip.place).dbu[i] - target_dbu
-    expect there_db.is_near(dip.margin_db + 0.0003, 0.0003)
-    expect is_on(stretch, dip.place)
-    expect worst.margin_db <= dip.margin_db + 1e-6
+    expect readings.all(reading => reading.dbu[i] - target_dbu >= found.margin_db())
+    there_db = model.read_meter(site, feeds, found.place).dbu[i] - target_dbu
+    expect there_db.is_near(found.margin_db() + 0.0003, 0.0003)
+    expect is_on(stretch, found.place)
+    expect worst.margin_db() <= found.margin_db() + 1e-6
   }
 
   // The same goes for the whole channel, where the waves may cancel altogether.
-  expect readings.all(reading => reading.worst_dbu - target_dbu >= worst.margin_db)
+  expect readings.all(reading => reading.worst_dbu - target_dbu >= worst.margin_db())
   worst_db = model.field_dbu(site, feeds, worst.place, worst.mhz) - target_dbu
-  expect worst_db.is_near(worst.margin_db + 0.0003, 0.0003)
-    or max(worst_db, worst.margin_db) < -40.0
+  expect worst_db.is_near(worst.margin_db() + 0.0003, 0.0003)
+    or max(worst_db, worst.margin_db()) < -40.0
   expect is_on(stretch, worst.place)
   expect (worst.mhz - site.channel.center_mhz).abs() <= site.channel.width_mhz / 2.0 + 1e-9
 }
@@ -58,7 +58,7 @@ fn check_random_stretch(seed: Int) {
   stretch = Neighborhood { name: "stretch", places: random_stretch(edit rng) }
 
   harness = random_harness(site, seed)
-  check_dips(site, stretch, harness.drives(site), feeds_as_printed(site, harness))
+  check_weakest(site, stretch, harness.drives(site), feeds_as_printed(site, harness))
 }
 
 test "a notch is found however narrow it is, even if no float falls inside it" {
@@ -78,10 +78,10 @@ test "a notch is found however narrow it is, even if no float falls inside it" {
   notched = weakest(site, road, unfilled_drives(site), Band.only(569.0))
   site.antenna.panel_pattern = [(0.0, 1.0), (90.0, 1.0)]
   smooth = weakest(site, road, unfilled_drives(site), Band.only(569.0))
-  expect (smooth.margin_db - notched.margin_db).is_near(5.7, 0.2)
+  expect (smooth.margin_db() - notched.margin_db()).is_near(5.7, 0.2)
 }
 
-test "the bottom of a dip that's kilometers wide is found to the meter" {
+test "the bottom of a trough that's kilometers wide is found to the meter" {
   var site = ridge()
   site.antenna.reach_m = [2.0, 2.0]
   site.antenna.spacing_m = 20.0
@@ -112,8 +112,8 @@ test "a long stretch where two waves all but cancel doesn't take millions of pie
   site.antenna.panel_pattern = [(0.0, 1.0), (90.0, 1.0)]
   drives = [345.0, 0.0].map(delay_ns => Ray.new(site.channel, 0.7, delay_ns))
   road = neighborhood_at("road", [(20_000.0, 0.0), (100_000.0, 0.0)])
-  dip = weakest(site, road, drives, Band.whole(site.channel))
-  expect dip.place.distance_m.is_near(100_000.0, 1.0) and dip.pieces_tried < 100_000
+  found = weakest(site, road, drives, Band.whole(site.channel))
+  expect found.place.distance_m.is_near(100_000.0, 1.0) and found.pieces_tried < 100_000
 }
 
 test "the part that's short is what a walk finds" (seed: u8) {

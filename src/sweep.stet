@@ -2,7 +2,7 @@
 // bounds settle the question.
 //
 // Across a slice, each wave turns along an arc that stays near its chord in the complex plane, so
-// their sum stays near its own. No dip can hide from that, as one can between samples.
+// their sum stays near its own. No trough can hide from that, as one can between samples.
 import math { tau }
 import ./band { Band }
 import ./phasor { Phasor }

@@ -15,7 +15,7 @@ test "two waves are weakest where they're half a cycle apart" {
   expect trough.mhz.is_near(570.4, 0.00001)
 }
 
-test "with no dip, the weakest is exactly at an edge, and is soon found" {
+test "with no null inside the channel, the weakest is exactly at an edge, and is soon found" {
   (cycles, mhz) = each((1.2, 572.0), (0.8, 566.0))
   late = Arrival { amplitude: 0.3, delay_ns: 1000.0 * cycles / 569.0 }
   swept = weakest_of([Arrival { amplitude: 1.0, delay_ns: 0.0 }, late])

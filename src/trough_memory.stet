@@ -4,33 +4,33 @@ import ./phasor { Phasor }
 import ./probe { Probe, arrival }
 import ./wave { Ray }
 
-const dips_remembered = 16
+const troughs_remembered = 16
 
 // Where surveys have lately found the horizon, or one neighborhood, to be weakest. It's never
-// stronger than it is at any of these, so a design can't keep hiding the same dip.
-pub type Dips { seen: List<Seen> }
+// stronger than it is at any of these, so a design can't keep hiding the same trough.
+pub type TroughMemory { seen: List<Seen> }
 
 data Seen { probe: Probe, mhz: F64, received: List<Phasor> }  // from each panel
 
-pub fn Dips.new() -> Dips { Dips { seen: [] } }
-pub fn Dips.is_empty(self) -> Bool { @seen.is_empty() }
+pub fn TroughMemory.new() -> TroughMemory { TroughMemory { seen: [] } }
+pub fn TroughMemory.is_empty(self) -> Bool { @seen.is_empty() }
 
-pub fn Dips.add(edit self, take probe: Probe, mhz: F64, drives: [Ray]) {
+pub fn TroughMemory.add(edit self, take probe: Probe, mhz: F64, drives: [Ray]) {
   received =
     List.filled_by(drives.size, panel => received_at(mhz, drives[panel], probe.paths[panel]))
   @seen.push(Seen { probe, mhz, received })
-  if @seen.size > dips_remembered { _ = @seen.remove(0) }
+  if @seen.size > troughs_remembered { _ = @seen.remove(0) }
 }
 
 // `changed` has each panel whose drive isn't what it was at the last call.
-pub fn Dips.weakest_power(edit self, drives: [Ray], changed: [Int]) -> F64 {
+pub fn TroughMemory.weakest_power(edit self, drives: [Ray], changed: [Int]) -> F64 {
   var weakest = F64.infinity()
-  for edit dip in @seen {
+  for edit trough in @seen {
     for panel in changed {
-      dip.received[panel] = received_at(dip.mhz, drives[panel], dip.probe.paths[panel])
+      trough.received[panel] = received_at(trough.mhz, drives[panel], trough.probe.paths[panel])
     }
 
-    weakest = min(weakest, Phasor.sum(dip.received).power())
+    weakest = min(weakest, Phasor.sum(trough.received).power())
   }
 
   weakest
