@@ -2,7 +2,7 @@
 import ./cable
 import ./coverage { Coverage }
 import ./harness { Harness, output_signals }
-import ./judging { found_coverage, missing_field, worst_loss_db }
+import ./judging { found_coverage, missing_field }
 import ./samples { neighborhood_at, small_site }
 import ./site { Divider, Length, Site }
 import ./wiring { Wiring }
@@ -11,15 +11,15 @@ import ./wiring { Wiring }
 // spells out the owner's priorities for itself, so that a slip in the search's own would show.
 fn check_search(site: Site, starts: Int, designs: [Coverage]) -> Coverage {
   best = designs.min_by(one => {
-    over_db = max(worst_loss_db(one) - site.horizon.max_loss_db, 0.0)
-    (over_db, -one.covered_count(), missing_field(one), worst_loss_db(one))
+    over_db = max(one.worst_loss_db() - site.horizon.max_loss_db, 0.0)
+    (over_db, -one.covered_count(), missing_field(one), one.worst_loss_db())
   }) else panic("there are designs")
 
   found = found_coverage(site, starts)
   expect found.keeps_horizon(site) == best.keeps_horizon(site)
   expect found.covered_count() == best.covered_count()
   expect missing_field(found).is_near(missing_field(best), 1e-9)
-  expect worst_loss_db(found).is_near(worst_loss_db(best), 1e-9)
+  expect found.worst_loss_db().is_near(best.worst_loss_db(), 1e-9)
   found
 }
 
@@ -54,7 +54,7 @@ test "if no design is within the horizon's limit, the one that loses least is ch
   var site = small_site(102.0)
   site.horizon.max_loss_db = 0.01
   found = check_search(site, 8, every_small_design(site))
-  expect worst_loss_db(found) > 0.01
+  expect found.worst_loss_db() > 0.01
 }
 
 // Two panels, so that every design's stretches can be surveyed. The notch is between the posts.

@@ -95,12 +95,12 @@ test "after any changes, the running sums agree with the finished harness" (chan
 
   coverage = Coverage.of(site, draft.finish(site).drives(site))
   expect (-10.0 * draft.at_horizon.weakest_power().log10()).is_near(
-    coverage.horizon_loss.db.sorted()[2],
+    coverage.losses_db().sorted()[2],
     1e-6,
   )
   for at, received in draft.at_points {
     for i in 0..3 {
-      expect received.levels_db()[i].is_near(coverage.margins[at].db[i], 1e-6)
+      expect received.levels_db()[i].is_near(coverage.neighborhoods[at].margins.db[i], 1e-6)
     }
   }
 }

@@ -1,6 +1,6 @@
 import ./coverage { Coverage }
 import ./harness { Harness, is_in_stock }
-import ./judging { missing_field, worst_loss_db }
+import ./judging { missing_field }
 import ./samples { random_kept_site, ridge }
 import ./search { best_harness }
 import ./site { Divider }
@@ -50,7 +50,10 @@ test "with every cable kept, no wiring is better than the one that's chosen, for
     // The harm: being told to climb the tower, when these cables would have done.
     expect found.is_good(site) or not other.is_good(site)
 
-    if not found.keeps_horizon(site) { expect worst_loss_db(found) <= worst_loss_db(other) + 1e-6 }
+    if not found.keeps_horizon(site) {
+      expect found.worst_loss_db() <= other.worst_loss_db() + 1e-6
+    }
+
     if not other.keeps_horizon(site) { continue }
     expect found.keeps_horizon(site) and found.covered_count() >= other.covered_count()
     if found.covered_count() > other.covered_count() { continue }
@@ -58,7 +61,7 @@ test "with every cable kept, no wiring is better than the one that's chosen, for
     // The search's rough survey may put each of three stretches a millionth lower.
     expect missing_field(found) <= missing_field(other) + 3.01e-6
     if missing_field(found) == missing_field(other) {
-      expect worst_loss_db(found) <= worst_loss_db(other) + 1e-6
+      expect found.worst_loss_db() <= other.worst_loss_db() + 1e-6
     }
   }
 

@@ -9,9 +9,7 @@ pub fn found_coverage(site: Site, starts: Int) -> Coverage {
   Coverage.of(site, harness.drives(site))
 }
 
-pub fn worst_loss_db(coverage: Coverage) -> F64 { coverage.horizon_loss.worst_db }
-
 // Adds up the part of its target field that each neighborhood lacks.
 pub fn missing_field(coverage: Coverage) -> F64 {
-  coverage.margins.sum(margins => max(1.0 - F64(10).pow(margins.worst_db / 20.0), 0.0))
+  coverage.neighborhoods.sum(one => max(1.0 - F64(10).pow(one.margins.worst_db / 20.0), 0.0))
 }

@@ -34,7 +34,8 @@ test "a glance is no weaker than a scan, nor a scan than a survey, which the rep
     surveyed = listed(lookout.survey(site, draft).powers, :survey)
     rescanned = listed(lookout.scan(draft).powers, :scan)
     coverage = Coverage.of(site, draft.finish(site).drives(site))
-    for at, db in [-coverage.horizon_loss.worst_db] + coverage.margins.map(one => one.worst_db) {
+    margins_db = coverage.neighborhoods.map(one => one.margins.worst_db)
+    for at, db in [coverage.horizon.worst_db] + margins_db {
       expect glanced[at] >= scanned[at] * 0.99999 and scanned[at] >= surveyed[at] * 0.99999
       expect (10.0 * surveyed[at].log10()).is_near(db, 0.0001) or surveyed[at] == power_ratio(db)
 

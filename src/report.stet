@@ -1,8 +1,9 @@
 // The printed design: what to build, and how well it does.
 import unicode { format_table }
 import ./band { frequency_labels }
-import ./coverage { Coverage, greatest_of_three, has_dip, is_covered, least_of_three, margins_of }
+import ./coverage { Coverage, margins_of }
 import ./harness { Harness }
+import ./levels { least_of_three }
 import ./probe { degrees_spanned, horizon_degrees, unfilled_drives }
 import ./site { Meters, Neighborhood, Site }
 import ./wiring { Output }
@@ -15,7 +16,7 @@ pub fn render(site: Site, harness: Harness, coverage: Coverage) -> Text {
     margin_table(site, coverage),
   ]
 
-  if coverage.margins.any(has_dip) { sections.push(dip_table(site, coverage)) }
+  if coverage.neighborhoods.any(one => one.has_dip()) { sections.push(dip_table(site, coverage)) }
   if site.neighborhoods.any(neighborhood => neighborhood.is_stretch()) {
     sections.push(stretch_table(site, coverage))
   }
@@ -27,11 +28,10 @@ pub fn render(site: Site, harness: Harness, coverage: Coverage) -> Text {
 fn summary(site: Site, coverage: Coverage) -> Text {
   verdict = if coverage.is_good(site) { "meets every target" } else { "FALLS SHORT" }
   side = if coverage.keeps_horizon(site) { "within" } else { "OVER" }
-  loss = coverage.horizon_loss
   worst = if coverage.has_horizon_dip(site) {
-    "{loss_text(loss.worst_db)} dB at {loss.worst_mhz.to_fixed(1)} MHz"
+    "{loss_text(coverage.worst_loss_db())} dB at {coverage.horizon.worst_mhz.to_fixed(1)} MHz"
   } else {
-    "{loss_text(greatest_of_three(loss.db))} dB"
+    "{loss_text(coverage.greatest_of_three_losses_db())} dB"
   }
 
   """
@@ -116,8 +116,9 @@ fn margin_table(site: Site, coverage: Coverage) -> Text {
       "{site.target_for(neighborhood)}",
       margin_cell(neighborhood, least_of_three(margins_of(site, neighborhood, unfilled))),
     ]
-    row += coverage.margins[at].db.map(db => margin_cell(neighborhood, db))
-    row.push(if is_covered(coverage.margins[at]) { "yes" } else { "NO" })
+    reception = coverage.neighborhoods[at]
+    row += reception.margins.db.map(db => margin_cell(neighborhood, db))
+    row.push(if reception.is_covered() { "yes" } else { "NO" })
     rows.push(row)
   }
 
@@ -138,12 +139,12 @@ fn margin_cell(neighborhood: Neighborhood, db: F64) -> Text {
 fn dip_table(site: Site, coverage: Coverage) -> Text {
   var rows: List<List<Text>> = [["Neighborhood", "MHz", "Margin"]]
   for at, neighborhood in site.neighborhoods {
-    margins = coverage.margins[at]
-    if not has_dip(margins) { continue }
+    reception = coverage.neighborhoods[at]
+    if not reception.has_dip() { continue }
     rows.push([
       neighborhood.name,
-      margins.worst_mhz.to_fixed(1),
-      margin_cell(neighborhood, margins.worst_db),
+      reception.margins.worst_mhz.to_fixed(1),
+      margin_cell(neighborhood, reception.margins.worst_db),
     ])
   }
 
@@ -153,7 +154,7 @@ fn dip_table(site: Site, coverage: Coverage) -> Text {
 fn stretch_table(site: Site, coverage: Coverage) -> Text {
   var rows: List<List<Text>> = [["Neighborhood", "Distance m", "Height m", "Short %"]]
   for at, neighborhood in site.neighborhoods {
-    weakness = coverage.weaknesses[at] else continue
+    weakness = coverage.neighborhoods[at].weakness else continue
     rows.push([
       neighborhood.name,
       meters_text(weakness.weakest.distance_m),
@@ -170,7 +171,7 @@ fn meters_text(meters: F64) -> Text {
 }
 
 fn horizon_table(site: Site, coverage: Coverage) -> Text {
-  rows = [frequency_labels(site.channel), coverage.horizon_loss.db.map(loss_text)]
+  rows = [frequency_labels(site.channel), coverage.losses_db().map(loss_text)]
   "LOSS AT THE HORIZON, {horizon_degrees(site).to_fixed(2)}° down, in dB\n"
     + format_table(rows, [:right, :right, :right])
 }

@@ -1,8 +1,8 @@
 import random
 import ./cable
-import ./coverage { Coverage, is_covered }
+import ./coverage { Coverage }
 import ./harness { output_signals }
-import ./judging { found_coverage, worst_loss_db }
+import ./judging { found_coverage }
 import ./probe { horizon_degrees, lag_ns }
 import ./rank { Rank }
 import ./samples {
@@ -14,14 +14,14 @@ import ./wiring { Wiring }
 test "the example's nulls are filled, for much less loss than is allowed" {
   coverage = found_coverage(ridge(), 4)
   expect coverage.is_good(ridge())
-  expect worst_loss_db(coverage) < 0.7
+  expect coverage.worst_loss_db() < 0.7
 }
 
 test "a neighborhood that can't be reached doesn't cost the others, or the horizon" {
   var site = ridge()
   site.neighborhoods[1].target_dbu = 150.0
   coverage = found_coverage(site, 4)
-  expect coverage.margins.map(is_covered) == [true, false, true, true, true]
+  expect coverage.neighborhoods.map(one => one.is_covered()) == [true, false, true, true, true]
   expect coverage.keeps_horizon(site)
 }
 
@@ -33,14 +33,14 @@ test "with nothing to fill, the cables are short and the stack is aimed at the h
   expect List.filled_by(8, panel => harness.lengths[panel] == site.antenna.reach_m[panel]).has(true)
 
   // All that's lost is in one even 2-way and one 4-way.
-  expect worst_loss_db(Coverage.of(site, harness.drives(site))).is_near(0.13, 0.01)
+  expect Coverage.of(site, harness.drives(site)).worst_loss_db().is_near(0.13, 0.01)
 }
 
 test "on the example's tower, a long stretch is filled for under 0.7 dB" {
   var site = ridge()
   site.neighborhoods = [neighborhood_at("plain", [(700.0, 10.0), (7000.0, 10.0)])]
   coverage = found_coverage(site, 4)
-  expect coverage.is_good(site) and worst_loss_db(coverage) < 0.7
+  expect coverage.is_good(site) and coverage.worst_loss_db() < 0.7
 }
 
 // Its panels are behind different numbers of dividers, so each cable suits only some outputs.
@@ -50,7 +50,7 @@ test "keeping a tall design's cables gets a design that's about as good" {
   site.antenna.reach_m = List.filled(13, 7)
   for edit divider in site.dividers { divider.count = 4 }
   first = best_harness(site, 8, 2) else panic("the stock is enough")
-  first_db = worst_loss_db(Coverage.of(site, first.drives(site)))
+  first_db = Coverage.of(site, first.drives(site)).worst_loss_db()
 
   new_count = each(0, 2, 12)
   site.antenna.keep_m = List.filled_by(13, panel => {
@@ -58,7 +58,7 @@ test "keeping a tall design's cables gets a design that's about as good" {
   })
 
   again = found_coverage(site, 16)
-  expect again.is_good(site) and worst_loss_db(again) < first_db + 0.05
+  expect again.is_good(site) and again.worst_loss_db() < first_db + 0.05
 }
 
 // The two cables' waves can agree at all three frequencies, and cancel between them.
@@ -118,7 +118,7 @@ test "the search keeps any horizon limit that a textbook harness is 0.1 dB insid
   for kind in 0..site.dividers.size { site.dividers[kind].count = wiring.count_of_kind(kind) }
 
   textbook = Coverage.of(site, in_step(site, wiring).drives(site))
-  site.horizon.max_loss_db = worst_loss_db(textbook) + 0.1
+  site.horizon.max_loss_db = textbook.worst_loss_db() + 0.1
   expect found_coverage(site, 4).keeps_horizon(site)
 }
 
