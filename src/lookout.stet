@@ -8,7 +8,7 @@
 import ./band { Band }
 import ./draft { Draft }
 import ./powers { Powers }
-import ./probe { Probe, degrees_down_to, degrees_spanned }
+import ./probe { Probe, degrees_down_to, degrees_spanned, wavelengths_tall }
 import ./problem { Problem }
 import ./site { Neighborhood, Place, Site }
 import ./survey { caution_db }
@@ -247,7 +247,7 @@ fn post_density(site: Site, stretches: [Neighborhood]) -> F64 {
     greatest.to_radians().sin() - least.to_radians().sin()
   })
 
-  lobes_per_sine = site.wavelengths_tall()
+  lobes_per_sine = wavelengths_tall(site)
   per_lobe = posts_wanted / (total_sine * lobes_per_sine)
   (per_lobe.clamp(fewest_posts_per_lobe, most_posts_per_lobe) * lobes_per_sine).clamp(100.0, 2000.0)
 }

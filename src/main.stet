@@ -6,7 +6,7 @@ import ./harness { Harness, can_be_built, keeps_cables }
 import ./pattern
 import ./report
 import ./search
-import ./site { Site }
+import ./site_file
 
 // Chooses cable lengths and power splits that fill a stacked antenna's nulls.
 data Options {
@@ -26,7 +26,8 @@ const output_lost: u8 = 3
 
 // The report is on the site that was read, and on a design that can be built there.
 claim before report.render(site, harness, _) {
-  can_be_built(site, harness) and any Site.parse(_) returned entered { identical(site, entered) }
+  can_be_built(site, harness)
+    and any site_file.parse(_) returned entered { identical(site, entered) }
 }
 
 // Each kept cable is on its own panel in that design, at exactly its length.
@@ -74,7 +75,7 @@ fn main() -> u8 {
     return deliver(e.help.map(line => "{line}\n").join(""), 0)
   }
 
-  site = Site.parse(io.reader_or_stdin(options.site.path()).read_all()) catch e {
+  site = site_file.parse(io.reader_or_stdin(options.site.path()).read_all()) catch e {
     return io.report(bad_input, "nullfill: {e}")
   }
 

@@ -3,12 +3,14 @@ import json
 import random
 import server/scenarios { CommandResult, run_command }
 import ./audit
+import ./cost { ripples }
 import ./model { table_rows }
 import ./samples {
   extreme_site, extreme_site_with_stretches, neighborhood_at, random_site,
   random_site_with_stretches, ridge, ridge_json, ridge_json_keeping, ridge_keeping,
   with_kept_cables,
 }
+import ./site { Site }
 
 const case_files = embed "../test/cases/"
 
@@ -199,9 +201,9 @@ test "an extreme site with kept cables gets a design that can be built" (seed: u
 // A site that's refused as too costly gets a narrower channel. test/ripples.sh tries the limit.
 fn check_extreme(drawn: Site) {
   var site = copy drawn
-  if drawn.ripples() > 1000.0 { site.channel.width_mhz *= 10.0 / drawn.ripples() }
+  if ripples(drawn) > 1000.0 { site.channel.width_mhz *= 10.0 / ripples(drawn) }
   with_tool(() => {
-    if drawn.ripples() > 1000.0 {
+    if ripples(drawn) > 1000.0 {
       expect run_command("-", json.encode(drawn)).stderr.contains("too costly to check")
     }
 

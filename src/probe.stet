@@ -124,6 +124,12 @@ pub fn offset_m(site: Site, panel: Int) -> F64 {
   (F64(site.panel_count() - 1) / 2.0 - F64(panel)) * site.antenna.spacing_m
 }
 
+// From the top panel's center to the bottom one's, at the channel's center.
+pub fn wavelengths_tall(site: Site) -> F64 {
+  site.antenna.spacing_m * F64(site.panel_count() - 1) * site.channel.center_mhz
+    / (1000.0 * light_m_per_ns)
+}
+
 // One panel's relative field, on a straight line between the two nearest points of its pattern.
 fn panel_field(antenna: Antenna, degrees_below: F64) -> F64 {
   points = antenna.panel_pattern

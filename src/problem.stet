@@ -2,12 +2,13 @@
 // horizon and to each point.
 import ./cable
 import ./probe { Probe }
-import ./site { Site, min_length_choices }
+import ./site { Site }
 
 // How far a new cable may go past the longest reach or kept cable, once it has made up for the
 // dividers' delays. Two wavelengths give every phase, with room to tilt the beam, but a coarse
 // cutting step needs `min_length_choices` to offer a choice of phases.
 const spare_wavelengths = 2.0
+pub const min_length_choices = 16
 
 pub type Problem {
   pub readonly site: Site,

@@ -1,14 +1,16 @@
 // Sites that the tests of several modules share.
 import random { Rng }
 import ./harness { Harness }
+import ./probe { wavelengths_tall }
 import ./site { Antenna, Channel, Divider, Length, Meters, Neighborhood, Place, Site }
+import ./site_file
 import ./trees
 import ./wiring { Wiring }
 
 pub const ridge_json: Str = embed "../examples/ridge.json"
 
 pub fn ridge() -> Site {
-  Site.parse(ridge_json) catch e { panic("the example is invalid: {e}") }
+  site_file.parse(ridge_json) catch e { panic("the example is invalid: {e}") }
 }
 
 pub fn ridge_json_keeping(keep_m: Str) -> Text {
@@ -16,7 +18,16 @@ pub fn ridge_json_keeping(keep_m: Str) -> Text {
 }
 
 pub fn ridge_keeping(keep_m: Str) -> Site {
-  Site.parse(ridge_json_keeping(keep_m)) catch e { panic("the cables can't be kept: {e}") }
+  site_file.parse(ridge_json_keeping(keep_m)) catch e { panic("the cables can't be kept: {e}") }
+}
+
+// Returns the complaint about the example, once a piece of it has been replaced.
+pub fn complaint(piece: Str, replacement: Str) -> Text {
+  _ = site_file.parse(ridge_json.replace(piece, replacement)) catch e {
+    return "{e.path}: {e.reason}"
+  }
+
+  "accepted"
 }
 
 // One pair of a distance and a height makes a point.
@@ -218,9 +229,7 @@ pub fn extreme_site(seed: Int) -> Site {
 // test/tall.sh tries the limit itself.
 pub fn extreme_site_with_stretches(seed: Int) -> Site {
   var rng = random.stream(seed, 3), site = extreme_site(seed)
-  if site.wavelengths_tall() > 10_000.0 {
-    site.antenna.spacing_m *= 100.0 / site.wavelengths_tall()
-  }
+  if wavelengths_tall(site) > 10_000.0 { site.antenna.spacing_m *= 100.0 / wavelengths_tall(site) }
 
   for at in 0..2 {
     site.neighborhoods[at].places += List.filled_by(at + 1, _ => extreme_place(edit rng))

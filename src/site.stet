@@ -1,10 +1,8 @@
-// What the engineer enters, and how it's read from JSON.
+// What the engineer enters. site_file.stet reads it, and checks what these types can't.
 //
 // The ranges are far wider than any real station needs. They keep every later sum finite.
 import json { Json }
-import unicode
-import ./cable
-import ./wave { light_m_per_ns }
+import ./names { as_printed, looks_blank }
 
 // Cable lengths are exact, so that no rounding can leave a cable short.
 pub type Meters = Decimal(6)
@@ -18,7 +16,7 @@ type Delay = F64 where 0.0 <= it <= 1_000_000.0, "must be 0 to 1000000"
 type Degrees = F64 where -90.0 <= it <= 90.0, "must be -90 to 90"
 type RelativeField = F64 where 0.0 <= it <= 1.0, "must be 0 to 1"
 type VelocityFactor = F64 where 0.01 <= it <= 1.0, "must be 0.01 to 1"
-type Name = Text where not without_invisibles(it).is_blank(), "can't be blank"
+type Name = Text where not looks_blank(it), "can't be blank"
 type Reaches = List<Length> where it.size >= 2, "must list at least two panels"
 type Shares = List<Positive> where it.size >= 2, "must list at least two outputs"
 
@@ -126,58 +124,7 @@ fn has_distinct_names(dividers: [Divider]) -> Bool {
   names.all(name => names.count(other => other == name) == 1)
 }
 
-// What a reader sees of a name in a table, which shows all control characters alike. Nor can a
-// reader tell one kind of space from another, or how a letter was encoded.
-fn as_printed(name: Text) -> Text {
-  visible = without_invisibles(unicode.format_table([[name]], []))
-  unicode.nfc(unicode.words(visible).join(" "))
-}
-
-fn without_invisibles(text: Str) -> Text {
-  var visible = ""
-  for char in text.chars {
-    if not unicode.is_default_ignorable(char) { visible.push_char(char) }
-  }
-
-  visible
-}
-
 Site is Json
-
-// The work of checking a stretch grows with the number of lobes that it can cross. Real stacks are
-// about a hundredth of this at most.
-const max_wavelengths_tall = 10_000.0
-
-// The work of checking the whole channel grows with the number of times that the panels' waves can
-// go in and out of step across it. A real station's do that a few times at most.
-const max_ripples = 1000.0
-
-// The search tries new cables at least this many steps past the longest reach or kept cable.
-pub const min_length_choices = 16
-
-pub fn Site.parse(source: [u8]) -> Site {
-  claim if succeeds { kept_cables_fit(result) }
-
-  site = json.decode_strict<Site>(source, accepts_non_finite: false) catch e {
-    fail clarified(e, source)
-  }
-
-  if site.wavelengths_tall() > max_wavelengths_tall
-      and site.neighborhoods.find_where(neighborhood => neighborhood.is_stretch()) is some(at) {
-    reason: LogLine = "can't be checked for a stack over {max_wavelengths_tall} wavelengths tall"
-    fail clarified(json.Error { path: "neighborhoods[{at}].stretch", reason }, source)
-  }
-
-  check_kept_cables(site)
-  if site.ripples() > max_ripples {
-    fail error_at(
-      "channel.width_mhz",
-      "is too costly to check with these cables, dividers and spacing, whose delays span over {max_ripples} cycles of it",
-    )
-  }
-
-  site
-}
 
 // A kept cable can't be recut, so it has to obey the rules for every cable as it is.
 pub spec fn kept_cables_fit(site: Site) -> Bool {
@@ -187,74 +134,6 @@ pub spec fn kept_cables_fit(site: Site) -> Bool {
       length >= site.antenna.reach_m[panel] and length.units % site.cable.step_m.units == 0
     }
   }
-}
-
-fn check_kept_cables(site: Site) {
-  claim succeeds == kept_cables_fit(site)
-
-  entries = site.antenna.keep_m else return
-  panels = site.panel_count()
-  if entries.size != panels {
-    fail error_at(
-      "antenna.keep_m",
-      "must have an entry for each of the {panels} panels, but has {entries.size}",
-    )
-  }
-
-  for panel, entry in entries {
-    length = entry else continue
-    path: LogLine = "antenna.keep_m[{panel}]"
-    if length < site.antenna.reach_m[panel] {
-      fail error_at(path, "is shorter than the reach_m of panel {panel + 1}")
-    }
-
-    if length.units % site.cable.step_m.units != 0 {
-      fail error_at(path, "must be a whole number of cutting steps (cable.step_m)")
-    }
-  }
-}
-
-// Without a logged path, the message would have "*" in place of the field.
-fn error_at(path: LogLine, reason: LogLine) -> json.Error {
-  json.Error { path: "{path}", reason }.with_logged_path(path)
-}
-
-// An error in a neighborhood gets the name of its stretch, or the field that its point lacks.
-fn clarified(error: json.Error, source: [u8]) -> json.Error {
-  document = json.parse(source) catch _ { return error }
-  entries = document.at("neighborhoods").items() catch _ { return error }
-  for at, entry in entries.list() {
-    if not error.path.starts_with("neighborhoods[{at}]") { continue }
-    if entry.get("stretch") is not none {
-      name = entry.at("name").as_text() else return error
-      return json.Error { ..error, reason: "{error.reason} (in the stretch {name})" }
-    }
-
-    if error.path == "neighborhoods[{at}]" and entry.get("name") is not none {
-      for field in ["distance_m", "height_m"] {
-        _ = entry.at(field).float() catch e { return e }
-      }
-    }
-  }
-
-  error
-}
-
-// From the top panel's center to the bottom one's, at the channel's center.
-pub fn Site.wavelengths_tall(self) -> F64 {
-  @antenna.spacing_m * F64(@panel_count() - 1) * @channel.center_mhz / (1000.0 * light_m_per_ns)
-}
-
-// The channel's width times the most that one panel's wave might lag another's.
-pub fn Site.ripples(self) -> F64 {
-  kept = (@antenna.keep_m else []).filter_map(entry => entry)
-  longest = (kept + @antenna.reach_m).max() else panic("a site has panels")
-  cable_ns = cable.delay_ns(@cable, longest)
-    + F64(min_length_choices) * cable.delay_ns(@cable, @cable.step_m)
-  in_stock = @dividers.filter(divider => divider.count > 0)
-  divider_ns = in_stock.map(divider => divider.assumed_delay_ns()).max() else 0.0
-  stack_ns = F64(@panel_count() - 1) * (divider_ns + @antenna.spacing_m / light_m_per_ns)
-  @channel.width_mhz * (cable_ns + stack_ns) / 1000.0
 }
 
 pub fn Site.panel_count(self) -> Size { @antenna.reach_m.size }

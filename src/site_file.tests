@@ -1,11 +1,4 @@
-import random { Rng }
-import ./samples { one_of, ridge, ridge_json, ridge_json_keeping, ridge_keeping }
-
-// Returns the complaint about the example, once a piece of it has been replaced.
-fn complaint(piece: Str, replacement: Str) -> Text {
-  _ = Site.parse(ridge_json.replace(piece, replacement)) catch e { return "{e.path}: {e.reason}" }
-  "accepted"
-}
+import ./samples { complaint, ridge, ridge_json, ridge_json_keeping, ridge_keeping }
 
 test "the example is read" {
   site = ridge()
@@ -37,82 +30,8 @@ test "a divider has to divide, and to have a name of its own" {
   expect complaint("70/30", " ") == "dividers[1].name: can't be blank"
 }
 
-test "two dividers can't have names that print the same" {
-  (first, second) = each((`a\tb`, `a\nb`), (`split`, `spl\u200eit`), (`split`, `split\u00a0`))
-  renamed = ridge_json.replace("even 2-way", first).replace("70/30", second)
-  expect complaint(ridge_json, renamed) == "dividers: must have different names"
-  expect complaint("70/30", second) == "accepted"
-}
-
-test "dividers' names can't differ only in their spaces, or in how a letter is encoded" {
-  (first, second) =
-    each((`split`, `split\u200b`), (`main split`, `main\u00a0split`), (`50 \u2126`, `50 \u03a9`))
-  renamed = ridge_json.replace("even 2-way", first).replace("70/30", second)
-  expect complaint(ridge_json, renamed) == "dividers: must have different names"
-}
-
-test "a name that prints as nothing is blank" {
-  name = each(`\u200e`, `\u00ad`, `\t`)
-  expect complaint("70/30", name) == "dividers[1].name: can't be blank"
-  expect complaint("Old Town", name) == "neighborhoods[1].name: can't be blank"
-}
-
-// What a reader sees of a name: words of a few letters, each of which can be typed in these ways.
-type Letter = a | e_acute | omega
-type Word = List<Letter> where 1 <= it.size <= 2
-type Words = List<Word> where it.size <= 2
-
-fn spellings(letter: Letter) -> List<Text> {
-  match letter {
-    :a => ["a"]
-    :e_acute => ["\u{e9}", "e\u{301}", "e\u{200d}\u{301}"]
-    :omega => ["\u{3a9}", "\u{2126}"]
-  }
-}
-
-const spaces: List<Text> = [" ", "  ", "\u{a0}", "\u{2003}", "\u{202f}", "\u{3000}"]
-
-const unseen: List<Text> = [
-  "",
-  "\u{ad}",
-  "\u{34f}",
-  "\u{200b}",
-  "\u{200e}",
-  "\u{2060}",
-  "\u{fe0f}",
-  "\u{feff}",
-  "\u{e0041}",
-]
-
-fn typed_somehow(words: Words, edit rng: Rng) -> Text {
-  var name = one_of(spaces + unseen, edit rng)
-  for at, word in words {
-    if at > 0 { name += one_of(spaces, edit rng) }
-    for letter in word {
-      name += one_of(spellings(letter), edit rng)
-      name += one_of(unseen, edit rng)
-    }
-  }
-
-  name + one_of(spaces + unseen, edit rng)
-}
-
-test "two names are accepted just if a reader can see them and tell them apart" (
-  first: Words,
-  other: Words,
-  seed: u16,
-) {
-  second = each(first, other)
-  var rng = random.new(seed)
-  renamed = ridge_json
-    .replace("even 2-way", typed_somehow(first, edit rng))
-    .replace("70/30", typed_somehow(second, edit rng))
-  is_clear = not first.is_empty() and not second.is_empty() and first != second
-  expect (complaint(ridge_json, renamed) == "accepted") == is_clear
-}
-
 test "a divider that leaves out its optional fields is one of a kind, with no loss or delay" {
-  site = Site.parse(ridge_json.replace(`, "count": 3, "loss_db": 0.05, "delay_ns": 0.9`, ""))
+  site = parse(ridge_json.replace(`, "count": 3, "loss_db": 0.05, "delay_ns": 0.9`, ""))
   expect site.dividers[0].count == 1
   expect site.dividers[0].loss_db == 0.0 and site.dividers[0].assumed_delay_ns() == 0.0
   expect site.dividers[0].delay_ns is none
@@ -134,7 +53,7 @@ const old_town = `"distance_m": 1550, "height_m": 12`
 
 test "a stretch's distances may rise, fall or repeat, and it may be listed among points" {
   stretch = `"stretch": [[1500, 0], [1500, 70], [0.000001, -100000], [1000000, 100000]]`
-  site = Site.parse(ridge_json.replace(old_town, stretch))
+  site = parse(ridge_json.replace(old_town, stretch))
   expect site.neighborhoods.map(one => one.is_stretch()) == [false, true, false, false, false]
   expect site.neighborhoods[1].places.map(place => (place.distance_m, place.height_m))
     == [(1500.0, 0.0), (1500.0, 70.0), (0.000001, -100_000.0), (1e6, 100_000.0)]
@@ -173,18 +92,7 @@ test "a point needs both of its fields, but its target may be null" {
   expect complaint(old_town, `"distance_m": 1550`) == "neighborhoods[1].height_m: is needed"
   expect complaint(old_town, `"target_dbu": 90`) == "neighborhoods[1].distance_m: is needed"
   expect complaint("1550", "null") == "neighborhoods[1].distance_m: is null"
-  expect Site.parse(ridge_json.replace("102", "null")).neighborhoods[4].target_dbu is none
-}
-
-test "only a stretch is refused for a stack over 10,000 wavelengths tall" {
-  tall = ridge_json.replace("220", "9000").replace("1.05", "752.7")
-  expect complaint(ridge_json, tall) == "accepted"
-
-  stretched = tall.replace(old_town, `"stretch": [[1200, 10], [2000, 10]]`)
-  expect complaint(ridge_json, stretched.replace("752.7", "752.6")) == "accepted"
-  expect complaint(ridge_json, stretched)
-    == "neighborhoods[1].stretch: can't be checked for a stack over 10000 wavelengths tall"
-      + ` (in the stretch "Old Town")`
+  expect parse(ridge_json.replace("102", "null")).neighborhoods[4].target_dbu is none
 }
 
 fn keep_complaint(keep_m: Str) -> Text { complaint(ridge_json, ridge_json_keeping(keep_m)) }
@@ -235,32 +143,6 @@ test "keep_m is a list" {
   expect keep_complaint(each("5.2", "false", `"all"`, `{}`)).starts_with("antenna.keep_m: ")
 }
 
-const too_costly: Str = "channel.width_mhz: is too costly to check with these cables, dividers and spacing, whose delays span over 1000 cycles of it"
-
-test "a site is refused if its delays span over 1,000 cycles of the channel's width" {
-  // The example's own delays are about 54 ns, and 1,000 cycles of 6 MHz are 166,667.
-  (piece, accepted, refused) = each(
-    (`"delay_ns": 1.3`, `"delay_ns": 23800`, `"delay_ns": 23810`),
-    (`"step_m": 0.01`, `"step_m": 2740`, `"step_m": 2750`),
-  )
-  expect complaint(piece, accepted) == "accepted"
-  expect complaint(piece, refused) == too_costly
-}
-
-test "a site's delays count a kept cable and the stack's height, but no divider that's out of stock" {
-  wide = ridge_json_keeping("[10000, null, null, null, null, null, null, null]")
-  expect complaint(ridge_json, wide.replace(`"width_mhz": 6`, `"width_mhz": 26`)) == "accepted"
-  expect complaint(ridge_json, wide.replace(`"width_mhz": 6`, `"width_mhz": 27`)) == too_costly
-
-  tall = ridge_json.replace("220", "90000")
-  expect complaint(ridge_json, tall.replace("1.05", "7100")) == "accepted"
-  expect complaint(ridge_json, tall.replace("1.05", "7200")) == too_costly
-  expect complaint(
-    `"count": 2, "loss_db": 0.08, "delay_ns": 1.3`,
-    `"count": 0, "delay_ns": 1000000`,
-  ) == "accepted"
-}
-
 test "a misspelled field isn't taken for a missing one" {
   expect complaint("delay_ns", "delay").starts_with("dividers[0].delay: ")
 }
@@ -269,6 +151,6 @@ test "a damaged file is read or refused, without a panic" (position: u16, new_by
   var input = copy ridge_json.bytes
   index = Int(position) % input.size
   if new_byte is some(byte) { input[index] = byte } else { input.truncate(index) }
-  site = Site.parse(input) catch _ { return }
+  site = parse(input) catch _ { return }
   expect site.panel_count() >= 2
 }
