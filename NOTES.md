@@ -36,7 +36,6 @@ None.
 - "Short %" is measured along a stretch's lines, to within 0.1. A stretch with no length gets 0 or 100.
 - A stretch's "Down °" is its pairs' least and greatest angles.
 - The line about missing delays names each kind of divider once, in my order.
-- A panel's power is a percentage of the transmitter's. Its phase is at the channel's center, and is negative if it lags the top panel.
 
 ### The pattern
 - Every neighborhood is taken to lie in the direction that the panels face.
