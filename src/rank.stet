@@ -42,6 +42,8 @@ pub fn best_of(site: Site, drafts: [Assessed?]) -> Assessed? {
   claim every other in drafts { is_no_worse(site, result, other) }
 
   candidates = drafts.filter_map(found => found)
+
+  // Every draft that was found is a candidate, so the least of these is no worse than any.
   prove every other in drafts {
     if other is some(found) {
       any candidate in candidates { identical(candidate, found) }
