@@ -189,7 +189,7 @@ test "an extreme site gets a design that can be built" (seed: u16) with scenario
 }
 
 test "an extreme site with stretches gets a design that can be built" (seed: u16) with scenarios {
-  set_time_limit(120s)
+  set_time_limit(480s)  // A few of these sites are very slow in an unoptimized build.
   check_extreme(extreme_site_with_stretches(seed))
 }
 
